@@ -1,0 +1,57 @@
+// These tests run the real main on a simulated machine, with the sample sale in its folder.
+import extra/tui
+import server/scenarios {
+  CommandResult, HostProcess, becomes_true, run_command, start_command, write_file,
+}
+
+const sample = embed "../sample/"
+
+fn write_sample() {
+  for (name, contents) in sample { write_file("sale/{name}", contents) }
+}
+
+fn screen(program: HostProcess) -> Text {
+  var pane = tui.Pane.new(80, 24, 0)
+  _ = pane.push(program.terminal_output().bytes)
+  pane.frame(0).text()
+}
+
+// Types the keys, and waits for the screen to show the text.
+fn press(program: HostProcess, keys: Str, expected: Str) {
+  program.type_text(keys)
+  expect becomes_true(5s, () => screen(program).contains(expected))
+}
+
+fn open_sale() -> HostProcess {
+  program = start_command("sale", has_terminal: true)
+  press(program, "", "Red Dhakai jamdani")
+  program
+}
+
+test "q quits, and Ctrl-C isn't a success" with scenarios {
+  (key, exit_code) = each(("q", 0), ("\x03", 130))
+  scenarios.run(main, autostart: false, () => {
+    write_sample()
+    program = open_sale()
+    program.type_text(key)
+    expect program.wait_for_exit(1s) == exit_code
+  })
+}
+
+test "it says what keeps it from starting" with scenarios {
+  scenarios.run(main, autostart: false, () => {
+    expect run_command("sale") == CommandResult {
+      exit_code: 1,
+      stderr: "live-sale: sale/stock.csv: no such file or folder\n",
+    }
+
+    write_sample()
+    expect run_command("sale").stderr.starts_with("live-sale: can't use the terminal")
+
+    write_file("sale/stock.csv", "number,name,pieces,price\n1,Silk,1,10\n1,Katan,1,10\n")
+    expect run_command("sale") == CommandResult {
+      exit_code: 1,
+      stderr: "live-sale: stock.csv, line 3: sari 1 is listed twice\n",
+    }
+  })
+}
