@@ -1,0 +1,97 @@
+// Who is in line for one sari, and who gets its pieces.
+import ./meaning { BuyerId, CommentId, Message }
+import ./stock { Sari, SariNumber }
+
+pub data Claim { buyer: BuyerId, comment: CommentId }
+
+pub type Queue { pub readonly sari: Sari, pub readonly line: List<Claim> }
+  // The earliest claim is first, and nobody has two places.
+  claim every i in 0..@line.size {
+    every j in i + 1..@line.size {
+      @line[i].comment < @line[j].comment and @line[i].buyer != @line[j].buyer
+    }
+  }
+
+// Whether the author of `messages[at]` cancels the sari after it, and before `end`.
+pub spec fn is_canceled(messages: [Message], sari: SariNumber, at: Int, end: Int) -> Bool {
+  0 <= at and end <= messages.size and any later in at + 1..end {
+    messages[later].buyer == messages[at].buyer and messages[later].meaning.cancels(sari)
+  }
+}
+
+// Whether `messages[at]` is a claim that stands when the messages before `end` have been read. It
+// does unless it has been canceled, or it repeats a claim that stood when it was written.
+pub spec fn stands(messages: [Message], sari: SariNumber, at: Int, end: Int) -> Bool {
+  0 <= at < end <= messages.size
+    and messages[at].meaning.claims(sari)
+    and not is_canceled(messages, sari, at, end)
+    and every earlier in 0..at {
+      if messages[earlier].buyer == messages[at].buyer and messages[earlier].meaning.claims(sari) {
+        is_canceled(messages, sari, earlier, at)
+      }
+    }
+}
+
+// Whether the line has just the claims that stand, each with the buyer who made it.
+pub spec fn is_line_for(line: [Claim], messages: [Message], sari: SariNumber, end: Int) -> Bool {
+  (every place in line {
+    stands(messages, sari, place.comment, end) and place.buyer == messages[place.comment].buyer
+  })
+    and every at in 0..end {
+      if stands(messages, sari, at, end) {
+        any place in line { place.comment == at }
+      }
+    }
+}
+
+pub fn Queue.new(sari: Sari, messages: [Message]) -> Queue {
+  claim result.sari == sari
+  claim is_line_for(result.line, messages, sari.number, messages.size)
+
+  var line = List<Claim>()
+  for at, message in messages {
+    invariant is_line_for(line, messages, sari.number, at)
+    invariant every i in 0..line.size {
+      every j in i + 1..line.size {
+        line[i].comment < line[j].comment and line[i].buyer != line[j].buyer
+      }
+    }
+
+    invariant every earlier in 0..at {
+      if messages[earlier].meaning.claims(sari.number)
+          and not is_canceled(messages, sari.number, earlier, at) {
+        any place in line { place.buyer == messages[earlier].buyer }
+      }
+    }
+
+    if message.meaning.cancels(sari.number) {
+      if place_in(line, message.buyer) is some(place) { _ = line.remove(place) }
+    } else if message.meaning.claims(sari.number) and place_in(line, message.buyer) is none {
+      line.push(Claim { buyer: message.buyer, comment: at })
+    }
+  }
+
+  Queue { sari, line }
+}
+
+fn place_in(line: [Claim], buyer: BuyerId) -> Size? {
+  line.find_where(place => place.buyer == buyer)
+}
+
+// Counts from 0, which is the buyer who was first.
+pub fn Queue.place_of(self, buyer: BuyerId) -> Size? { place_in(@line, buyer) }
+
+// The claims that get a piece each.
+pub fn Queue.holders(self) -> [Claim] {
+  claim result.size <= @sari.pieces
+  claim result.size == @sari.pieces or result.size == @line.size
+  claim result.size <= @line.size and result == @line[..result.size]
+
+  @line.first_items(@sari.pieces)
+}
+
+pub fn Queue.waiting(self) -> [Claim] {
+  claim @holders() + result == @line
+
+  @line[@holders().size..]
+}
