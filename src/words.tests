@@ -1,0 +1,28 @@
+fn first_phrase(list: Str, text: Str) -> (Role, Size)? { parse(list).phrase_at(tokens.split(text)) }
+
+test "the longest phrase wins, whatever its case" {
+  list = "\u{feff}# Mine\nClaim: Nibo, ✅,\n\ncancel: nibo na\nclaim: নিব\n"
+  expect first_phrase(list, "NIBO 12") == (:claiming, 1)
+  expect first_phrase(list, "nibo  na 12") == (:canceling, 2)
+  expect first_phrase(list, "✅") == (:claiming, 1) and first_phrase(list, "নিব") == (:claiming, 1)
+  expect first_phrase(list, "nibona") is none and first_phrase(list, "12 nibo") is none
+}
+
+test "the seller's lists come before the usual fillers" {
+  expect first_phrase("claim: nibo", "sorry") == (:filler, 1)
+  expect first_phrase("claim: nibo\ncancel: sorry", "sorry") == (:canceling, 1)
+}
+
+test "a word can't both claim and cancel" {
+  expect parse("claim: done\ncancel: bad, DONE") fails Mistake {
+    line: 2,
+    message: "\"DONE\" is already listed under claim",
+  }
+}
+
+expect parse("claim: nibo\nbook, sold") fails Mistake { line: 2, .. }
+expect parse("claim: nibo\nbuy: sold") fails Mistake { line: 2, .. }
+expect parse("claim: +1") fails Mistake { line: 1, .. }
+expect parse("cancel: bad") fails Mistake { line: 1, .. }
+expect parse("claim: nibo\ncancel: cancel").resembles("canceled", :canceling)
+expect not parse("claim: nibo\ncancel: cancel").resembles("canceled", :claiming)
