@@ -7,9 +7,39 @@ pub type BuyerId = Size
 // A position in the sale's list of comments, which has the earliest first.
 pub type CommentId = Size
 
-pub type Meaning = chat | request(Request)
+pub type Meaning = chat | request(Request) | unclear(Doubt)
 
 pub data Request { claims: List<SariNumber> = [], cancels: List<SariNumber> = [] }
+
+// Why a comment was set aside, and what it might ask for.
+pub data Doubt {
+  reason: Reason,
+  // It might claim or cancel any of these.
+  named: List<SariNumber> = [],
+  may_claim_any: Bool = false,
+  may_cancel_any: Bool = false,
+}
+
+pub type Reason =
+  | no_number
+  | no_request_word
+  | unlisted(Text)
+  | claims_and_cancels
+  | question
+  | scattered_numbers
+  | unexpected(Text)
+
+pub fn Reason.explanation(self) -> Text {
+  match self {
+    :no_number => "no sari number"
+    :no_request_word => "no claim or cancel word"
+    :unlisted(number) => "{number} isn't in the stock"
+    :claims_and_cancels => "both claims and cancels"
+    :question => "may be a question"
+    :scattered_numbers => "numbers aren't one list"
+    :unexpected(word) => "unsure of \"{word}\""
+  }
+}
 
 // All that a queue needs to know about a comment.
 pub data Message { buyer: BuyerId, meaning: Meaning }

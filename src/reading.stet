@@ -1,0 +1,144 @@
+// Works out what a comment asks for. It never guesses, since a wrong guess gives away somebody
+// else's sari.
+import ./meaning { Doubt, Meaning, Reason, Request }
+import ./stock { SariNumber }
+import ./tokens { Token }
+import ./words { Role, Words }
+
+const question_marks: List<Text> = ["?", "？", "❓", "❔", "⁉", "🤔"]
+const refusal_marks: List<Text> = ["❌", "❎", "✖", "✗", "✘", "🚫", "⛔", "👎", "🙅"]
+const list_marks: List<Text> = [",", "&", "#"]
+const range_signs: List<Text> = ["-", "–", "—", "~", "to", "theke", "থেকে"]
+const counting_words: List<Text> = ["ta", "ti", "pc", "pcs", "piece", "pieces", "টা", "টি", "পিস"]
+
+// A part of a comment. A known phrase is one part, however many words it has.
+type Part = number(Text) | phrase(Role, Text) | word(Text) | mark(Text)
+
+// `listed` has the numbers in the stock list.
+pub fn read(text: Str, vocabulary: Words, listed: Set<SariNumber>) -> Meaning {
+  parts = parts_of(tokens.split(text), vocabulary)
+  named = named_saris(parts, listed)
+  may_claim = suggests(parts, :claiming, vocabulary)
+  may_cancel = suggests(parts, :canceling, vocabulary)
+    or parts.any(part => part is :mark(mark) and refusal_marks.has(mark))
+  if not may_claim and not may_cancel and is_chat(parts, named) { return :chat }
+
+  reason = objection(parts, listed) else return :request(
+    if may_claim { Request { claims: named } } else { Request { cancels: named } }
+  )
+
+  // A comment that both claims and cancels needs a number for each.
+  lacks_a_number = named.size < (if may_cancel { 2 } else { 1 })
+  is_unsure_which = lacks_a_number or first_unlisted(parts, listed) is not none
+  :unclear(Doubt {
+    reason,
+    named,
+    may_claim_any: (may_claim and is_unsure_which)
+      or ((may_claim or not may_cancel) and has_count(parts)),
+    may_cancel_any: may_cancel,
+  })
+}
+
+fn parts_of(all: [Token], vocabulary: Words) -> List<Part> {
+  var parts = List<Part>(), at = 0
+  while at < all.size {
+    if vocabulary.phrase_at(all[at..]) is some((role, length)) {
+      parts.push(:phrase(role, all[at..at + length].map(token => token.text).join(" ")))
+      at += length
+    } else {
+      text = all[at].text
+      parts.push(match all[at].kind {
+        :number => :number(text)
+        :word => :word(text)
+        :mark => :mark(text)
+      })
+
+      at += 1
+    }
+  }
+
+  parts
+}
+
+fn has_role(parts: [Part], role: Role) -> Bool {
+  parts.any(part => part is :phrase(found, _) and found == role)
+}
+
+fn suggests(parts: [Part], role: Role, vocabulary: Words) -> Bool {
+  has_role(parts, role)
+    or parts.any(part => part is :word(word) and vocabulary.resembles(word, role))
+}
+
+// This is for a comment with no sign of a claim or a cancel. A number may still be one, unless the
+// rest is known to be chat, as in "price of 12?".
+fn is_chat(parts: [Part], named: [SariNumber]) -> Bool {
+  has_unknown_word = parts.any(part => part is :word(_))
+  if has_role(parts, :chatting) { return named.is_empty() or not has_unknown_word }
+  not parts.any(part => part is :number(_))
+}
+
+// Returns none only for a plain claim or a plain cancel.
+fn objection(parts: [Part], listed: Set<SariNumber>) -> Reason? {
+  claims = has_role(parts, :claiming)
+  cancels = has_role(parts, :canceling)
+  if not parts.any(part => part is :number(_)) { return :no_number }
+  if first_unlisted(parts, listed) is some(number) { return :unlisted(number) }
+  if claims and cancels { return :claims_and_cancels }
+  if not claims and not cancels { return :no_request_word }
+
+  for part in parts {
+    match part {
+      :word(text) | :phrase(:chatting, text) => return :unexpected(text)
+      :mark(mark) if question_marks.has(mark) => return :question
+      :mark(mark) if claims and refusal_marks.has(mark) => return :unexpected(mark)
+      else => {}
+    }
+  }
+
+  if is_one_list(parts) { none } else { :scattered_numbers }
+}
+
+// "12, 15 nibo" is a list. In "12 nibo 2" or "12/2 nibo", the 2 may not be a sari.
+fn is_one_list(parts: [Part]) -> Bool {
+  first = parts.find_where(part => part is :number(_)) else return true
+  last = parts.find_last_where(part => part is :number(_)) else return true
+  parts[first..last].all(part => {
+    part is :number(_) | :phrase(:filler, _) or (part is :mark(mark) and list_marks.has(mark))
+  })
+}
+
+fn listed_number(part: Part, listed: Set<SariNumber>) -> SariNumber? {
+  :number(digits) = part else return none
+  number = try digits.to_int()
+  if listed.has(number) { number } else { none }
+}
+
+fn first_unlisted(parts: [Part], listed: Set<SariNumber>) -> Text? {
+  for part in parts {
+    if part is :number(digits) and listed_number(part, listed) is none { return digits }
+  }
+
+  none
+}
+
+// Returns the saris in order, with those inside a range such as "3-7".
+fn named_saris(parts: [Part], listed: Set<SariNumber>) -> List<SariNumber> {
+  var named = Set.of(parts.filter_map(part => listed_number(part, listed)))
+  for at in 0..parts.size {
+    [:number(from), :mark(sign) | :word(sign), :number(to), ..] = parts[at..] else continue
+    if range_signs.has(sign) and from.to_int() is some(low) and to.to_int() is some(high) {
+      named.add_all(listed.filter(number => low <= number <= high))
+    }
+  }
+
+  named.keys().sorted()
+}
+
+// In "2 ta nibo", the 2 may count pieces of whichever sari the seller was holding.
+fn has_count(parts: [Part]) -> Bool {
+  for at in 0..parts.size {
+    if parts[at..] is [:number(_), :word(word), ..] and counting_words.has(word) { return true }
+  }
+
+  false
+}

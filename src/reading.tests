@@ -1,0 +1,109 @@
+const sample_words: [u8] = embed "../sample/words.txt"
+const numbers = [1, 2, 3, 4, 5, 7, 12, 15]
+
+fn meaning_of(text: Str) -> Meaning {
+  read(text, words.parse(sample_words.utf8_lossy()), Set.of(numbers))
+}
+
+// Says in a few words how a comment is read.
+fn verdict(text: Str) -> Text {
+  match meaning_of(text) {
+    :chat => "chat"
+    :request(Request { claims, cancels: [] }) => "claims {claims}"
+    :request(Request { claims: [], cancels }) => "cancels {cancels}"
+    :request(_) => "both"
+    :unclear(doubt) => {
+      any_sari = if doubt.may_claim_any { " or any sari" } else { "" }
+      own = if doubt.may_cancel_any { " or own claims" } else { "" }
+      "{doubt.reason.explanation()}: {doubt.named}{any_sari}{own}"
+    }
+  }
+}
+
+// Plain requests
+test verdict {
+  "12 nibo"                   => "claims [12]"
+  "আপু ১২ নম্বরটা নিবো 😍"      => "claims [12]"
+  "SOLD#012!!"                => "claims [12]"
+  "1️⃣2️⃣ ✅"                   => "claims [12]"
+  "book 15, ৭ and #12 please" => "claims [7, 12, 15]"
+  "12 12 nibo nibo"           => "claims [12]"
+  "sorry apu 12 nibo na"      => "cancels [12]"
+  "I don't want 3 ❌"         => "cancels [3]"
+  "১২ বাদ।"                   => "cancels [12]"
+}
+
+// Chat
+test verdict {
+  ""                       => "chat"
+  "Assalamu alaikum apu ❤" => "chat"
+  "১২ এর দাম কত?"          => "chat"
+  "price 1200 naki?"       => "chat"
+}
+
+// Comments that are set aside
+test verdict {
+  "12"                        => "no claim or cancel word: [12]"
+  "12 rakhen"                 => "no claim or cancel word: [12]"
+  "12 sundor, rakhen"         => "no claim or cancel word: [12]"
+  "12 nibona"                 => "no claim or cancel word: [12]"
+  "12 nibo?"                  => "may be a question: [12]"
+  "12 chai na"                => "unsure of \"na\": [12]"
+  "12 nibo, na"               => "unsure of \"na\": [12]"
+  "not booked 12"             => "unsure of \"not\": [12]"
+  "12 nibo dam koto"          => "unsure of \"dam\": [12]"
+  "12 nibo ❌"                => "unsure of \"❌\": [12] or any sari or own claims"
+  "don't cancel 12"           => "unsure of \"dont\": [12] or own claims"
+  "cancel all but 12"         => "unsure of \"all\": [12] or own claims"
+  "12 cancel 15 nibo"         => "both claims and cancels: [12, 15] or own claims"
+  "12 cancel eta nibo"        => "both claims and cancels: [12] or any sari or own claims"
+  "12 nibo 2"                 => "numbers aren't one list: [2, 12]"
+  "1.5 nibo"                  => "numbers aren't one list: [1, 5]"
+  "3-7 nibo"                  => "numbers aren't one list: [3, 4, 5, 7]"
+  "৩ থেকে ৫ নিব"              => "unsure of \"থেকে\": [3, 4, 5]"
+  "২টা নিব"                   => "unsure of \"টা\": [2] or any sari"
+  "eta nibo"                  => "no sari number: [] or any sari"
+  "canceled"                  => "no sari number: [] or own claims"
+  "21 nibo"                   => "21 isn't in the stock: [] or any sari"
+  "12, 51 nibo"               => "51 isn't in the stock: [12] or any sari"
+  "21 cancel"                 => "21 isn't in the stock: [] or own claims"
+  "01700000000"               => "01700000000 isn't in the stock: []"
+  "99999999999999999999 nibo" => "99999999999999999999 isn't in the stock: [] or any sari"
+}
+
+table Piece   | text: Str {
+  twelve      | "12"
+  seven       | "৭"
+  unlisted    | "99"
+  claim_word  | "নিব"
+  cancel_word | "cancel"
+  polite      | "apu"
+  chat_word   | "dam"
+  unknown     | "kintu"
+  question    | "?"
+  comma       | ","
+  dash        | "-"
+}
+
+test "no comment that might be a request is lost, or counted on a guess" (pieces: List<Piece>) {
+  few = pieces.first_items(6)
+  match meaning_of(few.map(piece => piece.text).join(" ")) {
+    :chat => expect not few.has(:claim_word) and not few.has(:cancel_word)
+    :request(request) => {
+      expect not few.any(piece => piece is :unknown | :question | :unlisted | :chat_word)
+      expect request.claims.has(12) == (few.has(:twelve) and few.has(:claim_word))
+      expect request.cancels.has(7) == (few.has(:seven) and few.has(:cancel_word))
+    }
+    :unclear(doubt) => {
+      if few.has(:twelve) { expect doubt.named.has(12) }
+      if few.has(:cancel_word) { expect doubt.may_cancel_any }
+      if few.has(:claim_word) { expect doubt.may_claim_any or not doubt.named.is_empty() }
+    }
+  }
+}
+
+test "any text can be read, and a request names only saris in the stock" (text: Text) {
+  if meaning_of(each(text, "12 nibo {text}")) is :request(request) {
+    expect (request.claims + request.cancels).all(number => numbers.has(number))
+  }
+}
