@@ -1,0 +1,69 @@
+// The comments from the sale, and who wrote them.
+import unicode
+import ./meaning { BuyerId }
+import ./sheet { Row }
+import ./times { Time }
+
+// `key` tells buyers apart. It's the buyer_id if the file has that column, and otherwise comes from
+// the name.
+pub data Buyer { key: Text, name: Text }
+
+// `time` and `text` are just as they're written at `line` of the file.
+pub data Comment { buyer: BuyerId, time: Text, text: Text, line: Int }
+
+// The earliest comment is first.
+pub data Thread { buyers: List<Buyer>, comments: List<Comment> }
+
+pub fn parse(text: Str) -> Thread {
+  rows = sheet.rows(text, ["name", "comment"])
+  var thread = Thread { buyers: [], comments: [] }, ids = Map<Text, BuyerId>()
+  for at in time_order(rows) {
+    row = rows[at]
+    author = author_of(row)
+    buyer = ids.get_or_insert(author.key, thread.buyers.size)
+    if buyer == thread.buyers.size { thread.buyers.push(author) }
+    thread.comments.push(Comment {
+      buyer,
+      time: row.original("time") else "",
+      text: row.original("comment") else panic("that column is required"),
+      line: row.line,
+    })
+  }
+
+  tell_namesakes_apart(edit thread.buyers)
+  thread
+}
+
+fn time_order(rows: [Row]) -> List<Size> {
+  var stamps = List<Time>()
+  for row in rows {
+    written = row.original("time") else return List<Size>.filled_by(rows.size, at => at)
+    stamp = times.parse(unicode.trim(written))
+      else fail row.mistake("the time should look like 4:07, 21:04:07 or 2027-01-08 21:04:07")
+    if stamps.first() is some(first) and first.form != stamp.form {
+      fail row.mistake("the time isn't written like the first one, so they can't be compared")
+    }
+
+    stamps.push(stamp)
+  }
+
+  times.order(stamps)
+}
+
+fn author_of(row: Row) -> Buyer {
+  name = unicode.words(row.cell("name")).join(" ")
+  if name.is_empty() { fail row.mistake("the name is missing") }
+
+  id = unicode.trim(row.original("buyer_id")
+    else return Buyer { key: unicode.name_key(name), name })
+  if id.is_empty() { fail row.mistake("the buyer_id is missing") }
+  Buyer { key: id, name }
+}
+
+fn tell_namesakes_apart(edit buyers: List<Buyer>) {
+  var counts = Map<Text, Int>()
+  for buyer in buyers { counts.increment(unicode.name_key(buyer.name)) }
+  for edit buyer in buyers {
+    if counts[unicode.name_key(buyer.name)] > 1 { buyer.name = "{buyer.name} ({buyer.key})" }
+  }
+}

@@ -1,0 +1,34 @@
+import ./sheet { Mistake }
+
+test "comments are put in order of time, and keep their own text and line" {
+  thread = parse("time,name,comment\n0:20,Rina,\" ১২ নিব,\nআপু \"\n0:05,Mita,hello\n0:30,Rina,\n")
+  expect thread.buyers.map(buyer => buyer.name) == ["Mita", "Rina"]
+  expect thread.comments == [
+    Comment { buyer: 0, time: "0:05", text: "hello", line: 4 },
+    Comment { buyer: 1, time: "0:20", text: " ১২ নিব,\nআপু ", line: 2 },
+    Comment { buyer: 1, time: "0:30", text: "", line: 5 },
+  ]
+}
+
+test "with no times, the file's order counts" {
+  expect parse("name,comment\nB,first\nA,second\n").comments.map(each => each.text)
+    == ["first", "second"]
+}
+
+test "a name's case and spacing don't make another buyer" {
+  expect parse("name,comment\nRina Das,a\n RINA  das ,b\n").buyers
+    == [Buyer { key: "rina das", name: "Rina Das" }]
+}
+
+test "a buyer_id tells namesakes apart, and follows a change of name" {
+  thread = parse("buyer_id,name,comment\n7,Rina,a\n8,rina,b\n9,Mita,c\n7,Rina Das,d\n")
+  expect thread.buyers.map(buyer => buyer.name) == ["Rina (7)", "rina (8)", "Mita"]
+  expect thread.comments.map(each => each.buyer) == [0, 1, 2, 0]
+}
+
+test "a comment with no author or no usable time is refused with its line" {
+  row = each("0:09,2,,hi", "0:09,,Mita,hi", ",2,Mita,hi", "2027-01-08 21:04:07,2,Mita,hi")
+  expect parse("time,buyer_id,name,comment\n0:05,1,Rina,hi\n{row}\n") fails Mistake { line: 3, .. }
+}
+
+expect parse("time,name,comment\n") == Thread { buyers: [], comments: [] }

@@ -1,0 +1,72 @@
+// The times of comments, which only serve to put them in order.
+import time
+import ./digits
+
+// Times in different forms can't be compared.
+pub type Form = undated | dated | zoned
+
+pub data Time { form: Form, micros: Int }
+
+const micros_in_second = 1_000_000
+const half_day = 12 * 3600 * micros_in_second
+
+// Reads "4:07" or "1:04:07", or a date and time such as "2027-01-08 21:04:07", with any offset.
+pub fn parse(written: Str) -> Time? {
+  text = digits.western(written)
+  if text.has('-') { parse_dated(text) } else { parse_undated(text) }
+}
+
+fn parse_undated(text: Str) -> Time? {
+  fields = text.split(':').list()
+  if not 2 <= fields.size <= 3 { return none }
+
+  var seconds = Int(try u16.of(try fields[0].to_u64()))
+  for field in fields[1..] {
+    value = try field.to_u64()
+    if field.size != 2 or value >= 60 { return none }
+    seconds = seconds * 60 + Int(value)
+  }
+
+  Time { form: :undated, micros: seconds * micros_in_second }
+}
+
+fn parse_dated(text: Str) -> Time? {
+  stamp = text.replace(" ", "T")
+  if time.parse("{stamp}Z") is some(moment) {
+    return Time { form: :dated, micros: moment.micros() }
+  }
+
+  // Facebook writes an offset with no colon, as in +0600.
+  minutes = stamp.last_bytes(2)
+  moment = try (time.parse(stamp) else time.parse("{stamp.trim_suffix(minutes)}:{minutes}"))
+  Time { form: :zoned, micros: moment.micros() }
+}
+
+// Returns the positions of these times, with the earliest first. Equal times keep their order, or
+// reverse it if the whole list runs backward, as an export with the newest comment first does.
+pub fn order(times: [Time]) -> List<Size> {
+  instants = across_midnight(times)
+  var positions = List<Size>.filled_by(times.size, at => at)
+  if not instants.is_sorted() and instants.reversed().is_sorted() { positions.reverse() }
+  positions.sorted_by(at => instants[at])
+}
+
+// A sale doesn't pause for half a day. So in undated times, those below such a gap came after
+// midnight.
+fn across_midnight(times: [Time]) -> List<Int> {
+  instants = times.map(each => each.micros)
+  if times.any(each => each.form is not :undated) { return instants }
+
+  sorted = instants.sorted()
+  for at in 1..sorted.size {
+    if sorted[at] - sorted[at - 1] > half_day {
+      return instants.map(instant => if instant < sorted[at] {
+        instant + 2 * half_day
+      } else {
+        instant
+      })
+    }
+  }
+
+  instants
+}

@@ -1,0 +1,25 @@
+fn order_of(list: Str) -> List<Size> {
+  order(list.split(',').map(text => parse(text) else panic("{text} isn't a time")))
+}
+
+test order_of {
+  "9:59,10:00,1:00:00,০:০৫"    => [3, 0, 1, 2]
+  "0:05,0:05,0:05"             => [0, 1, 2]
+  "0:07,0:05,0:05,0:09"        => [1, 2, 0, 3]
+  "0:09,0:05,0:05,0:01"        => [3, 2, 1, 0]
+  "23:59:50,00:00:10,22:00:00" => [2, 0, 1]
+  "00:00:10,00:00:10,23:59:50" => [2, 1, 0]
+  "2027-01-09 23:00:00,2027-01-08T09:00:00,2027-01-09 00:00:01" => [1, 2, 0]
+  "2027-01-08T16:00:00Z,2027-01-08T21:00:00+0600,2027-01-08T21:00:00+05:30" => [1, 2, 0]
+}
+
+test "what isn't a time is refused" {
+  text = each("", "5", "1:5", "1:60", "1:00:00:00", "9:15 PM", "2027-02-30 10:00:00", "-", "1/8/27")
+  expect parse(text) is none
+}
+
+test "each position comes once, and no time comes before an earlier one" (seconds: List<u8>) {
+  positions = order(seconds.map(each => Time { form: :undated, micros: each * micros_in_second }))
+  expect positions.sorted() == List<Size>.filled_by(seconds.size, at => at)
+  expect positions.map(at => seconds[at]).is_sorted()
+}
