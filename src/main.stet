@@ -8,10 +8,10 @@ import system
 import terminal
 import extra/term_ui as ui
 import ./folder
-import ./stock { Sari }
+import ./sale { Sale }
 import ./view
 
-// Shows who claimed each sari in a live sale. FOLDER holds stock.csv.
+// Shows who claimed each sari in a live sale. FOLDER holds comments.csv, stock.csv and words.txt.
 data Options { folder: cli.File }
 
 Options is cli.Cli { folder as "FOLDER" }
@@ -20,11 +20,11 @@ Options is cli.Cli { folder as "FOLDER" }
 const time_to_stop = 5s
 
 // Takes over the terminal, runs the view until it ends, and then puts the terminal back.
-fn run_on_screen(saris: [Sari]) -> ui.Ending {
+fn run_on_screen(current: Sale) -> ui.Ending {
   var selected: Size = 0
   (ending, received) = terminal.full_screen(time_to_stop, screen => with ScreenIo = screen.io() {
     ui.run(edit selected, (edit draft, edit provider) => with ui.View = edit provider {
-      view.show(saris, edit draft)
+      view.show(current.queues.map(queue => queue.sari), edit draft)
     })
   })
 
@@ -35,11 +35,11 @@ fn run_on_screen(saris: [Sari]) -> ui.Ending {
 
 fn main() -> u8 {
   options = cli.read<Options>("live-sale") catch e { return cli.report(e) }
-  saris = folder.load(options.folder.path()) catch failure {
+  current = folder.load(options.folder.path()) catch failure {
     return io.report(1, "live-sale: {system.unquoted_line(failure.message)}")
   }
 
-  ending = run_on_screen(saris) catch e {
+  ending = run_on_screen(current) catch e {
     return io.report(1, "live-sale: can't use the terminal: {e}")
   }
 

@@ -1,0 +1,77 @@
+// A whole sale: what each comment means, and the queue for each sari.
+import ./comments { Buyer, Comment, Thread }
+import ./meaning { CommentId, Message }
+import ./queue { Queue, is_line_for }
+import ./reading
+import ./stock { Sari }
+import ./words { Words }
+
+// A position in the sale's list of queues.
+pub type QueueId = Size
+
+pub type Sale {
+  pub readonly buyers: List<Buyer>,
+  pub readonly comments: List<Comment>,
+  pub readonly messages: List<Message>,
+  pub readonly queues: List<Queue>,
+}
+  claim @messages.size == @comments.size
+  claim every at, message in @messages { message.buyer == @comments[at].buyer }
+  claim every queue in @queues {
+    is_line_for(queue.line, @messages, queue.sari.number, @messages.size)
+  }
+
+// What became of a comment in one sari's queue. A place counts from 0.
+pub type Outcome = holds(Size) | next(Size) | waits(Size) | repeats | was_canceled | cancels
+
+pub fn Sale.new(saris: [Sari], thread: Thread, vocabulary: Words) -> Sale {
+  claim result.comments == thread.comments
+  claim result.queues.map(queue => queue.sari) == saris
+
+  listed = Set.of(saris.map(sari => sari.number))
+  messages = thread.comments.map(comment => Message {
+    buyer: comment.buyer,
+    meaning: reading.read(comment.text, vocabulary, listed),
+  })
+
+  queues = saris.map(sari => Queue.new(sari, messages))
+  Sale { buyers: thread.buyers, comments: thread.comments, messages, queues }
+}
+
+pub fn Sale.author(self, comment: CommentId) -> Str { @buyers[@comments[comment].buyer].name }
+
+// Returns none if the comment has nothing to do with that sari.
+pub fn Sale.outcome(self, queue_id: QueueId, comment: CommentId) -> Outcome? {
+  queue = @queues[queue_id]
+  message = @messages[comment]
+  if message.meaning.cancels(queue.sari.number) { return :cancels }
+  if not message.meaning.claims(queue.sari.number) { return none }
+
+  place = queue.place_of(message.buyer) else return :was_canceled
+  standing = queue.line[place].comment
+  if comment < standing { return :was_canceled }
+  if comment > standing { return :repeats }
+
+  pieces = queue.sari.pieces
+  if place < pieces {
+    :holds(place)
+  } else if place == pieces {
+    :next(place)
+  } else {
+    :waits(place)
+  }
+}
+
+// The comments about a sari: the standing claims in their order, and then the rest in theirs.
+pub fn Sale.history(self, queue_id: QueueId) -> List<CommentId> {
+  queue = @queues[queue_id]
+  var history: List<CommentId> = queue.line.map(place => place.comment)
+  standing = Set.of(history)
+  for at, message in @messages {
+    is_about_it =
+      message.meaning.claims(queue.sari.number) or message.meaning.cancels(queue.sari.number)
+    if is_about_it and not standing.has(at) { history.push(at) }
+  }
+
+  history
+}

@@ -1,0 +1,31 @@
+import ./samples { sale_of, sample_sale }
+
+fn holders(current: Sale, number: Int) -> List<Text> {
+  queue = current.queues.first_where(each => each.sari.number == number) else panic("it's listed")
+  queue.holders().map(place => Text(current.author(place.comment)))
+}
+
+test "the sample's pieces go to the earliest standing claims" {
+  sample = sample_sale()
+  expect holders(sample, 1) == ["মিতা রায়"]
+  expect holders(sample, 2) == ["Rina Das", "Tania Islam", "Dipa Sen"]
+  expect holders(sample, 4) == ["Tania Islam", "Dipa Sen"]
+  expect holders(sample, 5).is_empty()
+  expect holders(sample, 12) == ["Farzana Haque"]
+}
+
+test "a sari's history starts with its line, and says what became of each comment" {
+  current = sale_of([
+    "Rina,1 nibo",
+    "Mita,১ নিব",
+    "Rina,1 cancel",
+    "Dipa,2 nibo",
+    "Dipa,1 nibo",
+    "Mita,book 1",
+    "Rina,1 nibo",
+  ])
+  expect current.history(0) == [1, 4, 6, 0, 2, 5]
+  expect current.history(0).filter_map(comment => current.outcome(0, comment))
+    == [:holds(0), :next(1), :waits(2), :was_canceled, :cancels, :repeats]
+  expect current.outcome(0, 3) is none
+}

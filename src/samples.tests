@@ -1,0 +1,22 @@
+// Sales for other tests to use.
+import ./comments
+import ./sale { Sale }
+import ./stock
+import ./words
+
+const sample_stock: [u8] = embed "../sample/stock.csv"
+const sample_words: [u8] = embed "../sample/words.txt"
+const sample_comments: [u8] = embed "../sample/comments.csv"
+
+fn with_comments(file: Str) -> Sale {
+  Sale.new(
+    stock.parse(sample_stock.utf8_lossy()),
+    comments.parse(file),
+    words.parse(sample_words.utf8_lossy()),
+  )
+}
+
+pub fn sample_sale() -> Sale { with_comments(sample_comments.utf8_lossy()) }
+
+// A sale of the sample's stock. Each line is a name and a comment, as in "Rina,1 nibo".
+pub fn sale_of(lines: [Str]) -> Sale { with_comments("name,comment\n" + lines.join("\n")) }
