@@ -7,8 +7,8 @@ import screen_io { ScreenIo }
 import system
 import terminal
 import extra/term_ui as ui
+import ./app { App }
 import ./folder
-import ./sale { Sale }
 import ./view
 
 // Shows who claimed each sari in a live sale. FOLDER holds comments.csv, stock.csv and words.txt.
@@ -20,11 +20,10 @@ Options is cli.Cli { folder as "FOLDER" }
 const time_to_stop = 5s
 
 // Takes over the terminal, runs the view until it ends, and then puts the terminal back.
-fn run_on_screen(current: Sale) -> ui.Ending {
-  var selected: Size = 0
+fn run_on_screen(edit state: App) -> ui.Ending {
   (ending, received) = terminal.full_screen(time_to_stop, screen => with ScreenIo = screen.io() {
-    ui.run(edit selected, (edit draft, edit provider) => with ui.View = edit provider {
-      view.show(current.queues.map(queue => queue.sari), edit draft)
+    ui.run(edit state, (edit draft, edit provider) => with ui.View = edit provider {
+      view.show(edit draft)
     })
   })
 
@@ -39,7 +38,8 @@ fn main() -> u8 {
     return io.report(1, "live-sale: {system.unquoted_line(failure.message)}")
   }
 
-  ending = run_on_screen(current) catch e {
+  var state = App.new(current)
+  ending = run_on_screen(edit state) catch e {
     return io.report(1, "live-sale: can't use the terminal: {e}")
   }
 

@@ -24,7 +24,7 @@ fn press(program: HostProcess, keys: Str, expected: Str) {
 
 fn open_sale() -> HostProcess {
   program = start_command("sale", has_terminal: true)
-  press(program, "", "Red Dhakai jamdani")
+  press(program, "", "Yellow Monipuri")
   program
 }
 

@@ -1,21 +1,52 @@
 // What the screen shows, and what each key does.
 import extra/term_ui as ui
-import ./stock { Sari, money_text }
+import ./app { App }
+import ./comment_view
+import ./tables
 
-const sari_columns = [
-  ui.TableColumn { title: "No.", width: :fixed(4), align: :right },
-  ui.TableColumn { title: "Price", width: :fixed(9), align: :right },
-  ui.TableColumn { title: "Pieces", width: :fixed(6), align: :right },
-  ui.TableColumn { title: "Sari" },
-]
-
-pub fn show(saris: [Sari], edit selected: Size) {
-  selected = ui.table_list("saris", sari_columns, saris.size, selected, (row, column) => {
-    sari = saris[row]
-    cells: List<Text> = ["{sari.number}", money_text(sari.price), "{sari.pieces}", sari.name]
-    ui.label(cells[column], align: sari_columns[column].align)
+pub fn show(edit state: App) {
+  // Each page has a component of its own, so that it doesn't inherit another's scroll position.
+  ui.component("{state.here.page}", () => {
+    ui.panel(
+      tables.title(state.sale.value, state.here.page),
+      height: :fill,
+      padding: (1, 0),
+      () => {
+        if state.here.page is :comment(id) {
+          comment_view.show(state.sale.value, id)
+        } else {
+          listing(edit state)
+        }
+      },
+    )
   })
 
-  if ui.is_pressed(:char('q'), help: "quit") { ui.quit() }
+  page_keys(edit state)
   ui.key_help()
+}
+
+fn listing(edit state: App) {
+  items = state.here.items
+  if items.value.is_empty() { return ui.text(tables.when_empty(state.here.page)) }
+
+  columns = tables.columns(state.here.page)
+  state.here.selected = ui.table_list(
+    "items",
+    columns,
+    items.value.size,
+    state.here.selected,
+    (at, column) => {
+      row = tables.row(state.sale.value, items.value[at])
+      ui.label(row.cells[column], style: row.style, align: columns[column].align)
+    },
+  )
+}
+
+fn page_keys(edit state: App) {
+  if state.selected_item() is some(item) and ui.is_pressed(:enter, help: "open") {
+    state.open(item.page())
+  }
+
+  if not state.trail.is_empty() and ui.is_pressed(:escape, help: "back") { state.go_back() }
+  if ui.is_pressed(:char('q'), help: "quit") { ui.quit() }
 }

@@ -1,0 +1,30 @@
+// Where the seller is in the sale, and what she can do there.
+import ./pages { Item, Page }
+import ./sale { Sale }
+
+pub data Visit { page: Page, items: Frozen<List<Item>>, selected: Size = 0 }
+
+// The screen library copies this at each key, so the large parts are Frozen.
+pub data App {
+  sale: Frozen<Sale>,
+  here: Visit,
+  // The pages that Esc goes back through.
+  trail: List<Visit> = [],
+}
+
+fn visit(page: Page, current: Sale) -> Visit {
+  Visit { page, items: Frozen.of(page.items(current)) }
+}
+
+pub fn App.new(take current: Sale) -> App {
+  here = visit(:saris, current)
+  App { sale: Frozen.of(current), here }
+}
+
+pub fn App.selected_item(self) -> Item? { @here.items.value.get(@here.selected) }
+
+pub fn App.open(edit self, page: Page) {
+  @trail.push(replace(edit @here, visit(page, @sale.value)))
+}
+
+pub fn App.go_back(edit self) { @here = @trail.pop() else return }

@@ -1,0 +1,46 @@
+// The page that shows one comment, just as it was written.
+import extra/term_ui as ui
+import extra/tui { Style }
+import ./meaning { CommentId }
+import ./sale { Sale }
+import ./tables
+
+// How many comments to show from each side. They often reveal which sari was being held up.
+const neighbors = 3
+
+pub fn show(current: Sale, id: CommentId) {
+  ui.scroll("comment", () => ui.column(gap: 1, () => {
+    ui.column(() => {
+      ui.text(byline(current, id), style: Style { bold: true })
+      ui.text(current.comments[id].text)
+    })
+
+    ui.column(() => {
+      ui.label("How it counts", style: ui.theme().muted)
+      consequences(current, id)
+    })
+
+    ui.column(() => {
+      ui.label("Around it", style: ui.theme().muted)
+      for other in max(id - neighbors, 0)..min(id + neighbors + 1, current.comments.size) {
+        pointer = if other == id { "›" } else { " " }
+        ui.label(
+          "{pointer} {byline(current, other)}: {tables.one_line(current, other)}",
+          style: Style { bold: other == id },
+        )
+      }
+    })
+  }))
+}
+
+fn byline(current: Sale, id: CommentId) -> Text {
+  "{current.comments[id].time}  {current.author(id)}".trim()
+}
+
+fn consequences(current: Sale, id: CommentId) {
+  for at, queue in current.queues {
+    outcome = current.outcome(at, id) else continue
+    (label, style) = tables.describe(outcome)
+    ui.label("Sari {queue.sari.number}: {label}", style: style)
+  }
+}

@@ -1,0 +1,74 @@
+// A Session runs the view with no terminal.
+import extra/tui { Frame }
+import ./sale { Sale }
+import ./samples { sale_of, sample_sale }
+
+const down = "\x1b[B"
+const enter = "\r"
+const escape = "\x1b"
+
+fn render(edit session: ui.Session, edit state: App) -> Frame {
+  session.render((edit provider) => with ui.View = edit provider { show(edit state) })
+}
+
+fn frame_after(take current: Sale, keys: [Str]) -> Frame {
+  var state = App.new(current), session = ui.Session.new((80, 24))
+  for group in keys {
+    session.send_keys(group)
+    _ = render(edit session, edit state)
+  }
+
+  render(edit session, edit state)
+}
+
+// Drops the borders and the padding, so that a test can give a row as its words.
+fn squeezed(line: Str) -> Text { line.replace("│", " ").words().list().join(" ") }
+
+fn lines_after(take current: Sale, keys: [Str]) -> List<Text> {
+  frame_after(current, keys).text().lines().map(line => squeezed(line))
+}
+
+fn sample_after(keys: [Str]) -> List<Text> { lines_after(sample_sale(), keys) }
+
+test "the first page says who was first for each sari, and who is next" {
+  lines = sample_after([])
+  expect lines.has("4 2 of 2 1 Black half silk Tania Islam Rina Das")
+  expect lines.has("5 0 of 1 Yellow Monipuri")
+}
+
+test "a queue shows its line, and then what no longer counts" {
+  expect sample_after([enter])[2..7] == [
+    "1 gets a piece মিতা রায় আপু ১ নম্বরটা নিবো",
+    "2 next in line Rina Das sold 1",
+    "was canceled Nusrat Jahan 1 nibo",
+    "was canceled Nusrat Jahan 1 nibo apu please",
+    "cancels Nusrat Jahan sorry apu 1 nibo na",
+  ]
+}
+
+test "a claim leads to its original comment" {
+  lines = sample_after([enter, down, enter])
+  expect lines[0].contains("Line 6 of comments.csv")
+  expect lines[1..6] == ["1:09 Rina Das", "sold 1", "", "How it counts", "Sari 1: next in line"]
+}
+
+test "Esc goes back to the row that was open" {
+  frame = frame_after(sample_sale(), [down, down, down, enter, enter, escape, escape, escape])
+  expect squeezed(ui.highlighted_text(frame)).starts_with("4 2 of 2")
+}
+
+test "a comment can't send codes to the terminal" {
+  lines = lines_after(sale_of(["Ri\x1b[2Jna,1 \x07nibo"]), [enter, enter])
+  expect lines[1..3] == ["Ri?[2Jna", "1 ?nibo"]
+}
+
+test "no keys or clicks break a screen of any size" (columns: u8, rows: u8, choices: List<u8>) {
+  var state = App.new(sample_sale()), session = ui.Session.new((Int(columns), Int(rows % 40)))
+  _ = render(edit session, edit state)
+  for choice in choices.first_items(30) {
+    events = session.active_events()
+    session.send_event(events[choice % events.size])
+    _ = render(edit session, edit state)
+    expect state.here.items.value.is_empty() or state.selected_item() is not none
+  }
+}
