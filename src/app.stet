@@ -1,5 +1,5 @@
 // Where the seller is in the sale, and what she can do there.
-import ./pages { Item, Page }
+import ./pages { Item, Page, Tab }
 import ./sale { Sale }
 
 pub data Visit { page: Page, items: Frozen<List<Item>>, selected: Size = 0 }
@@ -7,6 +7,7 @@ pub data Visit { page: Page, items: Frozen<List<Item>>, selected: Size = 0 }
 // The screen library copies this at each key, so the large parts are Frozen.
 pub data App {
   sale: Frozen<Sale>,
+  tab: Tab = :saris,
   here: Visit,
   // The pages that Esc goes back through.
   trail: List<Visit> = [],
@@ -22,6 +23,12 @@ pub fn App.new(take current: Sale) -> App {
 }
 
 pub fn App.selected_item(self) -> Item? { @here.items.value.get(@here.selected) }
+
+pub fn App.switch_to(edit self, tab: Tab) {
+  @tab = tab
+  @here = visit(tab.page, @sale.value)
+  @trail.clear()
+}
 
 pub fn App.open(edit self, page: Page) {
   @trail.push(replace(edit @here, visit(page, @sale.value)))

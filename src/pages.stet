@@ -1,24 +1,64 @@
 // The pages that the seller can open, and what each one lists.
-import ./meaning { CommentId }
+import unicode
+import ./bundle { Bundle }
+import ./meaning { BuyerId, CommentId }
 import ./sale { QueueId, Sale }
 
-pub type Page = saris | queue(QueueId) | comment(CommentId)
+pub type Page = saris | buyers | queue(QueueId) | bundle(BuyerId) | comment(CommentId)
+
+// The pages along the top of the screen.
+pub table Tab | title: Str | page: Page {
+  saris       | "Saris"    | :saris
+  buyers      | "Buyers"   | :buyers
+}
 
 // A row of a page. An entry is a comment as it stands in one sari's queue.
-pub type Item = sari(QueueId) | entry(QueueId, CommentId)
+pub type Item = sari(QueueId) | buyer(BuyerId) | entry(QueueId, CommentId)
 
 pub fn Page.items(self, current: Sale) -> List<Item> {
   match self {
     :saris => List.filled_by(current.queues.size, queue => Item.sari(queue))
+    :buyers => buyer_items(current)
     :queue(queue) => current.history(queue).map(comment => Item.entry(queue, comment))
+    :bundle(buyer) => bundle_items(current, buyer)
     :comment(_) => []
   }
+}
+
+// Lists buyers by name, and leaves out the viewers who only chatted.
+fn buyer_items(current: Sale) -> List<Item> {
+  buyers =
+    Set.of(current.messages.filter(each => each.meaning is not :chat).map(each => each.buyer))
+  by_name = buyers.keys().map(buyer => (unicode.name_key(current.buyers[buyer].name), buyer))
+  by_name.sorted().map(((_, buyer)) => Item.buyer(buyer))
+}
+
+// Lists her pieces, then what she's waiting for, and then her requests that no longer count.
+fn bundle_items(current: Sale, buyer: BuyerId) -> List<Item> {
+  bundle = Bundle.new(current.queues, buyer)
+  var items = (bundle.pieces + bundle.waiting).map(id => {
+    queue = current.queues[id]
+    place = queue.place_of(buyer) else panic("she's in each queue of her bundle")
+    Item.entry(id, queue.line[place].comment)
+  })
+
+  for comment, message in current.messages {
+    if message.buyer != buyer { continue }
+    for queue in 0..current.queues.size {
+      if current.outcome(queue, comment) is some(outcome) and outcome.place() is none {
+        items.push(:entry(queue, comment))
+      }
+    }
+  }
+
+  items
 }
 
 // Where Enter leads.
 pub fn Item.page(self) -> Page {
   match self {
     :sari(queue) => :queue(queue)
+    :buyer(buyer) => :bundle(buyer)
     :entry(_, comment) => :comment(comment)
   }
 }

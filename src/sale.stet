@@ -24,6 +24,11 @@ pub type Sale {
 // What became of a comment in one sari's queue. A place counts from 0.
 pub type Outcome = holds(Size) | next(Size) | waits(Size) | repeats | was_canceled | cancels
 
+// Returns none unless the comment is a standing claim.
+pub fn Outcome.place(self) -> Size? {
+  if self is :holds(place) | :next(place) | :waits(place) { place } else { none }
+}
+
 pub fn Sale.new(saris: [Sari], thread: Thread, vocabulary: Words) -> Sale {
   claim result.comments == thread.comments
   claim result.queues.map(queue => queue.sari) == saris

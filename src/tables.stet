@@ -2,10 +2,11 @@
 import unicode
 import extra/term_ui { TableColumn }
 import extra/tui { Style }
-import ./meaning { CommentId }
+import ./bundle { Bundle }
+import ./meaning { BuyerId, CommentId }
 import ./pages { Item, Page }
 import ./queue { Claim, Queue }
-import ./sale { Outcome, Sale }
+import ./sale { Outcome, QueueId, Sale }
 import ./stock { money_text }
 
 pub data Row { cells: List<Text>, style: Style = Style {} }
@@ -22,7 +23,22 @@ pub fn columns(page: Page) -> List<TableColumn> {
       words("First", 2),
       words("Next in line", 2),
     ]
+    :buyers => [
+      number("Pieces", 6),
+      number("Waiting", 7),
+      number("Total", 10),
+      words("Buyer", 1),
+      words("Saris", 1),
+    ]
     :queue(_) => [number("Place", 5), status, words("Buyer", 2), words("Comment", 3)]
+    :bundle(_) => [
+      number("No.", 4),
+      number("Place", 5),
+      status,
+      number("Price", 9),
+      words("Sari", 1),
+      words("Comment", 1),
+    ]
     :comment(_) => []
   }
 }
@@ -35,15 +51,37 @@ fn number(title: Str, width: Size) -> TableColumn {
 
 fn words(title: Str, share: u16) -> TableColumn { TableColumn { title, width: :weighted(share) } }
 
-pub fn row(current: Sale, item: Item) -> Row {
+pub fn row(current: Sale, page: Page, item: Item) -> Row {
   match item {
     :sari(queue) => sari_row(current, current.queues[queue])
-    :entry(queue, comment) => {
-      outcome = current.outcome(queue, comment) else panic("a queue lists only its own comments")
-      place = if outcome is :holds(at) | :next(at) | :waits(at) { "{at + 1}" } else { "" }
-      (label, style) = describe(outcome)
-      Row { cells: [place, label, current.author(comment), one_line(current, comment)], style }
-    }
+    :buyer(buyer) => buyer_row(current, buyer)
+    :entry(queue, comment) => entry_row(current, page, queue, comment)
+  }
+}
+
+fn entry_row(current: Sale, page: Page, queue: QueueId, comment: CommentId) -> Row {
+  outcome = current.outcome(queue, comment) else panic("an entry is about its queue's sari")
+  place = if outcome.place() is some(at) { "{at + 1}" } else { "" }
+  (label, style) = describe(outcome)
+  text = one_line(current, comment)
+  if page is not :bundle(_) {
+    return Row { cells: [place, label, current.author(comment), text], style }
+  }
+
+  sari = current.queues[queue].sari
+  Row { cells: ["{sari.number}", place, label, money_text(sari.price), sari.name, text], style }
+}
+
+fn buyer_row(current: Sale, buyer: BuyerId) -> Row {
+  bundle = Bundle.new(current.queues, buyer)
+  Row {
+    cells: [
+      "{bundle.pieces.size}",
+      count_or_blank(bundle.waiting.size),
+      money_text(bundle.total(current.queues)),
+      current.buyers[buyer].name,
+      bundle.pieces.map(queue => "{current.queues[queue].sari.number}").join(", "),
+    ],
   }
 }
 
@@ -87,9 +125,15 @@ pub fn title(current: Sale, page: Page) -> Text {
       taken = current.queues.sum(queue => queue.holders().size)
       "{current.queues.size.with_noun("sari", "saris")} · {taken.with_noun("piece", "pieces")} taken"
     }
+    :buyers => "Everyone who asked for a sari"
     :queue(queue) => {
       sari = current.queues[queue].sari
       "Sari {sari.number} · {sari.pieces.with_noun("piece", "pieces")} at {money_text(sari.price)} · {sari.name}"
+    }
+    :bundle(buyer) => {
+      bundle = Bundle.new(current.queues, buyer)
+      total = money_text(bundle.total(current.queues))
+      "{current.buyers[buyer].name} · {bundle.pieces.size.with_noun("piece", "pieces")} · total {total}"
     }
     :comment(comment) => "Line {current.comments[comment].line} of comments.csv"
   }
@@ -98,5 +142,7 @@ pub fn title(current: Sale, page: Page) -> Text {
 pub table when_empty(page: Page) -> Str {
   :saris      => "The stock list is empty."
   :queue(_)   => "Nobody has claimed this sari."
+  :buyers     => "Nobody has asked for a sari."
+  :bundle(_)  => "This buyer has no claims."
   :comment(_) => ""
 }

@@ -2,9 +2,12 @@
 import extra/term_ui as ui
 import ./app { App }
 import ./comment_view
+import ./pages { Tab }
 import ./tables
 
 pub fn show(edit state: App) {
+  tab_bar(edit state)
+
   // Each page has a component of its own, so that it doesn't inherit another's scroll position.
   ui.component("{state.here.page}", () => {
     ui.panel(
@@ -25,6 +28,17 @@ pub fn show(edit state: App) {
   ui.key_help()
 }
 
+fn tab_bar(edit state: App) {
+  var selected: Size = Int(state.tab)
+  ui.row(() => {
+    ui.tabs("tabs", Tab.all.map(tab => tab.title), edit selected, takes_focus: false)
+    ui.spacer()
+    ui.label("← → switch  ↑ ↓ move ", style: ui.theme().muted)
+  })
+
+  if selected != Int(state.tab) { state.switch_to(Tab.all[selected]) }
+}
+
 fn listing(edit state: App) {
   items = state.here.items
   if items.value.is_empty() { return ui.text(tables.when_empty(state.here.page)) }
@@ -36,7 +50,7 @@ fn listing(edit state: App) {
     items.value.size,
     state.here.selected,
     (at, column) => {
-      row = tables.row(state.sale.value, items.value[at])
+      row = tables.row(state.sale.value, state.here.page, items.value[at])
       ui.label(row.cells[column], style: row.style, align: columns[column].align)
     },
   )
@@ -45,6 +59,14 @@ fn listing(edit state: App) {
 fn page_keys(edit state: App) {
   if state.selected_item() is some(item) and ui.is_pressed(:enter, help: "open") {
     state.open(item.page())
+  }
+
+  if state.selected_item() is some(:entry(queue, comment)) {
+    if state.here.page is :bundle(_) {
+      if ui.is_pressed(:char('s'), help: "sari's queue") { state.open(:queue(queue)) }
+    } else if ui.is_pressed(:char('b'), help: "buyer's bundle") {
+      state.open(:bundle(state.sale.comments[comment].buyer))
+    }
   }
 
   if not state.trail.is_empty() and ui.is_pressed(:escape, help: "back") { state.go_back() }

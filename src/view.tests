@@ -4,6 +4,7 @@ import ./sale { Sale }
 import ./samples { sale_of, sample_sale }
 
 const down = "\x1b[B"
+const right = "\x1b[C"
 const enter = "\r"
 const escape = "\x1b"
 
@@ -37,7 +38,7 @@ test "the first page says who was first for each sari, and who is next" {
 }
 
 test "a queue shows its line, and then what no longer counts" {
-  expect sample_after([enter])[2..7] == [
+  expect sample_after([enter])[3..8] == [
     "1 gets a piece মিতা রায় আপু ১ নম্বরটা নিবো",
     "2 next in line Rina Das sold 1",
     "was canceled Nusrat Jahan 1 nibo",
@@ -48,18 +49,40 @@ test "a queue shows its line, and then what no longer counts" {
 
 test "a claim leads to its original comment" {
   lines = sample_after([enter, down, enter])
-  expect lines[0].contains("Line 6 of comments.csv")
-  expect lines[1..6] == ["1:09 Rina Das", "sold 1", "", "How it counts", "Sari 1: next in line"]
+  expect lines[1].contains("Line 6 of comments.csv")
+  expect lines[2..7] == ["1:09 Rina Das", "sold 1", "", "How it counts", "Sari 1: next in line"]
+}
+
+test "buyers are listed by name, without those who only chatted" {
+  lines = lines_after(sale_of(["rina,1 2 nibo", "Dipa,hello", "Mita,1 nibo"]), [right])
+  expect lines[3..6] == ["0 1 0 Mita", "2 5,750 rina 1, 2", ""]
+}
+
+test "a queue leads to a buyer's bundle, and that leads to comments and other queues" {
+  lines = sample_after([enter, down, "b"])
+  expect lines[1].contains("Rina Das · 1 piece · total 1,250")
+  expect lines[3..5] == [
+    "2 1 gets a piece 1,250 Blue Tangail cotton ২ নিব",
+    "1 2 next in line 4,500 Red Dhakai jamdani sold 1",
+  ]
+  expect sample_after([enter, down, "b", enter])[2..4] == ["3:22 Rina Das", "২ নিব"]
+  expect sample_after([enter, down, "b", "s"])[1].contains("Sari 2 ·")
+}
+
+test "a bundle still shows what was canceled" {
+  lines = lines_after(sale_of(["Rina,5 nibo", "Rina,5 cancel"]), [right, enter])
+  expect lines[3..5]
+    == ["5 was canceled 2,100 Yellow Monipuri 5 nibo", "5 cancels 2,100 Yellow Monipuri 5 cancel"]
 }
 
 test "Esc goes back to the row that was open" {
   frame = frame_after(sample_sale(), [down, down, down, enter, enter, escape, escape, escape])
-  expect squeezed(ui.highlighted_text(frame)).starts_with("4 2 of 2")
+  expect squeezed(ui.highlighted_text(frame)).starts_with("Saris 4 2 of 2")
 }
 
 test "a comment can't send codes to the terminal" {
   lines = lines_after(sale_of(["Ri\x1b[2Jna,1 \x07nibo"]), [enter, enter])
-  expect lines[1..3] == ["Ri?[2Jna", "1 ?nibo"]
+  expect lines[2..4] == ["Ri?[2Jna", "1 ?nibo"]
 }
 
 test "no keys or clicks break a screen of any size" (columns: u8, rows: u8, choices: List<u8>) {
