@@ -4,7 +4,12 @@ import ./stock { Sari, SariNumber }
 
 pub data Claim { buyer: BuyerId, comment: CommentId }
 
-pub type Queue { pub readonly sari: Sari, pub readonly line: List<Claim> }
+pub type Queue {
+  pub readonly sari: Sari,
+  pub readonly line: List<Claim>,
+  // The unclear comments that might change the line.
+  pub readonly doubts: List<CommentId>,
+}
   // The earliest claim is first, and nobody has two places.
   claim every i in 0..@line.size {
     every j in i + 1..@line.size {
@@ -44,13 +49,44 @@ pub spec fn is_line_for(line: [Claim], messages: [Message], sari: SariNumber, en
     }
 }
 
+// Whether `messages[at]` is an unclear comment that might claim the sari, or cancel a claim on it.
+pub spec fn might_affect(messages: [Message], sari: SariNumber, at: Int) -> Bool {
+  0 <= at < messages.size
+    and messages[at].meaning is :unclear(doubt)
+    and (doubt.named.has(sari)
+      or doubt.may_claim_any
+      or (doubt.may_cancel_any and any earlier in 0..at {
+        messages[earlier].buyer == messages[at].buyer and stands(messages, sari, earlier, at)
+      }))
+}
+
+pub spec fn are_doubts_for(
+  doubts: [CommentId],
+  messages: [Message],
+  sari: SariNumber,
+  end: Int,
+) -> Bool {
+  (every at in doubts { at < end and might_affect(messages, sari, at) }) and every at in 0..end {
+    if might_affect(messages, sari, at) { doubts.has(at) }
+  }
+}
+
 pub fn Queue.new(sari: Sari, messages: [Message]) -> Queue {
   claim result.sari == sari
   claim is_line_for(result.line, messages, sari.number, messages.size)
+  claim are_doubts_for(result.doubts, messages, sari.number, messages.size)
 
-  var line = List<Claim>()
+  // Nobody is put in line by chat, by an unclear comment or by somebody else's claim.
+  claim every place in result.line {
+    messages[place.comment].buyer == place.buyer
+      and messages[place.comment].meaning is :request(request)
+      and request.claims.has(sari.number)
+  }
+
+  var line = List<Claim>(), doubts = List<CommentId>()
   for at, message in messages {
     invariant is_line_for(line, messages, sari.number, at)
+    invariant are_doubts_for(doubts, messages, sari.number, at)
     invariant every i in 0..line.size {
       every j in i + 1..line.size {
         line[i].comment < line[j].comment and line[i].buyer != line[j].buyer
@@ -64,14 +100,20 @@ pub fn Queue.new(sari: Sari, messages: [Message]) -> Queue {
       }
     }
 
-    if message.meaning.cancels(sari.number) {
+    if message.meaning is :unclear(doubt) {
+      if doubt.named.has(sari.number)
+          or doubt.may_claim_any
+          or (doubt.may_cancel_any and place_in(line, message.buyer) is not none) {
+        doubts.push(at)
+      }
+    } else if message.meaning.cancels(sari.number) {
       if place_in(line, message.buyer) is some(place) { _ = line.remove(place) }
     } else if message.meaning.claims(sari.number) and place_in(line, message.buyer) is none {
       line.push(Claim { buyer: message.buyer, comment: at })
     }
   }
 
-  Queue { sari, line }
+  Queue { sari, line, doubts }
 }
 
 fn place_in(line: [Claim], buyer: BuyerId) -> Size? {
@@ -80,6 +122,8 @@ fn place_in(line: [Claim], buyer: BuyerId) -> Size? {
 
 // Counts from 0, which is the buyer who was first.
 pub fn Queue.place_of(self, buyer: BuyerId) -> Size? { place_in(@line, buyer) }
+
+pub fn Queue.is_flagged(self) -> Bool { not @doubts.is_empty() }
 
 // The claims that get a piece each.
 pub fn Queue.holders(self) -> [Claim] {

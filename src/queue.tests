@@ -1,4 +1,4 @@
-import ./meaning { Request }
+import ./meaning { Doubt, Request }
 
 type Person = rina | mita | shila | dipa
 type Step = claim_it(Person) | cancel_it(Person) | claim_another(Person) | chat(Person)
@@ -70,4 +70,24 @@ test "a queue agrees with a counter and a waiting list" (pieces: u8, steps: List
 
   queue = queue_after(pieces % 4, steps)
   expect people(queue.holders()) == served and people(queue.waiting()) == waiting
+}
+
+// Rina writes something unclear, which may turn out to mean `intent`.
+test "a queue that isn't flagged is the same whatever an unclear comment meant" (
+  before: List<Step>,
+  after: List<Step>,
+) {
+  (doubt, intent) = each(
+    (Doubt { reason: :question, named: [12] }, Step.claim_it(:rina)),
+    (Doubt { reason: :question, named: [12] }, Step.cancel_it(:rina)),
+    (Doubt { reason: :question, named: [7] }, Step.claim_another(:rina)),
+    (Doubt { reason: :no_number, may_claim_any: true }, Step.claim_it(:rina)),
+    (Doubt { reason: :no_number, may_cancel_any: true }, Step.cancel_it(:rina)),
+  )
+  ignored = queue_after(2, before + [:chat(:rina)] + after)
+  unclear = Message { buyer: 0, meaning: :unclear(doubt) }
+  queue = Queue.new(ignored.sari, before.map(message) + [unclear] + after.map(message))
+
+  expect queue.line == ignored.line
+  expect queue.is_flagged() or queue.line == queue_after(2, before + [intent] + after).line
 }

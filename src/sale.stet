@@ -1,7 +1,7 @@
 // A whole sale: what each comment means, and the queue for each sari.
 import ./comments { Buyer, Comment, Thread }
 import ./meaning { CommentId, Message }
-import ./queue { Queue, is_line_for }
+import ./queue { Queue, are_doubts_for, is_line_for }
 import ./reading
 import ./stock { Sari }
 import ./words { Words }
@@ -19,6 +19,7 @@ pub type Sale {
   claim every at, message in @messages { message.buyer == @comments[at].buyer }
   claim every queue in @queues {
     is_line_for(queue.line, @messages, queue.sari.number, @messages.size)
+      and are_doubts_for(queue.doubts, @messages, queue.sari.number, @messages.size)
   }
 
 // What became of a comment in one sari's queue. A place counts from 0.
@@ -79,4 +80,16 @@ pub fn Sale.history(self, queue_id: QueueId) -> List<CommentId> {
   }
 
   history
+}
+
+// The comments that are set aside for the seller to read.
+pub fn Sale.unclear_comments(self) -> List<CommentId> {
+  claim every at, message in @messages { result.has(at) == (message.meaning is :unclear(_)) }
+
+  var unclear = List<CommentId>()
+  for at, message in @messages {
+    if message.meaning is :unclear(_) { unclear.push(at) }
+  }
+
+  unclear
 }

@@ -29,3 +29,17 @@ test "a sari's history starts with its line, and says what became of each commen
     == [:holds(0), :next(1), :waits(2), :was_canceled, :cancels, :repeats]
   expect current.outcome(0, 3) is none
 }
+
+fn flagged(lines: [Str]) -> List<Int> {
+  sale_of(lines).queues.filter(queue => queue.is_flagged()).map(queue => queue.sari.number)
+}
+
+test flagged {
+  ["Rina,1 nibo", "Mita,hello"]                     => []
+  ["Rina,1 nibo", "Mita,12 nibo?"]                  => [12]
+  ["Rina,nibo"]                                     => [1, 2, 3, 4, 5, 7, 12, 15]
+  ["Mita,1 2 nibo", "Rina,1 3 nibo", "Rina,cancel", "Rina,4 nibo"] => [1, 3]
+  ["Rina,1 3 nibo", "Rina,1 cancel", "Rina,cancel"] => [3]
+}
+
+expect sample_sale().unclear_comments() == [12, 22, 24]
