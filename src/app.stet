@@ -1,4 +1,5 @@
 // Where the seller is in the sale, and what she can do there.
+import ./meaning { CommentId }
 import ./pages { Item, Page, Tab }
 import ./sale { Sale }
 
@@ -7,6 +8,7 @@ pub data Visit { page: Page, items: Frozen<List<Item>>, selected: Size = 0 }
 // The screen library copies this at each key, so the large parts are Frozen.
 pub data App {
   sale: Frozen<Sale>,
+  unclear_count: Size,
   tab: Tab = :saris,
   here: Visit,
   // The pages that Esc goes back through.
@@ -19,10 +21,16 @@ fn visit(page: Page, current: Sale) -> Visit {
 
 pub fn App.new(take current: Sale) -> App {
   here = visit(:saris, current)
-  App { sale: Frozen.of(current), here }
+  unclear_count = current.unclear_comments().size
+  App { sale: Frozen.of(current), unclear_count, here }
 }
 
 pub fn App.selected_item(self) -> Item? { @here.items.value.get(@here.selected) }
+
+// The comment that's open, or the one in the selected row.
+pub fn App.selected_comment(self) -> CommentId? {
+  if @here.page is :comment(comment) { comment } else { (try @selected_item()).comment_id() }
+}
 
 pub fn App.switch_to(edit self, tab: Tab) {
   @tab = tab

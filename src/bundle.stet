@@ -1,7 +1,7 @@
 // What one buyer gets, and what she's waiting for.
 import ./meaning { BuyerId }
 import ./queue { Queue }
-import ./sale { QueueId }
+import ./sale { QueueId, Sale }
 import ./stock { Money }
 
 // She gets one piece from each queue in `pieces`.
@@ -24,3 +24,10 @@ pub fn Bundle.new(queues: [Queue], buyer: BuyerId) -> Bundle {
 }
 
 pub fn Bundle.total(self, queues: [Queue]) -> Money { @pieces.sum(id => queues[id].sari.price) }
+
+// Whether an unclear comment might change what the buyer gets. It may be her own, or one that
+// flags a queue which she's in.
+pub fn is_provisional(current: Sale, buyer: BuyerId) -> Bool {
+  current.messages.any(message => message.buyer == buyer and message.meaning is :unclear(_))
+    or current.queues.any(queue => queue.is_flagged() and queue.place_of(buyer) is not none)
+}

@@ -6,3 +6,10 @@ test "a buyer pays for the pieces that she gets, and not for those she waits for
   expect bundle == Bundle { pieces: [1, 3], waiting: [0] }
   expect bundle.total(queues) == 1250 + 1850
 }
+
+test "a bundle isn't final while an unclear comment might change it" {
+  current = sale_of(["Rina,1 nibo?", "Mita,1 nibo", "Dipa,2 nibo"])
+  expect is_provisional(current, 0)
+    and is_provisional(current, 1)
+    and not is_provisional(current, 2)
+}

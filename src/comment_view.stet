@@ -38,6 +38,24 @@ fn byline(current: Sale, id: CommentId) -> Text {
 }
 
 fn consequences(current: Sale, id: CommentId) {
+  match current.messages[id].meaning {
+    :chat => ui.text("It neither claims nor cancels.")
+    :request(_) => outcomes(current, id)
+    :unclear(doubt) => {
+      ui.text("Set aside: {doubt.reason.explanation()}", style: tables.flagged)
+      ui.text("Might affect: {flagged_saris(current, id)}", style: tables.flagged)
+    }
+  }
+}
+
+fn flagged_saris(current: Sale, id: CommentId) -> Text {
+  numbers =
+    current.queues.filter_map(queue => if queue.doubts.has(id) { queue.sari.number } else { none })
+  if numbers.is_empty() { return "no sari" }
+  if numbers.size == current.queues.size { "any sari" } else { tables.number_list(numbers) }
+}
+
+fn outcomes(current: Sale, id: CommentId) {
   for at, queue in current.queues {
     outcome = current.outcome(at, id) else continue
     (label, style) = tables.describe(outcome)

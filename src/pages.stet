@@ -4,21 +4,32 @@ import ./bundle { Bundle }
 import ./meaning { BuyerId, CommentId }
 import ./sale { QueueId, Sale }
 
-pub type Page = saris | buyers | queue(QueueId) | bundle(BuyerId) | comment(CommentId)
+pub type Page =
+  | saris
+  | buyers
+  | set_aside
+  | comments
+  | queue(QueueId)
+  | bundle(BuyerId)
+  | comment(CommentId)
 
 // The pages along the top of the screen.
-pub table Tab | title: Str | page: Page {
-  saris       | "Saris"    | :saris
-  buyers      | "Buyers"   | :buyers
+pub table Tab | title: Str  | page: Page {
+  saris       | "Saris"     | :saris
+  buyers      | "Buyers"    | :buyers
+  set_aside   | "Set aside" | :set_aside
+  comments    | "Comments"  | :comments
 }
 
 // A row of a page. An entry is a comment as it stands in one sari's queue.
-pub type Item = sari(QueueId) | buyer(BuyerId) | entry(QueueId, CommentId)
+pub type Item = sari(QueueId) | buyer(BuyerId) | comment(CommentId) | entry(QueueId, CommentId)
 
 pub fn Page.items(self, current: Sale) -> List<Item> {
   match self {
     :saris => List.filled_by(current.queues.size, queue => Item.sari(queue))
     :buyers => buyer_items(current)
+    :set_aside => current.unclear_comments().map(comment => Item.comment(comment))
+    :comments => List.filled_by(current.comments.size, comment => Item.comment(comment))
     :queue(queue) => current.history(queue).map(comment => Item.entry(queue, comment))
     :bundle(buyer) => bundle_items(current, buyer)
     :comment(_) => []
@@ -33,7 +44,7 @@ fn buyer_items(current: Sale) -> List<Item> {
   by_name.sorted().map(((_, buyer)) => Item.buyer(buyer))
 }
 
-// Lists her pieces, then what she's waiting for, and then her requests that no longer count.
+// Lists her pieces, then what she's waiting for, and then her other requests.
 fn bundle_items(current: Sale, buyer: BuyerId) -> List<Item> {
   bundle = Bundle.new(current.queues, buyer)
   var items = (bundle.pieces + bundle.waiting).map(id => {
@@ -44,6 +55,11 @@ fn bundle_items(current: Sale, buyer: BuyerId) -> List<Item> {
 
   for comment, message in current.messages {
     if message.buyer != buyer { continue }
+    if message.meaning is :unclear(_) {
+      items.push(:comment(comment))
+      continue
+    }
+
     for queue in 0..current.queues.size {
       if current.outcome(queue, comment) is some(outcome) and outcome.place() is none {
         items.push(:entry(queue, comment))
@@ -59,6 +75,10 @@ pub fn Item.page(self) -> Page {
   match self {
     :sari(queue) => :queue(queue)
     :buyer(buyer) => :bundle(buyer)
-    :entry(_, comment) => :comment(comment)
+    :comment(comment) | :entry(_, comment) => :comment(comment)
   }
+}
+
+pub fn Item.comment_id(self) -> CommentId? {
+  if self is :comment(comment) | :entry(_, comment) { comment } else { none }
 }

@@ -23,7 +23,14 @@ pub type Sale {
   }
 
 // What became of a comment in one sari's queue. A place counts from 0.
-pub type Outcome = holds(Size) | next(Size) | waits(Size) | repeats | was_canceled | cancels
+pub type Outcome =
+  | holds(Size)
+  | next(Size)
+  | waits(Size)
+  | repeats
+  | was_canceled
+  | cancels
+  | unclear
 
 // Returns none unless the comment is a standing claim.
 pub fn Outcome.place(self) -> Size? {
@@ -50,6 +57,7 @@ pub fn Sale.author(self, comment: CommentId) -> Str { @buyers[@comments[comment]
 pub fn Sale.outcome(self, queue_id: QueueId, comment: CommentId) -> Outcome? {
   queue = @queues[queue_id]
   message = @messages[comment]
+  if message.meaning is :unclear(_) and queue.doubts.has(comment) { return :unclear }
   if message.meaning.cancels(queue.sari.number) { return :cancels }
   if not message.meaning.claims(queue.sari.number) { return none }
 
@@ -68,11 +76,12 @@ pub fn Sale.outcome(self, queue_id: QueueId, comment: CommentId) -> Outcome? {
   }
 }
 
-// The comments about a sari: the standing claims in their order, and then the rest in theirs.
+// The comments about a sari: the standing claims, then the unclear comments, and then the rest.
 pub fn Sale.history(self, queue_id: QueueId) -> List<CommentId> {
   queue = @queues[queue_id]
   var history: List<CommentId> = queue.line.map(place => place.comment)
   standing = Set.of(history)
+  history.extend(queue.doubts)
   for at, message in @messages {
     is_about_it =
       message.meaning.claims(queue.sari.number) or message.meaning.cancels(queue.sari.number)

@@ -2,12 +2,12 @@
 import unicode
 import extra/term_ui { TableColumn }
 import extra/tui { Style }
-import ./bundle { Bundle }
-import ./meaning { BuyerId, CommentId }
+import ./bundle { Bundle, is_provisional }
+import ./meaning { BuyerId, CommentId, Meaning }
 import ./pages { Item, Page }
 import ./queue { Claim, Queue }
 import ./sale { Outcome, QueueId, Sale }
-import ./stock { money_text }
+import ./stock { SariNumber, money_text }
 
 pub data Row { cells: List<Text>, style: Style = Style {} }
 
@@ -17,6 +17,7 @@ pub fn columns(page: Page) -> List<TableColumn> {
   match page {
     :saris => [
       number("No.", 4),
+      TableColumn { title: "Flag", width: :fixed(4) },
       number("Taken", 7),
       number("Waiting", 7),
       words("Sari", 3),
@@ -30,6 +31,8 @@ pub fn columns(page: Page) -> List<TableColumn> {
       words("Buyer", 1),
       words("Saris", 1),
     ]
+    :set_aside => [words("Why", 3), words("Buyer", 2), words("Comment", 3)]
+    :comments => [words("Read as", 3), words("Buyer", 2), words("Comment", 3)]
     :queue(_) => [number("Place", 5), status, words("Buyer", 2), words("Comment", 3)]
     :bundle(_) => [
       number("No.", 4),
@@ -43,6 +46,8 @@ pub fn columns(page: Page) -> List<TableColumn> {
   }
 }
 
+pub const flagged = Style { color: :yellow }
+
 const status = TableColumn { title: "Status", width: :fixed(12) }
 
 fn number(title: Str, width: Size) -> TableColumn {
@@ -55,9 +60,35 @@ pub fn row(current: Sale, page: Page, item: Item) -> Row {
   match item {
     :sari(queue) => sari_row(current, current.queues[queue])
     :buyer(buyer) => buyer_row(current, buyer)
+    :comment(comment) => comment_row(current, page, comment)
     :entry(queue, comment) => entry_row(current, page, queue, comment)
   }
 }
+
+fn comment_row(current: Sale, page: Page, comment: CommentId) -> Row {
+  text = one_line(current, comment)
+  (label, style) = read_as(current.messages[comment].meaning)
+  if page is :bundle(_) {
+    return Row { cells: ["", "", "unclear", "", label, text], style }
+  }
+
+  Row { cells: [label, current.author(comment), text], style }
+}
+
+fn read_as(meaning: Meaning) -> (Text, Style) {
+  match meaning {
+    :chat => ("chat", Style { dim: true })
+    :unclear(doubt) => (doubt.reason.explanation(), flagged)
+    :request(request) => {
+      var parts = List<Text>()
+      if not request.claims.is_empty() { parts.push("claims {number_list(request.claims)}") }
+      if not request.cancels.is_empty() { parts.push("cancels {number_list(request.cancels)}") }
+      (parts.join(" and "), Style {})
+    }
+  }
+}
+
+pub fn number_list(numbers: [SariNumber]) -> Text { numbers.map(number => "{number}").join(", ") }
 
 fn entry_row(current: Sale, page: Page, queue: QueueId, comment: CommentId) -> Row {
   outcome = current.outcome(queue, comment) else panic("an entry is about its queue's sari")
@@ -80,7 +111,7 @@ fn buyer_row(current: Sale, buyer: BuyerId) -> Row {
       count_or_blank(bundle.waiting.size),
       money_text(bundle.total(current.queues)),
       current.buyers[buyer].name,
-      bundle.pieces.map(queue => "{current.queues[queue].sari.number}").join(", "),
+      number_list(bundle.pieces.map(queue => current.queues[queue].sari.number)),
     ],
   }
 }
@@ -89,12 +120,44 @@ fn sari_row(current: Sale, queue: Queue) -> Row {
   Row {
     cells: [
       "{queue.sari.number}",
+      flag(current, queue),
       "{queue.holders().size} of {queue.sari.pieces}",
       count_or_blank(queue.waiting().size),
       queue.sari.name,
       first_name(current, queue.holders()),
       first_name(current, queue.waiting()),
     ],
+    style: if queue.is_flagged() { flagged } else { Style {} },
+  }
+}
+
+// One claim with no number flags every queue. It gets a weaker mark, so that the queues with a
+// doubt of their own still stand out.
+fn flag(current: Sale, queue: Queue) -> Text {
+  if not queue.is_flagged() { return "" }
+  are_all_vague = queue.doubts.all(comment => {
+    current.messages[comment].meaning is :unclear(doubt)
+      and doubt.may_claim_any
+      and not doubt.named.has(queue.sari.number)
+  })
+
+  if are_all_vague { "?" } else { "!" }
+}
+
+// Says what the seller should know before she relies on a page.
+pub fn warning(current: Sale, page: Page) -> Text? {
+  match page {
+    :saris if current.queues.any(queue => queue.is_flagged()) => {
+      "Unclear comments:  ! about this sari   ? might be about any sari"
+    }
+    :queue(queue) if current.queues[queue].is_flagged() => {
+      count = current.queues[queue].doubts.size.with_noun("unclear comment", "unclear comments")
+      "Flagged: {count} might change this queue."
+    }
+    :bundle(buyer) if is_provisional(current, buyer) => {
+      "Not final: an unclear comment might change this bundle."
+    }
+    else => none
   }
 }
 
@@ -117,6 +180,7 @@ pub table describe(outcome: Outcome) -> (Str, Style) {
   :repeats      => ("repeat", Style { dim: true })
   :was_canceled => ("was canceled", Style { dim: true })
   :cancels      => ("cancels", Style { dim: true })
+  :unclear      => ("unclear", flagged)
 }
 
 pub fn title(current: Sale, page: Page) -> Text {
@@ -126,6 +190,8 @@ pub fn title(current: Sale, page: Page) -> Text {
       "{current.queues.size.with_noun("sari", "saris")} · {taken.with_noun("piece", "pieces")} taken"
     }
     :buyers => "Everyone who asked for a sari"
+    :set_aside => "Unclear comments, which don't count yet"
+    :comments => "{current.comments.size.with_noun("comment", "comments")}, earliest first"
     :queue(queue) => {
       sari = current.queues[queue].sari
       "Sari {sari.number} · {sari.pieces.with_noun("piece", "pieces")} at {money_text(sari.price)} · {sari.name}"
@@ -143,6 +209,8 @@ pub table when_empty(page: Page) -> Str {
   :saris      => "The stock list is empty."
   :queue(_)   => "Nobody has claimed this sari."
   :buyers     => "Nobody has asked for a sari."
+  :set_aside  => "Nothing is set aside."
+  :comments   => "There are no comments."
   :bundle(_)  => "This buyer has no claims."
   :comment(_) => ""
 }

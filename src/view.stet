@@ -24,14 +24,24 @@ pub fn show(edit state: App) {
     )
   })
 
+  if tables.warning(state.sale.value, state.here.page) is some(warning) {
+    ui.label(warning, style: tables.flagged)
+  }
+
   page_keys(edit state)
   ui.key_help()
 }
 
 fn tab_bar(edit state: App) {
   var selected: Size = Int(state.tab)
+  titles = Tab.all.map(tab => if tab is :set_aside {
+    "{tab.title} ({state.unclear_count})"
+  } else {
+    "{tab.title}"
+  })
+
   ui.row(() => {
-    ui.tabs("tabs", Tab.all.map(tab => tab.title), edit selected, takes_focus: false)
+    ui.tabs("tabs", titles.map(title => title[..]), edit selected, takes_focus: false)
     ui.spacer()
     ui.label("← → switch  ↑ ↓ move ", style: ui.theme().muted)
   })
@@ -61,12 +71,12 @@ fn page_keys(edit state: App) {
     state.open(item.page())
   }
 
-  if state.selected_item() is some(:entry(queue, comment)) {
-    if state.here.page is :bundle(_) {
-      if ui.is_pressed(:char('s'), help: "sari's queue") { state.open(:queue(queue)) }
-    } else if ui.is_pressed(:char('b'), help: "buyer's bundle") {
-      state.open(:bundle(state.sale.comments[comment].buyer))
+  if state.here.page is :bundle(_) {
+    if state.selected_item() is some(:entry(queue, _)) and ui.is_pressed(:char('s'), help: "sari") {
+      state.open(:queue(queue))
     }
+  } else if state.selected_comment() is some(comment) and ui.is_pressed(:char('b'), help: "buyer") {
+    state.open(:bundle(state.sale.comments[comment].buyer))
   }
 
   if not state.trail.is_empty() and ui.is_pressed(:escape, help: "back") { state.go_back() }

@@ -75,6 +75,42 @@ test "a bundle still shows what was canceled" {
     == ["5 was canceled 2,100 Yellow Monipuri 5 nibo", "5 cancels 2,100 Yellow Monipuri 5 cancel"]
 }
 
+test "a queue is flagged, more weakly by a comment that might be about any sari" {
+  lines = lines_after(sale_of(["Rina,1 nibo", "Mita,5 nibo?"]), [])
+  expect lines[3].starts_with("1 1 of 1") and lines[7] == "5 ! 0 of 1 Yellow Monipuri"
+
+  vague = lines_after(sale_of(["Rina,nibo", "Mita,5 nibo?"]), [])
+  expect vague[3].starts_with("1 ? 0 of 1") and vague[7].starts_with("5 ! 0 of 1")
+}
+
+test "a flagged queue lists the unclear comment, and its bundles aren't final" {
+  current = sale_of(["Rina,1 nibo?", "Mita,1 nibo"])
+  lines = lines_after(current, [enter])
+  expect lines[3..5] == ["1 gets a piece Mita 1 nibo", "unclear Rina 1 nibo?"]
+  expect lines.has("Flagged: 1 unclear comment might change this queue.")
+  expect lines_after(current, [enter, "b"])
+    .has("Not final: an unclear comment might change this bundle.")
+  expect lines_after(current, [enter, down, "b"])[3] == "unclear may be a question 1 nibo?"
+}
+
+test "unclear comments are set aside, with the reason and what they might affect" {
+  lines = sample_after([right, right])
+  expect lines[0].contains("Set aside (3)")
+  expect lines[3..7] == [
+    "may be a question Shila Akter 3 nibo?",
+    "unsure of \"na\" Lamia Khan 15 chai na",
+    "no sari number Farzana Haque ager ta cancel",
+    "",
+  ]
+  expect sample_after([right, right, down, down, enter]).has("Might affect: 12")
+}
+
+test "every comment is listed with how it was read" {
+  lines =
+    lines_after(sale_of(["Rina,hello", "Mita,2 1 nibo", "Mita,2 cancel"]), [right, right, right])
+  expect lines[3..6] == ["chat Rina hello", "claims 1, 2 Mita 2 1 nibo", "cancels 2 Mita 2 cancel"]
+}
+
 test "Esc goes back to the row that was open" {
   frame = frame_after(sample_sale(), [down, down, down, enter, enter, escape, escape, escape])
   expect squeezed(ui.highlighted_text(frame)).starts_with("Saris 4 2 of 2")
