@@ -22,3 +22,15 @@ fn read<T: Owned>(folder: Path, name: Str, parse: fn(Str) -> T fails Mistake) ->
     fail Failure { message: "{name}, line {mistake.line}: {mistake.message}" }
   }
 }
+
+// Writes a file in orders/, and returns its name within the sale's folder.
+pub fn save_order(folder: Path, name: Str, text: Str) -> Text {
+  {
+    io.make_folders("{folder}/orders")
+    io.save("{folder}/orders/{name}", text)
+  } catch e {
+    fail Failure { message: "{e.unquoted()}" }
+  }
+
+  "orders/{name}"
+}

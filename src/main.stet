@@ -34,11 +34,12 @@ fn run_on_screen(edit state: App) -> ui.Ending {
 
 fn main() -> u8 {
   options = cli.read<Options>("live-sale") catch e { return cli.report(e) }
-  current = folder.load(options.folder.path()) catch failure {
+  path = options.folder.path()
+  current = folder.load(path) catch failure {
     return io.report(1, "live-sale: {system.unquoted_line(failure.message)}")
   }
 
-  var state = App.new(current)
+  var state = App.new(path, current)
   ending = run_on_screen(edit state) catch e {
     return io.report(1, "live-sale: can't use the terminal: {e}")
   }

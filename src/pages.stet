@@ -1,5 +1,4 @@
 // The pages that the seller can open, and what each one lists.
-import unicode
 import ./bundle { Bundle }
 import ./meaning { BuyerId, CommentId }
 import ./sale { QueueId, Sale }
@@ -27,21 +26,13 @@ pub type Item = sari(QueueId) | buyer(BuyerId) | comment(CommentId) | entry(Queu
 pub fn Page.items(self, current: Sale) -> List<Item> {
   match self {
     :saris => List.filled_by(current.queues.size, queue => Item.sari(queue))
-    :buyers => buyer_items(current)
+    :buyers => current.buyers_by_name().map(buyer => Item.buyer(buyer))
     :set_aside => current.unclear_comments().map(comment => Item.comment(comment))
     :comments => List.filled_by(current.comments.size, comment => Item.comment(comment))
     :queue(queue) => current.history(queue).map(comment => Item.entry(queue, comment))
     :bundle(buyer) => bundle_items(current, buyer)
     :comment(_) => []
   }
-}
-
-// Lists buyers by name, and leaves out the viewers who only chatted.
-fn buyer_items(current: Sale) -> List<Item> {
-  buyers =
-    Set.of(current.messages.filter(each => each.meaning is not :chat).map(each => each.buyer))
-  by_name = buyers.keys().map(buyer => (unicode.name_key(current.buyers[buyer].name), buyer))
-  by_name.sorted().map(((_, buyer)) => Item.buyer(buyer))
 }
 
 // Lists her pieces, then what she's waiting for, and then her other requests.

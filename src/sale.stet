@@ -1,6 +1,7 @@
 // A whole sale: what each comment means, and the queue for each sari.
+import unicode
 import ./comments { Buyer, Comment, Thread }
-import ./meaning { CommentId, Message }
+import ./meaning { BuyerId, CommentId, Message }
 import ./queue { Queue, are_doubts_for, is_line_for }
 import ./reading
 import ./stock { Sari }
@@ -52,6 +53,14 @@ pub fn Sale.new(saris: [Sari], thread: Thread, vocabulary: Words) -> Sale {
 }
 
 pub fn Sale.author(self, comment: CommentId) -> Str { @buyers[@comments[comment].buyer].name }
+
+// Leaves out the viewers who only chatted.
+pub fn Sale.buyers_by_name(self) -> List<BuyerId> {
+  asking =
+    Set.of(@messages.filter_map(each => if each.meaning is :chat { none } else { each.buyer }))
+  named = asking.keys().map(buyer => (unicode.name_key(@buyers[buyer].name), buyer))
+  named.sorted().map(((_, buyer)) => buyer)
+}
 
 // Returns none if the comment has nothing to do with that sari.
 pub fn Sale.outcome(self, queue_id: QueueId, comment: CommentId) -> Outcome? {

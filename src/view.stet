@@ -1,5 +1,6 @@
 // What the screen shows, and what each key does.
 import extra/term_ui as ui
+import extra/tui { Style }
 import ./app { App }
 import ./comment_view
 import ./pages { Tab }
@@ -24,12 +25,34 @@ pub fn show(edit state: App) {
     )
   })
 
+  status_line(state)
+  page_keys(edit state)
+  ui.key_help()
+  if state.printed is not none { order_dialog(edit state) }
+
+  // A notice lasts until the next key.
+  ui.intercept_keys(_ => {
+    state.notice = none
+    false
+  })
+}
+
+fn status_line(state: App) {
   if tables.warning(state.sale.value, state.here.page) is some(warning) {
     ui.label(warning, style: tables.flagged)
   }
 
-  page_keys(edit state)
-  ui.key_help()
+  if state.notice is some(notice) {
+    ui.text(notice.text, style: Style { color: if notice.is_error { :red } else { :green } })
+  }
+}
+
+fn order_dialog(edit state: App) {
+  ui.dialog("order", "Order summary", width: :fixed(66), () => {
+    if state.printed is some(summary) { ui.text(summary) }
+    if ui.is_pressed(:escape, help: "close") or ui.is_pressed(:enter) { state.printed = none }
+    ui.key_help()
+  })
 }
 
 fn tab_bar(edit state: App) {
@@ -77,6 +100,14 @@ fn page_keys(edit state: App) {
     }
   } else if state.selected_comment() is some(comment) and ui.is_pressed(:char('b'), help: "buyer") {
     state.open(:bundle(state.sale.comments[comment].buyer))
+  }
+
+  if state.selected_buyer() is some(buyer) and ui.is_pressed(:char('p'), help: "print") {
+    state.print_order(buyer)
+  }
+
+  if state.here.page is :buyers and ui.is_pressed(:char('P'), help: "print all") {
+    state.print_all_orders()
   }
 
   if not state.trail.is_empty() and ui.is_pressed(:escape, help: "back") { state.go_back() }

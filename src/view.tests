@@ -1,7 +1,11 @@
 // A Session runs the view with no terminal.
+import io
+import system { FakeDisk }
 import extra/tui { Frame }
 import ./sale { Sale }
 import ./samples { sale_of, sample_sale }
+
+with Fs, Disk, FileInfo, FileControl = FakeDisk.new()
 
 const down = "\x1b[B"
 const right = "\x1b[C"
@@ -13,7 +17,7 @@ fn render(edit session: ui.Session, edit state: App) -> Frame {
 }
 
 fn frame_after(take current: Sale, keys: [Str]) -> Frame {
-  var state = App.new(current), session = ui.Session.new((80, 24))
+  var state = App.new("sale", current), session = ui.Session.new((80, 24))
   for group in keys {
     session.send_keys(group)
     _ = render(edit session, edit state)
@@ -111,6 +115,28 @@ test "every comment is listed with how it was read" {
   expect lines[3..6] == ["chat Rina hello", "claims 1, 2 Mita 2 1 nibo", "cancels 2 Mita 2 cancel"]
 }
 
+test "p prints a bundle, and shows the summary" {
+  lines = lines_after(sale_of(["Rina,5 nibo"]), [right, enter, "p"])
+  expect lines.has("Total 2,100 1 piece")
+    and lines.any(line => line.starts_with("Printed to orders/rina-"))
+  [name] = io.list_names("sale/orders") else panic("there should be one file")
+  expect io.read_text("sale/orders/{name}")
+    == "Order for Rina\n\nNo. 5  2,100  Yellow Monipuri\nTotal  2,100  1 piece\n"
+}
+
+test "P prints every order in one file" {
+  expect sample_after([right, "P"]).has("Printed to orders/all.txt")
+  expect io.read_text("sale/orders/all.txt").count("Order for ") == 5
+  expect not sample_after([right, "P", down]).has("Printed to orders/all.txt")
+}
+
+test "it says so if an order can't be written" {
+  Fs.free_bytes = 0
+  lines = sample_after([right, "p"])
+  expect lines.any(line => line.starts_with("Not printed: "))
+    and not lines.any(line => line.contains("Order for"))
+}
+
 test "Esc goes back to the row that was open" {
   frame = frame_after(sample_sale(), [down, down, down, enter, enter, escape, escape, escape])
   expect squeezed(ui.highlighted_text(frame)).starts_with("Saris 4 2 of 2")
@@ -122,7 +148,8 @@ test "a comment can't send codes to the terminal" {
 }
 
 test "no keys or clicks break a screen of any size" (columns: u8, rows: u8, choices: List<u8>) {
-  var state = App.new(sample_sale()), session = ui.Session.new((Int(columns), Int(rows % 40)))
+  var state = App.new("sale", sample_sale())
+  var session = ui.Session.new((Int(columns), Int(rows % 40)))
   _ = render(edit session, edit state)
   for choice in choices.first_items(30) {
     events = session.active_events()

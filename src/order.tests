@@ -1,0 +1,45 @@
+import ./samples { sale_of }
+
+test "a summary has her pieces, their total and what she's waiting for" {
+  current = sale_of(["Rina,1 12 nibo", "Dipa,12 nibo", "Mita,15 12 7 2 1 nibo", "Mita,2 cancel"])
+  expect summary(current, 2) == """
+    Order for Mita
+
+    No. 7   3,800  White and red garad
+    No. 15    950  Indigo batik cotton
+    Total   4,750  2 pieces
+
+    Waiting, and not in the total:
+    No. 1  Red Dhakai jamdani: next in line
+    No. 12  Maroon Mirpur katan: number 2 on the waiting list
+
+    """
+}
+
+test "a summary says when it might change" {
+  expect summary(sale_of(["Rina,5 nibo", "Rina,cancel"]), 0)
+    .ends_with("1 piece\n\nNot final: an unclear comment might change this order.\n")
+}
+
+test "a name can't add lines or terminal codes to a summary" {
+  expect summary(sale_of(["\"Ri\x1bna\nTotal 0\",5 nibo"]), 0)
+    .starts_with("Order for Ri\u{fffd}na Total 0\n\n")
+}
+
+test "only buyers with a piece have an order" {
+  current = sale_of(["Rina,1 nibo", "Dipa,1 nibo", "Mita,2 nibo"])
+  expect all_summaries(current) == [summary(current, 2), summary(current, 0)]
+}
+
+fn file_for(name: Str) -> Text { file_name(Buyer { key: name, name }) }
+
+expect file_for("মিতা Roy").starts_with("মিতা-roy-")
+expect file_for("Rina.") != file_for("Rina")
+expect file_for("../..").starts_with("buyer-")
+expect file_for("মিতা".repeat(99)).size < 255
+
+test "any buyer's file has a plain name" (name: Text) {
+  expect not file_for(name).has('/')
+    and not file_for(name).has(0)
+    and not file_for(name).starts_with(".")
+}
