@@ -3,5 +3,5 @@ stet 55 sha384:26ddffcae810c9e652173bd82c143449b901fbec22662ef3d37be99e9c436ea6b
 // All that this program may access: the sale's folder, which the command line names.
 limits src/main.stet
   may read $1
-  may edit $1/orders
+  may edit $1/orders, $1/decisions.json
   only src/folder may use files

@@ -34,6 +34,12 @@ pub fn App.new(path: Path, take current: Sale) -> App {
   App { path, sale: Frozen.of(current), unclear_count, here }
 }
 
+pub fn App.warn_of_unmatched(edit self, decisions: Int) {
+  if decisions == 0 { return }
+  count = decisions.with_noun("saved decision doesn't", "saved decisions don't")
+  @notice = Notice { text: "{count} match any comment.", is_error: true }
+}
+
 pub fn App.selected_item(self) -> Item? { @here.items.value.get(@here.selected) }
 
 // The comment that's open, or the one in the selected row.
@@ -61,7 +67,7 @@ pub fn App.go_back(edit self) { @here = @trail.pop() else return }
 
 pub fn App.print_order(edit self, buyer: BuyerId) {
   summary = order.summary(@sale.value, buyer)
-  if @print(order.file_name(@sale.buyers[buyer]), summary) { @printed = summary }
+  if @print(order.file_name(@sale.buyer(buyer)), summary) { @printed = summary }
 }
 
 pub fn App.print_all_orders(edit self) {

@@ -12,7 +12,7 @@ pub fn show(current: Sale, id: CommentId) {
   ui.scroll("comment", () => ui.column(gap: 1, () => {
     ui.column(() => {
       ui.text(byline(current, id), style: Style { bold: true })
-      ui.text(current.comments[id].text)
+      ui.text(current.comment(id).text)
     })
 
     ui.column(() => {
@@ -22,7 +22,7 @@ pub fn show(current: Sale, id: CommentId) {
 
     ui.column(() => {
       ui.label("Around it", style: ui.theme().muted)
-      for other in max(id - neighbors, 0)..min(id + neighbors + 1, current.comments.size) {
+      for other in max(id - neighbors, 0)..min(id + neighbors + 1, current.thread.comments.size) {
         pointer = if other == id { "›" } else { " " }
         ui.label(
           "{pointer} {byline(current, other)}: {tables.one_line(current, other)}",
@@ -34,7 +34,7 @@ pub fn show(current: Sale, id: CommentId) {
 }
 
 fn byline(current: Sale, id: CommentId) -> Text {
-  "{current.comments[id].time}  {current.author(id)}".trim()
+  "{current.comment(id).time}  {current.author(id)}".trim()
 }
 
 fn consequences(current: Sale, id: CommentId) {

@@ -35,11 +35,12 @@ fn run_on_screen(edit state: App) -> ui.Ending {
 fn main() -> u8 {
   options = cli.read<Options>("live-sale") catch e { return cli.report(e) }
   path = options.folder.path()
-  current = folder.load(path) catch failure {
+  (current, unmatched) = folder.load(path) catch failure {
     return io.report(1, "live-sale: {system.unquoted_line(failure.message)}")
   }
 
   var state = App.new(path, current)
+  state.warn_of_unmatched(unmatched)
   ending = run_on_screen(edit state) catch e {
     return io.report(1, "live-sale: can't use the terminal: {e}")
   }

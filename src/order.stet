@@ -15,7 +15,7 @@ const max_name_bytes = 120
 
 pub fn summary(current: Sale, buyer: BuyerId) -> Text {
   bundle = Bundle.new(current.queues, buyer)
-  var text = "Order for {printable(current.buyers[buyer].name)}\n\n{bill(current, bundle)}"
+  var text = "Order for {printable(current.buyer(buyer).name)}\n\n{bill(current, bundle)}"
 
   if not bundle.waiting.is_empty() { text.add("\nWaiting, and not in the total:\n") }
   for id in bundle.waiting {

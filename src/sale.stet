@@ -1,23 +1,26 @@
 // A whole sale: what each comment means, and the queue for each sari.
 import unicode
 import ./comments { Buyer, Comment, Thread }
-import ./meaning { BuyerId, CommentId, Message }
+import ./decisions { Decisions }
+import ./meaning { BuyerId, CommentId, Doubt, Meaning, Message, Request }
 import ./queue { Queue, are_doubts_for, is_line_for }
 import ./reading
-import ./stock { Sari }
+import ./stock { Sari, SariNumber }
 import ./words { Words }
 
 // A position in the sale's list of queues.
 pub type QueueId = Size
 
 pub type Sale {
-  pub readonly buyers: List<Buyer>,
-  pub readonly comments: List<Comment>,
+  pub readonly thread: Thread,
+  // What each comment's words say. A decision of the seller's overrides that.
+  readings: List<Meaning>,
+  pub readonly decided: Map<CommentId, Request>,
   pub readonly messages: List<Message>,
   pub readonly queues: List<Queue>,
 }
-  claim @messages.size == @comments.size
-  claim every at, message in @messages { message.buyer == @comments[at].buyer }
+  claim @messages.size == @thread.comments.size
+  claim every at, message in @messages { message.buyer == @thread.comments[at].buyer }
   claim every queue in @queues {
     is_line_for(queue.line, @messages, queue.sari.number, @messages.size)
       and are_doubts_for(queue.doubts, @messages, queue.sari.number, @messages.size)
@@ -38,27 +41,67 @@ pub fn Outcome.place(self) -> Size? {
   if self is :holds(place) | :next(place) | :waits(place) { place } else { none }
 }
 
-pub fn Sale.new(saris: [Sari], thread: Thread, vocabulary: Words) -> Sale {
-  claim result.comments == thread.comments
+pub fn Sale.new(saris: [Sari], take thread: Thread, vocabulary: Words, saved: Decisions) -> Sale {
+  claim result.thread == thread
   claim result.queues.map(queue => queue.sari) == saris
 
   listed = Set.of(saris.map(sari => sari.number))
-  messages = thread.comments.map(comment => Message {
-    buyer: comment.buyer,
-    meaning: reading.read(comment.text, vocabulary, listed),
+  readings = thread.comments.map(comment => reading.read(comment.text, vocabulary, listed))
+  assemble(saris, thread, readings, saved)
+}
+
+// Works out every queue again, so that a comment which is decided late still has its own place.
+pub fn Sale.with_decisions(self, saved: Decisions) -> Sale {
+  claim result.thread == @thread
+  claim result.queues.map(queue => queue.sari) == @queues.map(queue => queue.sari)
+
+  assemble(@queues.map(queue => queue.sari), @thread, @readings, saved)
+}
+
+fn assemble(
+  saris: [Sari],
+  take thread: Thread,
+  take readings: List<Meaning>,
+  saved: Decisions,
+) -> Sale {
+  require readings.size == thread.comments.size
+
+  listed = Set.of(saris.map(sari => sari.number))
+  decided = saved.by_comment(thread)
+  messages = List.filled_by(readings.size, at => Message {
+    buyer: thread.comments[at].buyer,
+    meaning: if decided.get(at) is some(meant) { as_decided(meant, listed) } else { readings[at] },
   })
 
   queues = saris.map(sari => Queue.new(sari, messages))
-  Sale { buyers: thread.buyers, comments: thread.comments, messages, queues }
+  Sale { thread, readings, decided, messages, queues }
 }
 
-pub fn Sale.author(self, comment: CommentId) -> Str { @buyers[@comments[comment].buyer].name }
+// A decision is set aside if one of its saris has since left the stock list, and may have been
+// given another number.
+fn as_decided(meant: Request, listed: Set<SariNumber>) -> Meaning {
+  named = meant.claims + meant.cancels
+  if named.is_empty() { return :chat }
+  gone = named.first_where(number => not listed.has(number)) else return :request(meant)
+  :unclear(Doubt {
+    reason: :unlisted("{gone}"),
+    named,
+    may_claim_any: not meant.claims.is_empty(),
+    may_cancel_any: not meant.cancels.is_empty(),
+  })
+}
+
+pub fn Sale.buyer(self, id: BuyerId) -> read Buyer { @thread.buyers[id] }
+
+pub fn Sale.comment(self, id: CommentId) -> read Comment { @thread.comments[id] }
+
+pub fn Sale.author(self, comment: CommentId) -> Str { @buyer(@comment(comment).buyer).name }
 
 // Leaves out the viewers who only chatted.
 pub fn Sale.buyers_by_name(self) -> List<BuyerId> {
   asking =
     Set.of(@messages.filter_map(each => if each.meaning is :chat { none } else { each.buyer }))
-  named = asking.keys().map(buyer => (unicode.name_key(@buyers[buyer].name), buyer))
+  named = asking.keys().map(buyer => (unicode.name_key(@buyer(buyer).name), buyer))
   named.sorted().map(((_, buyer)) => buyer)
 }
 

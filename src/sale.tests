@@ -43,3 +43,22 @@ test flagged {
 }
 
 expect sample_sale().unclear_comments() == [12, 22, 24]
+
+fn after_deciding(current: Sale, comment: CommentId, meant: Request) -> Sale {
+  var saved = Decisions {}
+  saved.set(decisions.sources(current.thread)[comment], meant)
+  current.with_decisions(saved)
+}
+
+test "a decided comment takes the place that its time gives it, and its flags go" {
+  unsure = sale_of(["Rina,eta nibo", "Mita,1 nibo"])
+  decided = after_deciding(unsure, 0, Request { claims: [1] })
+  expect holders(decided, 1) == ["Rina"] and not decided.queues.any(queue => queue.is_flagged())
+  expect holders(after_deciding(unsure, 0, Request {}), 1) == ["Mita"]
+  expect decided.with_decisions(Decisions {}).messages == unsure.messages
+}
+
+test "a decision about a sari that has left the stock is set aside" {
+  current = after_deciding(sale_of(["Rina,1 nibo"]), 0, Request { claims: [1, 99] })
+  expect holders(current, 1).is_empty() and current.unclear_comments() == [0]
+}

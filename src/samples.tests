@@ -1,5 +1,6 @@
 // Sales for other tests to use.
 import ./comments
+import ./decisions { Decisions }
 import ./sale { Sale }
 import ./stock
 import ./words
@@ -13,6 +14,7 @@ fn with_comments(file: Str) -> Sale {
     stock.parse(sample_stock.utf8_lossy()),
     comments.parse(file),
     words.parse(sample_words.utf8_lossy()),
+    Decisions {},
   )
 }
 

@@ -110,7 +110,7 @@ fn buyer_row(current: Sale, buyer: BuyerId) -> Row {
       "{bundle.pieces.size}",
       count_or_blank(bundle.waiting.size),
       money_text(bundle.total(current.queues)),
-      current.buyers[buyer].name,
+      current.buyer(buyer).name,
       number_list(bundle.pieces.map(queue => current.queues[queue].sari.number)),
     ],
   }
@@ -170,7 +170,7 @@ fn count_or_blank(count: Size) -> Text {
 }
 
 pub fn one_line(current: Sale, comment: CommentId) -> Text {
-  unicode.words(current.comments[comment].text).join(" ")
+  unicode.words(current.comment(comment).text).join(" ")
 }
 
 pub table describe(outcome: Outcome) -> (Str, Style) {
@@ -191,7 +191,7 @@ pub fn title(current: Sale, page: Page) -> Text {
     }
     :buyers => "Everyone who asked for a sari"
     :set_aside => "Unclear comments, which don't count yet"
-    :comments => "{current.comments.size.with_noun("comment", "comments")}, earliest first"
+    :comments => "{current.thread.comments.size.with_noun("comment", "comments")}, earliest first"
     :queue(queue) => {
       sari = current.queues[queue].sari
       "Sari {sari.number} · {sari.pieces.with_noun("piece", "pieces")} at {money_text(sari.price)} · {sari.name}"
@@ -199,9 +199,9 @@ pub fn title(current: Sale, page: Page) -> Text {
     :bundle(buyer) => {
       bundle = Bundle.new(current.queues, buyer)
       total = money_text(bundle.total(current.queues))
-      "{current.buyers[buyer].name} · {bundle.pieces.size.with_noun("piece", "pieces")} · total {total}"
+      "{current.buyer(buyer).name} · {bundle.pieces.size.with_noun("piece", "pieces")} · total {total}"
     }
-    :comment(comment) => "Line {current.comments[comment].line} of comments.csv"
+    :comment(comment) => "Line {current.comment(comment).line} of comments.csv"
   }
 }
 

@@ -99,7 +99,7 @@ fn page_keys(edit state: App) {
       state.open(:queue(queue))
     }
   } else if state.selected_comment() is some(comment) and ui.is_pressed(:char('b'), help: "buyer") {
-    state.open(:bundle(state.sale.comments[comment].buyer))
+    state.open(:bundle(state.sale.comment(comment).buyer))
   }
 
   if state.selected_buyer() is some(buyer) and ui.is_pressed(:char('p'), help: "print") {

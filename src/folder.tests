@@ -1,0 +1,54 @@
+import sim
+import system { FakeDisk }
+import tasks
+
+fn sale_disk() -> FakeDisk {
+  var disk = FakeDisk.new()
+  disk.files["sale/stock.csv"] = copy "number,name,pieces,price\n1,Silk,2,900\n".bytes
+  disk.files["sale/words.txt"] = copy "claim: nibo\n".bytes
+  disk.files["sale/comments.csv"] = copy "name,comment\nRina,nibo\nMita,nibo\nDipa,nibo\n".bytes
+  disk
+}
+
+with Fs, Disk, FileInfo, FileControl = sale_disk()
+
+fn decide(comment: Int) {
+  (current, _) = load("sale")
+  _ = save_decision("sale", decisions.sources(current.thread)[comment], Request { claims: [1] })
+}
+
+fn line() -> List<Int> {
+  load("sale").0.queues[0].line.map(place => Int(place.comment))
+}
+
+test "decisions that are saved at the same time are all kept" {
+  simulate(only: [], () => { _ = tasks.map([2, 0, 1], comment => decide(comment)) })
+  expect line() == [0, 1, 2]
+}
+
+test "no failure loses a decision that was saved" {
+  decide(0)
+  is_saved = simulate(() => sim.with_crashes(() => {
+    decide(1) catch _ { return false }
+    true
+  }))
+
+  Disk.restart(Sim.below(9))
+
+  expect line() == [0, 1] or (not is_saved and line() == [0])
+}
+
+test "decisions that can't be read are never overwritten" {
+  source = decisions.sources(load("sale").0.thread)[0]
+  Fs.files["sale/decisions.json"] = copy "shopping list".bytes
+  expect load("sale") fails Failure { .. }
+  expect save_decision("sale", source, none) fails Failure { .. }
+  expect Fs.files["sale/decisions.json"] == "shopping list"
+}
+
+test "decisions whose comments have gone are counted" {
+  decide(0)
+  decide(1)
+  Fs.files["sale/comments.csv"] = copy "name,comment\nMita,nibo\n".bytes
+  expect load("sale").1 == 1 and line() == [0]
+}
