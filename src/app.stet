@@ -1,6 +1,8 @@
 // Where the seller is in the sale, and what she can do there.
+import ./decisions
+import ./draft { Choice, Draft }
 import ./folder
-import ./meaning { BuyerId, CommentId }
+import ./meaning { BuyerId, CommentId, Request }
 import ./order
 import ./pages { Item, Page, Tab }
 import ./sale { Sale }
@@ -22,11 +24,14 @@ pub data App {
   notice: Notice? = none,
   // The order summary that has just been printed.
   printed: Text? = none,
+  draft: Draft? = none,
 }
 
 fn visit(page: Page, current: Sale) -> Visit {
   Visit { page, items: Frozen.of(page.items(current)) }
 }
+
+fn Visit.refresh(edit self, current: Sale) { @items = Frozen.of(@page.items(current)) }
 
 pub fn App.new(path: Path, take current: Sale) -> App {
   here = visit(:saris, current)
@@ -63,7 +68,10 @@ pub fn App.open(edit self, page: Page) {
   @trail.push(replace(edit @here, visit(page, @sale.value)))
 }
 
-pub fn App.go_back(edit self) { @here = @trail.pop() else return }
+pub fn App.go_back(edit self) {
+  @here = @trail.pop() else return
+  @here.refresh(@sale.value)  // A decision may have changed it.
+}
 
 pub fn App.print_order(edit self, buyer: BuyerId) {
   summary = order.summary(@sale.value, buyer)
@@ -82,4 +90,42 @@ fn App.print(edit self, name: Str, text: Str) -> Bool {
 
   @notice = Notice { text: "Printed to {file}" }
   true
+}
+
+pub fn App.begin_draft(edit self, comment: CommentId, choice: Choice) {
+  @draft = Draft.new(@sale.value, comment, choice)
+}
+
+// A draft that can't be used or saved stays open, with the reason.
+pub fn App.save_draft(edit self) {
+  typed = @draft else return
+  @decide(typed.comment, typed.request(@sale.value)) catch e {
+    error = match e {
+      draft.Refusal(refusal) => refusal.message
+      folder.Failure(failure) => "Not saved: {failure.message}"
+    }
+
+    @draft = Draft { ..typed, error }
+    return
+  }
+
+  @draft = none
+  @notice = Notice { text: "Saved. You can undo that from the Comments page." }
+}
+
+pub fn App.undo_decision(edit self, comment: CommentId) {
+  @decide(comment, none) catch failure {
+    @notice = Notice { text: "Not undone: {failure.message}", is_error: true }
+    return
+  }
+
+  @notice = Notice { text: "That comment is read by its words again." }
+}
+
+// The queues change only after the save, so the screen never shows what a restart would lose.
+fn App.decide(edit self, comment: CommentId, meant: Request?) {
+  saved = folder.save_decision(@path, decisions.sources(@sale.thread)[comment], meant)
+  @sale = Frozen.of(@sale.with_decisions(saved))
+  @unclear_count = @sale.unclear_comments().size
+  @here.refresh(@sale.value)
 }

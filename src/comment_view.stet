@@ -3,6 +3,7 @@ import extra/term_ui as ui
 import extra/tui { Style }
 import ./meaning { CommentId }
 import ./sale { Sale }
+import ./stock { number_list }
 import ./tables
 
 // How many comments to show from each side. They often reveal which sari was being held up.
@@ -16,7 +17,13 @@ pub fn show(current: Sale, id: CommentId) {
     })
 
     ui.column(() => {
-      ui.label("How it counts", style: ui.theme().muted)
+      heading = if current.decided.has(id) {
+        "How it counts, as you decided"
+      } else {
+        "How it counts"
+      }
+
+      ui.label(heading, style: ui.theme().muted)
       consequences(current, id)
     })
 
@@ -52,7 +59,7 @@ fn flagged_saris(current: Sale, id: CommentId) -> Text {
   numbers =
     current.queues.filter_map(queue => if queue.doubts.has(id) { queue.sari.number } else { none })
   if numbers.is_empty() { return "no sari" }
-  if numbers.size == current.queues.size { "any sari" } else { tables.number_list(numbers) }
+  if numbers.size == current.queues.size { "any sari" } else { number_list(numbers) }
 }
 
 fn outcomes(current: Sale, id: CommentId) {

@@ -1,7 +1,7 @@
 // These tests run the real main on a simulated machine, with the sample sale in its folder.
 import extra/tui
 import server/scenarios {
-  CommandResult, HostProcess, becomes_true, run_command, start_command, write_file,
+  CommandResult, HostProcess, becomes_true, read_file, run_command, start_command, write_file,
 }
 
 const sample = embed "../sample/"
@@ -53,5 +53,22 @@ test "it says what keeps it from starting" with scenarios {
       exit_code: 1,
       stderr: "live-sale: stock.csv, line 3: sari 1 is listed twice\n",
     }
+  })
+}
+
+test "a decision outlasts the program, and the comments aren't touched" with scenarios {
+  scenarios.run(main, autostart: false, () => {
+    write_sample()
+    original = read_file("sale/comments.csv")
+    first = open_sale()
+    press(first, "\x1b[C\x1b[Cc", "3 nibo?")
+    press(first, "\r", "Set aside (2)")
+    first.signal(:kill)
+
+    press(open_sale(), "", "Set aside (2)")
+    expect read_file("sale/comments.csv") == original
+
+    write_file("sale/comments.csv", "name,comment\n")
+    press(open_sale(), "", "1 saved decision doesn't match any comment.")
   })
 }

@@ -55,7 +55,7 @@ pub fn Sale.with_decisions(self, saved: Decisions) -> Sale {
   claim result.thread == @thread
   claim result.queues.map(queue => queue.sari) == @queues.map(queue => queue.sari)
 
-  assemble(@queues.map(queue => queue.sari), @thread, @readings, saved)
+  assemble(@queues.map(queue => queue.sari), copy @thread, copy @readings, saved)
 }
 
 fn assemble(

@@ -47,3 +47,5 @@ fn parse_price(text: Str) -> Money? {
 }
 
 pub fn money_text(amount: Money) -> Text { amount.text().with_commas().trim_suffix(".00") }
+
+pub fn number_list(numbers: [SariNumber]) -> Text { numbers.map(number => "{number}").join(", ") }

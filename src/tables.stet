@@ -7,7 +7,7 @@ import ./meaning { BuyerId, CommentId, Meaning }
 import ./pages { Item, Page }
 import ./queue { Claim, Queue }
 import ./sale { Outcome, QueueId, Sale }
-import ./stock { SariNumber, money_text }
+import ./stock { money_text, number_list }
 
 pub data Row { cells: List<Text>, style: Style = Style {} }
 
@@ -67,7 +67,8 @@ pub fn row(current: Sale, page: Page, item: Item) -> Row {
 
 fn comment_row(current: Sale, page: Page, comment: CommentId) -> Row {
   text = one_line(current, comment)
-  (label, style) = read_as(current.messages[comment].meaning)
+  (reading, style) = read_as(current.messages[comment].meaning)
+  label = if current.decided.has(comment) { "you: {reading}" } else { reading }
   if page is :bundle(_) {
     return Row { cells: ["", "", "unclear", "", label, text], style }
   }
@@ -87,8 +88,6 @@ fn read_as(meaning: Meaning) -> (Text, Style) {
     }
   }
 }
-
-pub fn number_list(numbers: [SariNumber]) -> Text { numbers.map(number => "{number}").join(", ") }
 
 fn entry_row(current: Sale, page: Page, queue: QueueId, comment: CommentId) -> Row {
   outcome = current.outcome(queue, comment) else panic("an entry is about its queue's sari")

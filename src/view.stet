@@ -3,6 +3,8 @@ import extra/term_ui as ui
 import extra/tui { Style }
 import ./app { App }
 import ./comment_view
+import ./dialogs
+import ./meaning { CommentId }
 import ./pages { Tab }
 import ./tables
 
@@ -28,7 +30,7 @@ pub fn show(edit state: App) {
   status_line(state)
   page_keys(edit state)
   ui.key_help()
-  if state.printed is not none { order_dialog(edit state) }
+  dialogs.show(edit state)
 
   // A notice lasts until the next key.
   ui.intercept_keys(_ => {
@@ -45,14 +47,6 @@ fn status_line(state: App) {
   if state.notice is some(notice) {
     ui.text(notice.text, style: Style { color: if notice.is_error { :red } else { :green } })
   }
-}
-
-fn order_dialog(edit state: App) {
-  ui.dialog("order", "Order summary", width: :fixed(66), () => {
-    if state.printed is some(summary) { ui.text(summary) }
-    if ui.is_pressed(:escape, help: "close") or ui.is_pressed(:enter) { state.printed = none }
-    ui.key_help()
-  })
 }
 
 fn tab_bar(edit state: App) {
@@ -102,6 +96,7 @@ fn page_keys(edit state: App) {
     state.open(:bundle(state.sale.comment(comment).buyer))
   }
 
+  if state.selected_comment() is some(comment) { decision_keys(edit state, comment) }
   if state.selected_buyer() is some(buyer) and ui.is_pressed(:char('p'), help: "print") {
     state.print_order(buyer)
   }
@@ -112,4 +107,13 @@ fn page_keys(edit state: App) {
 
   if not state.trail.is_empty() and ui.is_pressed(:escape, help: "back") { state.go_back() }
   if ui.is_pressed(:char('q'), help: "quit") { ui.quit() }
+}
+
+fn decision_keys(edit state: App, comment: CommentId) {
+  if ui.is_pressed(:char('c'), help: "claim") { state.begin_draft(comment, :claiming) }
+  if ui.is_pressed(:char('x'), help: "cancel") { state.begin_draft(comment, :canceling) }
+  if ui.is_pressed(:char('n'), help: "neither") { state.begin_draft(comment, :neither) }
+  if state.sale.decided.has(comment) and ui.is_pressed(:char('u'), help: "undo") {
+    state.undo_decision(comment)
+  }
 }

@@ -5,8 +5,16 @@ import extra/tui { Frame }
 import ./sale { Sale }
 import ./samples { sale_of, sample_sale }
 
-with Fs, Disk, FileInfo, FileControl = FakeDisk.new()
+fn disk_with_folder() -> FakeDisk {
+  var disk = FakeDisk.new()
+  disk.files["sale/stock.csv"] = []
+  disk
+}
 
+with Fs, Disk, FileInfo, FileControl = disk_with_folder()
+
+const up = "\x1b[A"
+const left = "\x1b[D"
 const down = "\x1b[B"
 const right = "\x1b[C"
 const enter = "\r"
@@ -135,6 +143,36 @@ test "it says so if an order can't be written" {
   lines = sample_after([right, "p"])
   expect lines.any(line => line.starts_with("Not printed: "))
     and not lines.any(line => line.contains("Order for"))
+}
+
+fn unsure_sale() -> Sale { sale_of(["Rina,1 nibo?", "Mita,1 nibo", "Mita,cancel"]) }
+
+test "deciding on a claim puts it in its own place, and undoing takes it out" {
+  claimed: List<Str> = [enter, down, "c", enter]
+  expect lines_after(unsure_sale(), claimed)[3..5]
+    == ["1 gets a piece Rina 1 nibo?", "2 next in line Mita 1 nibo"]
+  expect lines_after(unsure_sale(), claimed + [up, "u"])[3..5]
+    == ["1 gets a piece Mita 1 nibo", "unclear Rina 1 nibo?"]
+}
+
+test "when every unclear comment is decided, the flags go" {
+  keys: List<Str> = [right, right, "n", enter, "x", "১", enter]
+  expect lines_after(unsure_sale(), keys).has("Nothing is set aside.")
+  expect lines_after(unsure_sale(), keys + [right])[3..6]
+    == ["you: chat Rina 1 nibo?", "claims 1 Mita 1 nibo", "you: cancels 1 Mita cancel"]
+  expect lines_after(unsure_sale(), keys + [left, left])[3] == "1 0 of 1 Red Dhakai jamdani"
+}
+
+test "a page that's behind a decision is up to date when it comes back" {
+  expect lines_after(unsure_sale(), [enter, enter, "n", enter, escape])[3..5]
+    == ["unclear Rina 1 nibo?", ""]
+}
+
+test "a decision that can't be saved changes nothing" {
+  Fs.free_bytes = 0
+  keys: List<Str> = [enter, down, "c", enter]
+  expect lines_after(unsure_sale(), keys).any(line => line.contains("Not saved: "))
+  expect lines_after(unsure_sale(), keys + [escape]) == lines_after(unsure_sale(), [enter, down])
 }
 
 test "Esc goes back to the row that was open" {
