@@ -7,7 +7,7 @@ import ./order
 import ./pages { Item, Page, Tab }
 import ./sale { Sale }
 
-pub data Visit { page: Page, items: Frozen<List<Item>>, selected: Size = 0 }
+pub data Visit { page: Page, items: Frozen<List<Item>>, selected: Size = 0, search: Text = "" }
 
 // Says how the last action went.
 pub data Notice { text: Text, is_error: Bool = false }
@@ -21,6 +21,7 @@ pub data App {
   here: Visit,
   // The pages that Esc goes back through.
   trail: List<Visit> = [],
+  is_typing_search: Bool = false,
   notice: Notice? = none,
   // The order summary that has just been printed.
   printed: Text? = none,
@@ -31,7 +32,7 @@ fn visit(page: Page, current: Sale) -> Visit {
   Visit { page, items: Frozen.of(page.items(current)) }
 }
 
-fn Visit.refresh(edit self, current: Sale) { @items = Frozen.of(@page.items(current)) }
+fn Visit.refresh(edit self, current: Sale) { @items = Frozen.of(@page.find(current, @search)) }
 
 pub fn App.new(path: Path, take current: Sale) -> App {
   here = visit(:saris, current)
@@ -71,6 +72,16 @@ pub fn App.open(edit self, page: Page) {
 pub fn App.go_back(edit self) {
   @here = @trail.pop() else return
   @here.refresh(@sale.value)  // A decision may have changed it.
+}
+
+pub fn App.can_search(self) -> Bool {
+  @here.page is not :comment(_) and @draft is none and @printed is none
+}
+
+pub fn App.search_for(edit self, take text: Text) {
+  @here.search = text
+  @here.selected = 0
+  @here.refresh(@sale.value)
 }
 
 pub fn App.print_order(edit self, buyer: BuyerId) {

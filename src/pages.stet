@@ -1,7 +1,10 @@
 // The pages that the seller can open, and what each one lists.
+import unicode
 import ./bundle { Bundle }
+import ./digits
 import ./meaning { BuyerId, CommentId }
 import ./sale { QueueId, Sale }
+import ./stock { Sari }
 
 pub type Page =
   | saris
@@ -59,6 +62,34 @@ fn bundle_items(current: Sale, buyer: BuyerId) -> List<Item> {
   }
 
   items
+}
+
+// Returns the items that have what the seller typed, whatever its case or its digits' script.
+pub fn Page.find(self, current: Sale, typed: Str) -> List<Item> {
+  wanted = searchable(typed)
+  if wanted.is_empty() {
+    @items(current)
+  } else {
+    @items(current).filter(item => item.matches(current, wanted))
+  }
+}
+
+fn searchable(text: Str) -> Text { digits.western(unicode.name_key(text)) }
+
+fn Item.matches(self, current: Sale, wanted: Str) -> Bool {
+  match self {
+    :sari(queue) => sari_matches(current.queues[queue].sari, wanted)
+    :buyer(buyer) => searchable(current.buyer(buyer).name).contains(wanted)
+    :comment(comment) | :entry(_, comment) => {
+      searchable("{current.author(comment)}\n{current.comment(comment).text}").contains(wanted)
+    }
+  }
+}
+
+// A number never matches a name, so that typing a sari's number always puts that sari first.
+fn sari_matches(sari: Sari, wanted: Str) -> Bool {
+  if wanted.to_u64() is some(number) { return "{sari.number}".starts_with("{number}") }
+  searchable(sari.name).contains(wanted)
 }
 
 // Where Enter leads.

@@ -1,6 +1,7 @@
 // What the screen shows, and what each key does.
+import unicode
 import extra/term_ui as ui
-import extra/tui { Style }
+import extra/tui { Event, Style }
 import ./app { App }
 import ./comment_view
 import ./dialogs
@@ -28,14 +29,54 @@ pub fn show(edit state: App) {
   })
 
   status_line(state)
+  search_line(state)
   page_keys(edit state)
-  ui.key_help()
+  if not state.is_typing_search { ui.key_help() }
   dialogs.show(edit state)
 
-  // A notice lasts until the next key.
-  ui.intercept_keys(_ => {
-    state.notice = none
-    false
+  ui.intercept_keys(event => {
+    state.notice = none  // A notice lasts until the next key.
+    type_search(edit state, event)
+  })
+}
+
+// Returns true if the event went into the search. A digit starts one, so a sari's number and Enter
+// opens its queue. Any other key, such as Enter or an arrow, ends the typing and then acts as
+// usual.
+fn type_search(edit state: App, event: Event) -> Bool {
+  if not state.can_search() { return false }
+  var text: Text = if state.is_typing_search { state.here.search } else { "" }
+  match event {
+    :key(:char(char), :plain) if state.is_typing_search or unicode.is_digit(char) =>
+      text.push_char(char)
+    :key(:backspace, _) if state.is_typing_search => _ = text.pop()
+    :paste(pasted) if state.is_typing_search => text.add(unicode.trim(pasted))
+    :key(:escape, _) if state.is_typing_search => {
+      state.search_for("")
+      state.is_typing_search = false
+      return true
+    }
+    else => {
+      state.is_typing_search = false
+      return false
+    }
+  }
+
+  state.search_for(text)
+  state.is_typing_search = true
+  true
+}
+
+fn search_line(state: App) {
+  if not state.is_typing_search and state.here.search.is_empty() { return }
+  ui.row(gap: 2, () => {
+    ui.label(
+      "Find: {state.here.search}{if state.is_typing_search { "_" } else { "" }}",
+      style: ui.theme().focus,
+    )
+    if state.is_typing_search {
+      ui.label("enter open  ↓ choose  escape clear", style: ui.theme().muted)
+    }
   })
 }
 
@@ -68,7 +109,15 @@ fn tab_bar(edit state: App) {
 
 fn listing(edit state: App) {
   items = state.here.items
-  if items.value.is_empty() { return ui.text(tables.when_empty(state.here.page)) }
+  if items.value.is_empty() {
+    return ui.text(
+      if state.here.search.is_empty() {
+        tables.when_empty(state.here.page)
+      } else {
+        "Nothing matches."
+      }
+    )
+  }
 
   columns = tables.columns(state.here.page)
   state.here.selected = ui.table_list(
@@ -105,7 +154,17 @@ fn page_keys(edit state: App) {
     state.print_all_orders()
   }
 
-  if not state.trail.is_empty() and ui.is_pressed(:escape, help: "back") { state.go_back() }
+  if state.can_search() and ui.is_pressed(:char('/'), help: "find") {
+    state.search_for("")
+    state.is_typing_search = true
+  }
+
+  if not state.here.search.is_empty() {
+    if ui.is_pressed(:escape, help: "clear") { state.search_for("") }
+  } else if not state.trail.is_empty() and ui.is_pressed(:escape, help: "back") {
+    state.go_back()
+  }
+
   if ui.is_pressed(:char('q'), help: "quit") { ui.quit() }
 }
 

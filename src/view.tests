@@ -175,6 +175,20 @@ test "a decision that can't be saved changes nothing" {
   expect lines_after(unsure_sale(), keys + [escape]) == lines_after(unsure_sale(), [enter, down])
 }
 
+test "a sari's number and Enter opens its queue, in either script" {
+  expect sample_after([each("12", "১২", "012", "17\x7f2"), enter])[1].contains("Sari 12 ·")
+  expect sample_after(["1", enter])[1].contains("Sari 1 ·")
+  expect sample_after(["1", enter, escape, "4", enter])[1].contains("Sari 4 ·")
+}
+
+test "letters go into a search until an arrow ends it, and Esc clears it" {
+  expect sample_after([right, "/DIPA"])[3..5] == ["3 4,050 Dipa Sen 2, 4, 15", ""]
+  expect sample_after([right, "/মিতা", down, "p"]).has("Order for মিতা রায়")
+  expect sample_after([right, "/qq"]).has("Nothing matches.")
+  expect sample_after([right, "/qq", escape]) == sample_after([right])
+  expect sample_after([enter, "/rina", down, escape]) == sample_after([enter])
+}
+
 test "Esc goes back to the row that was open" {
   frame = frame_after(sample_sale(), [down, down, down, enter, enter, escape, escape, escape])
   expect squeezed(ui.highlighted_text(frame)).starts_with("Saris 4 2 of 2")
