@@ -44,6 +44,9 @@ fn visible(text: Str) -> Text {
 fn kind_of(char: Char) -> Kind? {
   if unicode.is_digit(char) { return :number }
   if char.is_space() { return none }
+
+  // Many Bengali keyboards type this old fraction sign for a full stop, which looks the same.
+  if char == '\u{9f7}' { return :mark }
   match unicode.category(char) {
     :space_separator | :line_separator | :paragraph_separator | :control => none
     _ if unicode.is_punctuation_or_symbol(char) => :mark
@@ -54,6 +57,7 @@ fn kind_of(char: Char) -> Kind? {
 fn spaced(text: Str) -> Text { split(text).map(token => token.text).join(" ") }
 
 test spaced {
+  "নিব\u{9f7}"         => "নিব \u{9f7}"
   "SOLD12!!"           => "sold 12 ! !"
   "১২নং নিবো।"         => "12 নং নিবো ।"
   "1️⃣2️⃣ ❤️"            => "12 ❤"
