@@ -40,10 +40,21 @@ pub fn App.new(path: Path, take current: Sale) -> App {
   App { path, sale: Frozen.of(current), unclear_count, here }
 }
 
-pub fn App.warn_of_unmatched(edit self, decisions: Int) {
-  if decisions == 0 { return }
-  count = decisions.with_noun("saved decision doesn't", "saved decisions don't")
-  @notice = Notice { text: "{count} match any comment.", is_error: true }
+// Points out what the files allow, but may be a mistake that changes who gets a sari.
+pub fn App.warn_about_files(edit self, unmatched_decisions: Int) {
+  var warnings = List<Text>()
+  if @sale.thread.comments.first() is some(first) and first.time.is_empty() {
+    warnings.push("comments.csv has no \"time\" column, so its first row counts as the earliest.")
+  }
+
+  if unmatched_decisions > 0 {
+    count = unmatched_decisions.with_noun("saved decision doesn't", "saved decisions don't")
+    warnings.push("{count} match any comment.")
+  }
+
+  if not warnings.is_empty() {
+    @notice = Notice { text: warnings.join("\n"), is_error: true }
+  }
 }
 
 pub fn App.selected_item(self) -> Item? { @here.items.value.get(@here.selected) }

@@ -40,7 +40,7 @@ fn main() -> u8 {
   }
 
   var state = App.new(path, current)
-  state.warn_of_unmatched(unmatched)
+  state.warn_about_files(unmatched)
   ending = run_on_screen(edit state) catch e {
     return io.report(1, "live-sale: can't use the terminal: {e}")
   }

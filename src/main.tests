@@ -72,3 +72,13 @@ test "a decision outlasts the program, and the comments aren't touched" with sce
     press(open_sale(), "", "1 saved decision doesn't match any comment.")
   })
 }
+
+test "it warns if the comments have no times, since an export may run backward" with scenarios {
+  scenarios.run(main, autostart: false, () => {
+    write_sample()
+    expect not screen(open_sale()).contains("column")
+
+    write_file("sale/comments.csv", "created,name,comment\n0:09,Rina,1 nibo\n")
+    press(open_sale(), "", "no \"time\" column")
+  })
+}
