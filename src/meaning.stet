@@ -48,6 +48,7 @@ pub fn Meaning.cancels(self, sari: SariNumber) -> Bool {
   self is :request(request) and request.cancels.has(sari)
 }
 
+// The program never both claims and cancels a sari, but an edited decisions file could.
 pub fn Meaning.claims(self, sari: SariNumber) -> Bool {
   self is :request(request) and request.claims.has(sari) and not request.cancels.has(sari)
 }

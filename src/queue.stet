@@ -106,14 +106,27 @@ pub fn Queue.new(sari: Sari, messages: [Message]) -> Queue {
           or (doubt.may_cancel_any and place_in(line, message.buyer) is not none) {
         doubts.push(at)
       }
-    } else if message.meaning.cancels(sari.number) {
-      if place_in(line, message.buyer) is some(place) { _ = line.remove(place) }
-    } else if message.meaning.claims(sari.number) and place_in(line, message.buyer) is none {
-      line.push(Claim { buyer: message.buyer, comment: at })
     }
+
+    update(edit line, sari.number, at, message)
   }
 
   Queue { sari, line, doubts }
+}
+
+fn update(edit line: List<Claim>, sari: SariNumber, at: CommentId, message: Message) {
+  // Only a buyer's own cancel can cost her her place. No other comment even moves her back.
+  claim every i, place in old line {
+    (place.buyer == message.buyer and message.meaning.cancels(sari))
+      or (i < line.size and line[i] == place)
+      or (i > 0 and line[i - 1] == place)
+  }
+
+  if message.meaning.cancels(sari) {
+    if place_in(line, message.buyer) is some(place) { _ = line.remove(place) }
+  } else if message.meaning.claims(sari) and place_in(line, message.buyer) is none {
+    line.push(Claim { buyer: message.buyer, comment: at })
+  }
 }
 
 fn place_in(line: [Claim], buyer: BuyerId) -> Size? {

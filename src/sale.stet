@@ -107,6 +107,12 @@ pub fn Sale.buyers_by_name(self) -> List<BuyerId> {
 
 // Returns none if the comment has nothing to do with that sari.
 pub fn Sale.outcome(self, queue_id: QueueId, comment: CommentId) -> Outcome? {
+  // The screen says "gets a piece" and "next in line" of just the claims that do, and that are.
+  claim (result is some(:holds(_)))
+    == @queues[queue_id].holders().any(place => place.comment == comment)
+  claim (result is some(:next(_)))
+    == (@queues[queue_id].waiting().first() is some(place) and place.comment == comment)
+
   queue = @queues[queue_id]
   message = @messages[comment]
   if message.meaning is :unclear(_) and queue.doubts.has(comment) { return :unclear }
