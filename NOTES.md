@@ -16,3 +16,30 @@
 5. An unclear comment never gives or takes a piece, and every queue that it might affect is flagged.
 6. Every claim leads to the comment that made it, just as the buyer wrote it.
 7. A buyer's order has just the pieces that the queues give her.
+
+## Other rules
+Reading a comment:
+- The longest listed phrase wins, so "nibo na" beats "nibo". Case, apostrophes and invisible characters don't matter.
+- Polite words such as "apu", "please" and "নম্বর" are ignored without being listed (src/words.stet). The seller's own lists override that.
+- Emoji and punctuation are ignored unless they're listed. But a question mark makes a request unclear, and so does a refusal such as ❌ beside a claim.
+- Several numbers count only as one list, as in "4, 7 book". "4-7 book" and "12 nibo 2" are set aside.
+- A comment is chat if it has no number and no claim or cancel word, or word that starts with one. So a number that's spelled out, with no claim word, is missed, though the seller can decide on any comment.
+- A comment with a number is chat only if it has a chat word, and either names no sari in the stock or has no unknown word.
+
+What an unclear comment flags:
+- Each sari that it names, including those inside a range.
+- Every sari, if it may be a claim and its number is missing, isn't in the stock, or may be a count, as in "2 ta".
+- Each queue that its author was in at the time, if it may be a cancel.
+- A bundle and its order say "Not final" while the buyer has an unclear comment or is in a flagged queue.
+
+Order and buyers:
+- Comments with the same time keep the file's order, or reverse it if the whole file runs from newest to oldest.
+- Times with no date that have a gap of over 12 hours are taken to cross midnight.
+- A buyer who cancels and claims again goes to the back. Canceling a sari that she hasn't claimed does nothing.
+- Names that differ only in case or spacing are one buyer. Namesakes with different ids are shown with their ids.
+- A mistake in a file, such as a missing name or a time that can't be read, stops the program with its line. No row is skipped unless it's empty.
+
+Decisions and orders:
+- A decided comment takes effect at the time when it was written.
+- A decision belongs to a comment's buyer, time and text, so it survives a new export. If its comment has gone, it's kept, with a warning at the start. If its sari has left the stock, the comment is set aside again.
+- orders/all.txt leaves out buyers who get nothing. Prices have no currency sign.
