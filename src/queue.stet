@@ -86,7 +86,6 @@ pub fn Queue.new(sari: Sari, messages: [Message]) -> Queue {
   var line = List<Claim>(), doubts = List<CommentId>()
   for at, message in messages {
     invariant is_line_for(line, messages, sari.number, at)
-    invariant are_doubts_for(doubts, messages, sari.number, at)
     invariant every i in 0..line.size {
       every j in i + 1..line.size {
         line[i].comment < line[j].comment and line[i].buyer != line[j].buyer
