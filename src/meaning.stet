@@ -45,10 +45,22 @@ pub fn Reason.explanation(self) -> Text {
 pub data Message { buyer: BuyerId, meaning: Meaning }
 
 pub fn Meaning.cancels(self, sari: SariNumber) -> Bool {
+  // The queue's claims rely on this, and on `claims` below.
+  claim match self {
+    :chat | :unclear(_) => not result
+    :request(request) => result == any number in request.cancels { number == sari }
+  }
+
   self is :request(request) and request.cancels.has(sari)
 }
 
 // The program never both claims and cancels a sari, but an edited decisions file could.
 pub fn Meaning.claims(self, sari: SariNumber) -> Bool {
+  claim match self {
+    :chat | :unclear(_) => not result
+    :request(request) =>
+      result == (not @cancels(sari) and any number in request.claims { number == sari })
+  }
+
   self is :request(request) and request.claims.has(sari) and not request.cancels.has(sari)
 }
