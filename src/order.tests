@@ -16,6 +16,14 @@ test "a summary has her pieces, their total and what she's waiting for" {
     """
 }
 
+test "a turn on the waiting list counts from the last piece, however many there are" {
+  current = sale_of(["A,2 nibo", "B,2 nibo", "C,2 nibo", "D,2 nibo", "E,2 nibo", "F,2 nibo"])
+  expect summary(current, 2).ends_with("1 piece\n")
+  expect summary(current, 3).ends_with("No. 2  Blue Tangail cotton: next in line\n")
+  expect summary(current, 4).ends_with("No. 2  Blue Tangail cotton: number 2 on the waiting list\n")
+  expect summary(current, 5).ends_with("No. 2  Blue Tangail cotton: number 3 on the waiting list\n")
+}
+
 test "a summary says when it might change" {
   expect summary(sale_of(["Rina,5 nibo", "Rina,cancel"]), 0)
     .ends_with("1 piece\n\nNot final: an unclear comment might change this order.\n")

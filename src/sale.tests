@@ -62,3 +62,16 @@ test "a decision about a sari that has left the stock is set aside" {
   current = after_deciding(sale_of(["Rina,1 nibo"]), 0, Request { claims: [1, 99] })
   expect holders(current, 1).is_empty() and current.unclear_comments() == [0]
 }
+
+fn flagged_after_deciding(meant: Request) -> List<Int> {
+  current = after_deciding(sale_of(["Mita,2 nibo", "Rina,1 3 nibo", "Rina,hmm"]), 2, meant)
+  current.queues.filter(queue => queue.is_flagged()).map(queue => queue.sari.number)
+}
+
+// Sari 99 has left the stock, so it may now be any of the others.
+test flagged_after_deciding {
+  Request { cancels: [99] }             => [1, 3]
+  Request { cancels: [5, 99] }          => [1, 3, 5]
+  Request { claims: [99] }              => [1, 2, 3, 4, 5, 7, 12, 15]
+  Request { claims: [5], cancels: [1] } => []
+}
