@@ -16,6 +16,12 @@ type Part = number(Text) | phrase(Role, Text) | word(Text) | mark(Text)
 
 // `listed` has the numbers in the stock list.
 pub fn read(text: Str, vocabulary: Words, listed: Set<SariNumber>) -> Meaning {
+  // No comment is set aside as if it couldn't matter. If its number isn't in the stock, it may be a
+  // slip for any other.
+  claim if result is :unclear(doubt) and (doubt.named.is_empty() or doubt.reason is :unlisted(_)) {
+    doubt.may_claim_any or doubt.may_cancel_any
+  }
+
   parts = parts_of(tokens.split(text), vocabulary)
   named = named_saris(parts, listed)
   may_claim = suggests(parts, :claiming, vocabulary)
@@ -29,12 +35,13 @@ pub fn read(text: Str, vocabulary: Words, listed: Set<SariNumber>) -> Meaning {
 
   // A comment that both claims and cancels needs a number for each.
   lacks_a_number = named.size < (if may_cancel { 2 } else { 1 })
-  is_unsure_which = lacks_a_number or first_unlisted(parts, listed) is not none
+  is_unsure_which = lacks_a_number or first_unlisted(parts, listed) is not none or has_count(parts)
+
+  // A number may be a claim without a claim word, unless the comment seems to cancel.
   :unclear(Doubt {
     reason,
     named,
-    may_claim_any: (may_claim and is_unsure_which)
-      or ((may_claim or not may_cancel) and has_count(parts)),
+    may_claim_any: (may_claim or not may_cancel) and is_unsure_which,
     may_cancel_any: may_cancel,
   })
 }

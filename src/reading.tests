@@ -65,9 +65,12 @@ test verdict {
   "eta nibo"                  => "no sari number: [] or any sari"
   "canceled"                  => "no sari number: [] or own claims"
   "21 nibo"                   => "21 isn't in the stock: [] or any sari"
+  "21"                        => "21 isn't in the stock: [] or any sari"
+  "২১ rakhen"                 => "21 isn't in the stock: [] or any sari"
+  "12 21"                     => "21 isn't in the stock: [12] or any sari"
   "12, 51 nibo"               => "51 isn't in the stock: [12] or any sari"
   "21 cancel"                 => "21 isn't in the stock: [] or own claims"
-  "01700000000"               => "01700000000 isn't in the stock: []"
+  "01700000000"               => "01700000000 isn't in the stock: [] or any sari"
   "99999999999999999999 nibo" => "99999999999999999999 isn't in the stock: [] or any sari"
 }
 
@@ -98,6 +101,9 @@ test "no comment that might be a request is lost, or counted on a guess" (pieces
       if few.has(:twelve) { expect doubt.named.has(12) }
       if few.has(:cancel_word) { expect doubt.may_cancel_any }
       if few.has(:claim_word) { expect doubt.may_claim_any or not doubt.named.is_empty() }
+      if few.has(:unlisted) and (few.has(:claim_word) or not few.has(:cancel_word)) {
+        expect doubt.may_claim_any
+      }
     }
   }
 }
