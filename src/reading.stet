@@ -34,7 +34,12 @@ pub fn read(text: Str, vocabulary: Words, listed: Set<SariNumber>) -> Meaning {
   )
 
   // A comment that both claims and cancels needs a number for each.
-  lacks_a_number = named.size < (if may_cancel { 2 } else { 1 })
+  lacks_a_number = if may_cancel {
+    number_groups(parts).size < 2 or named.size < 2
+  } else {
+    named.is_empty()
+  }
+
   is_unsure_which = lacks_a_number or first_unlisted(parts, listed) is not none or has_count(parts)
 
   // A number may be a claim without a claim word, unless the comment seems to cancel.
@@ -128,17 +133,46 @@ fn first_unlisted(parts: [Part], listed: Set<SariNumber>) -> Text? {
   none
 }
 
+// Splits a comment at its claim and cancel words, and keeps the stretches that have a number. So
+// "12 cancel 15 nibo" has two, and "12 15 cancel eta nibo" has one.
+fn number_groups(parts: [Part]) -> List<[Part]> {
+  parts
+    .split_where(part => part is :phrase(:claiming | :canceling, _))
+    .filter(group => group.any(part => part is :number(_)))
+}
+
 // Returns the saris in order, with those inside a range such as "3-7".
 fn named_saris(parts: [Part], listed: Set<SariNumber>) -> List<SariNumber> {
   var named = Set.of(parts.filter_map(part => listed_number(part, listed)))
-  for at in 0..parts.size {
-    [:number(from), :mark(sign) | :word(sign), :number(to), ..] = parts[at..] else continue
-    if range_signs.has(sign) and from.to_int() is some(low) and to.to_int() is some(high) {
+  for group in number_groups(parts) {
+    for (low, high) in ranges(group) {
       named.add_all(listed.filter(number => low <= number <= high))
     }
   }
 
   named.keys().sorted()
+}
+
+// A range may run backward, and have more than its sign between its ends, as in "#7 - #3".
+fn ranges(parts: [Part]) -> List<(Int, Int)> {
+  var found = List<(Int, Int)>(), previous: Int? = none, has_sign = false
+  for part in parts {
+    match part {
+      :number(digits) => {
+        number = digits.to_int()
+        if has_sign and previous is some(from) and number is some(to) {
+          found.push((min(from, to), max(from, to)))
+        }
+
+        previous = number
+        has_sign = false
+      }
+      :mark(text) | :word(text) => if range_signs.has(text) { has_sign = true }
+      :phrase(_, _) => {}
+    }
+  }
+
+  found
 }
 
 // In "2 ta nibo", the 2 may count pieces of whichever sari the seller was holding.

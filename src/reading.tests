@@ -57,10 +57,18 @@ test verdict {
   "cancel all but 12"         => "unsure of \"all\": [12] or own claims"
   "12 cancel 15 nibo"         => "both claims and cancels: [12, 15] or own claims"
   "12 cancel eta nibo"        => "both claims and cancels: [12] or any sari or own claims"
+  "12 15 cancel, eta nibo"    => "both claims and cancels: [12, 15] or any sari or own claims"
+  "3-5 cancel eta nibo"       => "both claims and cancels: [3, 4, 5] or any sari or own claims"
+  "12 cancel 12 nibo"         => "both claims and cancels: [12] or any sari or own claims"
   "12 nibo 2"                 => "numbers aren't one list: [2, 12]"
   "1.5 nibo"                  => "numbers aren't one list: [1, 5]"
   "3-7 nibo"                  => "numbers aren't one list: [3, 4, 5, 7]"
   "৩ থেকে ৫ নিব"              => "unsure of \"থেকে\": [3, 4, 5]"
+  "৩ নং থেকে ৭ নং নিব"        => "unsure of \"থেকে\": [3, 4, 5, 7]"
+  "3 no theke 5 no nibo"      => "unsure of \"no\": [3, 4, 5]"
+  "#7 - #3 nibo"              => "numbers aren't one list: [3, 4, 5, 7]"
+  "1-3, 12 nibo"              => "numbers aren't one list: [1, 2, 3, 12]"
+  "3 cancel - 7 nibo"         => "both claims and cancels: [3, 7] or own claims"
   "২টা নিব"                   => "unsure of \"টা\": [2] or any sari"
   "eta nibo"                  => "no sari number: [] or any sari"
   "canceled"                  => "no sari number: [] or own claims"
