@@ -45,3 +45,6 @@ Decisions and orders:
 - A decided comment takes effect at the time when it was written.
 - A decision belongs to a comment's buyer, time and text, so it survives a new export. If its comment has gone, it's kept, with a warning at the start. If its sari has left the stock, the comment is set aside again.
 - orders/all.txt leaves out buyers who get nothing. Prices have no currency sign.
+
+The screen:
+- A column of numbers grows to fit them, and names and comments are cut off instead. A long list of saris ends in "…", and Enter shows all of it.

@@ -9,14 +9,17 @@ const sample_stock: [u8] = embed "../sample/stock.csv"
 const sample_words: [u8] = embed "../sample/words.txt"
 const sample_comments: [u8] = embed "../sample/comments.csv"
 
-fn with_comments(file: Str) -> Sale {
+// A sale with the sample's words.
+pub fn sale_from(stock_file: Str, comments_file: Str) -> Sale {
   Sale.new(
-    stock.parse(sample_stock.utf8_lossy()),
-    comments.parse(file),
+    stock.parse(stock_file),
+    comments.parse(comments_file),
     words.parse(sample_words.utf8_lossy()),
     Decisions {},
   )
 }
+
+fn with_comments(file: Str) -> Sale { sale_from(sample_stock.utf8_lossy(), file) }
 
 pub fn sample_sale() -> Sale { with_comments(sample_comments.utf8_lossy()) }
 

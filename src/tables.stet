@@ -16,29 +16,29 @@ pub data Row { cells: List<Text>, style: Style = Style {} }
 pub fn columns(page: Page) -> List<TableColumn> {
   match page {
     :saris => [
-      number("No.", 4),
+      number("No."),
       TableColumn { title: "Flag", width: :fixed(4) },
-      number("Taken", 7),
-      number("Waiting", 7),
+      number("Taken"),
+      number("Waiting"),
       words("Sari", 3),
       words("First", 2),
       words("Next in line", 2),
     ]
     :buyers => [
-      number("Pieces", 6),
-      number("Waiting", 7),
-      number("Total", 10),
+      number("Pieces"),
+      number("Waiting"),
+      number("Total"),
       words("Buyer", 1),
       words("Saris", 1),
     ]
     :set_aside => [words("Why", 3), words("Buyer", 2), words("Comment", 3)]
     :comments => [words("Read as", 3), words("Buyer", 2), words("Comment", 3)]
-    :queue(_) => [number("Place", 5), status, words("Buyer", 2), words("Comment", 3)]
+    :queue(_) => [number("Place"), status, words("Buyer", 2), words("Comment", 3)]
     :bundle(_) => [
-      number("No.", 4),
-      number("Place", 5),
+      number("No."),
+      number("Place"),
       status,
-      number("Price", 9),
+      number("Price"),
       words("Sari", 1),
       words("Comment", 1),
     ]
@@ -50,9 +50,8 @@ pub const flagged = Style { color: :yellow }
 
 const status = TableColumn { title: "Status", width: :fixed(12) }
 
-fn number(title: Str, width: Size) -> TableColumn {
-  TableColumn { title, width: :fixed(width), align: :right }
-}
+// A number that's cut off reads as another, so its column grows to fit it.
+fn number(title: Str) -> TableColumn { TableColumn { title, width: :fit, align: :right } }
 
 fn words(title: Str, share: u16) -> TableColumn { TableColumn { title, width: :weighted(share) } }
 
@@ -198,7 +197,7 @@ pub fn title(current: Sale, page: Page) -> Text {
     :bundle(buyer) => {
       bundle = Bundle.new(current.queues, buyer)
       total = money_text(bundle.total(current.queues))
-      "{current.buyer(buyer).name} · {bundle.pieces.size.with_noun("piece", "pieces")} · total {total}"
+      "{bundle.pieces.size.with_noun("piece", "pieces")} · total {total} · {current.buyer(buyer).name}"
     }
     :comment(comment) => "Line {current.comment(comment).line} of comments.csv"
   }

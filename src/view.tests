@@ -3,7 +3,7 @@ import io
 import system { FakeDisk }
 import extra/tui { Frame }
 import ./sale { Sale }
-import ./samples { sale_of, sample_sale }
+import ./samples { sale_from, sale_of, sample_sale }
 
 fn disk_with_folder() -> FakeDisk {
   var disk = FakeDisk.new()
@@ -17,6 +17,7 @@ const up = "\x1b[A"
 const left = "\x1b[D"
 const down = "\x1b[B"
 const right = "\x1b[C"
+const end = "\x1b[F"
 const enter = "\r"
 const escape = "\x1b"
 
@@ -34,8 +35,10 @@ fn frame_after(take current: Sale, keys: [Str]) -> Frame {
   render(edit session, edit state)
 }
 
-// Drops the borders and the padding, so that a test can give a row as its words.
-fn squeezed(line: Str) -> Text { line.replace("│", " ").words().list().join(" ") }
+// Drops the borders, the scroll bar and the padding, so that a test can give a row as its words.
+fn squeezed(line: Str) -> Text {
+  line.replace("│", " ").replace("┃", " ").words().list().join(" ")
+}
 
 fn lines_after(take current: Sale, keys: [Str]) -> List<Text> {
   frame_after(current, keys).text().lines().map(line => squeezed(line))
@@ -47,6 +50,38 @@ test "the first page says who was first for each sari, and who is next" {
   lines = sample_after([])
   expect lines.has("4 2 of 2 1 Black half silk Tania Islam Rina Das")
   expect lines.has("5 0 of 1 Yellow Monipuri")
+}
+
+// Each of 25 buyers takes a piece of both wide saris, which come after `narrow` others.
+fn wide_sale(narrow: Size) -> Sale {
+  var saris = "number,name,pieces,price\n", claims = "name,comment\n"
+  for number in 1..=narrow { saris.add("{number},Cotton,1,900\n") }
+  saris.add("10234,Katan,25,1234567.50\n10235,Silk,1200,98765432\n")
+  for buyer in 10..35 { claims.add("B{buyer},10234 10235 nibo\n") }
+  sale_from(saris, claims)
+}
+
+test "wide numbers are shown whole" {
+  expect lines_after(wide_sale(0), [])[3..5]
+    == ["10234 25 of 25 Katan B10", "10235 25 of 1200 Silk B10"]
+  expect lines_after(wide_sale(0), [right])[3] == "2 99,999,999.50 B10 10234, 10235"
+  expect lines_after(wide_sale(0), [right, enter])[3..5] == [
+    "10234 1 gets a piece 1,234,567.50 Katan 10234 10235 nibo",
+    "10235 1 gets a piece 98,765,432 Silk 10234 10235 nibo",
+  ]
+}
+
+test "wide numbers are whole in the first frame that scrolls to them" {
+  var state = App.new("sale", wide_sale(50)), session = ui.Session.new((80, 24))
+  _ = render(edit session, edit state)
+  session.send_keys(end)
+  lines = render(edit session, edit state).text().lines().map(line => squeezed(line))
+  expect lines.has("10234 25 of 25 Katan B10") and lines.has("10235 25 of 1200 Silk B10")
+}
+
+test "a long name can't push a bundle's total off the screen" {
+  lines = lines_after(sale_of(["{"Nusrat ".repeat(12)},1 12 nibo"]), [right, enter])
+  expect lines[1].contains("2 pieces · total 11,000 · Nusrat")
 }
 
 test "a queue shows its line, and then what no longer counts" {
@@ -72,7 +107,7 @@ test "buyers are listed by name, without those who only chatted" {
 
 test "a queue leads to a buyer's bundle, and that leads to comments and other queues" {
   lines = sample_after([enter, down, "b"])
-  expect lines[1].contains("Rina Das · 1 piece · total 1,250")
+  expect lines[1].contains("1 piece · total 1,250 · Rina Das")
   expect lines[3..5] == [
     "2 1 gets a piece 1,250 Blue Tangail cotton ২ নিব",
     "1 2 next in line 4,500 Red Dhakai jamdani sold 1",
