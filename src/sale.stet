@@ -21,6 +21,8 @@ pub type Sale {
 }
   claim @messages.size == @thread.comments.size
   claim every at, message in @messages { message.buyer == @thread.comments[at].buyer }
+  // With two queues for one number, a claim would get a piece from each.
+  claim @queues.all_distinct(queue => queue.sari.number)
   claim every queue in @queues {
     is_line_for(queue.line, @messages, queue.sari.number, @messages.size)
       and are_doubts_for(queue.doubts, @messages, queue.sari.number, @messages.size)
@@ -42,6 +44,7 @@ pub fn Outcome.place(self) -> Size? {
 }
 
 pub fn Sale.new(saris: [Sari], take thread: Thread, vocabulary: Words, saved: Decisions) -> Sale {
+  proved require saris.all_distinct(sari => sari.number)
   claim result.thread == thread
   claim result.queues.map(queue => queue.sari) == saris
 
@@ -65,6 +68,7 @@ fn assemble(
   saved: Decisions,
 ) -> Sale {
   require readings.size == thread.comments.size
+  proved require saris.all_distinct(sari => sari.number)
 
   listed = Set.of(saris.map(sari => sari.number))
   decided = saved.by_comment(thread)

@@ -11,6 +11,8 @@ pub data Sari { number: SariNumber, name: Text, pieces: Size, price: Money }
 
 // Returns the saris in order of their numbers.
 pub fn parse(text: Str) -> List<Sari> {
+  claim if succeeds { result.all_distinct(sari => sari.number) }
+
   var saris = List<Sari>(), numbers = Set<SariNumber>(), total: Money = 0
   for row in sheet.rows(text, ["number", "name", "pieces", "price"]) {
     sari = parse_sari(row)
