@@ -1,11 +1,24 @@
 // What one buyer gets, and what she's waiting for.
 import ./meaning { BuyerId }
-import ./queue { Queue }
+import ./queue { Queue, might_affect, stands }
 import ./sale { QueueId, Sale }
 import ./stock { Money }
 
 // She gets one piece from each queue in `pieces`.
 pub data Bundle { pieces: List<QueueId>, waiting: List<QueueId> }
+
+pub spec fn gets_piece(queue: Queue, buyer: BuyerId) -> Bool {
+  queue.holders().any(place => place.buyer == buyer)
+}
+
+pub spec fn waits(queue: Queue, buyer: BuyerId) -> Bool {
+  queue.waiting().any(place => place.buyer == buyer)
+}
+
+// The prices of the pieces that the queues give her, in hundredths.
+pub spec fn amount_owed(queues: [Queue], buyer: BuyerId) -> Int {
+  queues.filter(queue => gets_piece(queue, buyer)).sum(queue => queue.sari.price.units)
+}
 
 pub fn Bundle.new(queues: [Queue], buyer: BuyerId) -> Bundle {
   claim every id in result.pieces { id < queues.size }
@@ -13,6 +26,11 @@ pub fn Bundle.new(queues: [Queue], buyer: BuyerId) -> Bundle {
     result.pieces.count(each => each == id)
       == if queue.holders().any(place => place.buyer == buyer) { 1 } else { 0 }
   }
+
+  claim every id in result.waiting { id < queues.size }
+  claim result.pieces.map(id => queues[id]) == queues.filter(queue => gets_piece(queue, buyer))
+  claim result.waiting.map(id => queues[id]) == queues.filter(queue => waits(queue, buyer))
+  claim result.pieces.sum(id => queues[id].sari.price.units) == amount_owed(queues, buyer)
 
   var pieces = List<QueueId>(), waiting = List<QueueId>()
   for id, queue in queues {
@@ -23,11 +41,28 @@ pub fn Bundle.new(queues: [Queue], buyer: BuyerId) -> Bundle {
   Bundle { pieces, waiting }
 }
 
-pub fn Bundle.total(self, queues: [Queue]) -> Money { @pieces.sum(id => queues[id].sari.price) }
+pub fn Bundle.total(self, queues: [Queue]) -> Money {
+  claim result.units == @pieces.sum(id => queues[id].sari.price.units)
 
-// Whether an unclear comment might change what the buyer gets. It may be her own, or one that
-// flags a queue which she's in.
+  @pieces.sum(id => queues[id].sari.price)
+}
+
+// Whether an unclear comment might change what the buyer gets. It may be her own, or one that might
+// affect a sari on which she has a standing claim.
+pub spec fn is_in_doubt(current: Sale, buyer: BuyerId) -> Bool {
+  messages = current.messages
+  (any message in messages { message.buyer == buyer and message.meaning is :unclear(_) })
+    or any queue in current.queues {
+      (any at in 0..messages.size { might_affect(messages, queue.sari.number, at) })
+        and any at, message in messages {
+          message.buyer == buyer and stands(messages, queue.sari.number, at, messages.size)
+        }
+    }
+}
+
 pub fn is_provisional(current: Sale, buyer: BuyerId) -> Bool {
+  claim result == is_in_doubt(current, buyer)
+
   current.messages.any(message => message.buyer == buyer and message.meaning is :unclear(_))
     or current.queues.any(queue => queue.is_flagged() and queue.place_of(buyer) is not none)
 }
