@@ -3,46 +3,99 @@ import codec
 import printf
 import sha256
 import unicode
-import ./bundle { Bundle, is_provisional }
+import ./bundle { Bundle, gets_piece, is_in_doubt, is_provisional, waits }
 import ./comments { Buyer }
 import ./meaning { BuyerId }
+import ./queue { Queue }
 import ./sale { Sale }
-import ./stock { money_text }
+import ./stock { Money, Sari, money_text }
 import ./tokens
 
 // File systems allow 255 bytes in a name, and Bengali takes three for each character.
 const max_name_bytes = 120
 
-pub fn summary(current: Sale, buyer: BuyerId) -> Text {
+const not_final = "\nNot final: an unclear comment might change this order.\n"
+
+// Turn 1 is next in line.
+data Wait { sari: Sari, turn: Int }
+
+// All that a summary says, before it's put into words.
+data Order { name: Text, pieces: List<Sari>, total: Money, waiting: List<Wait>, is_final: Bool }
+
+// Whether `wait` names the queue's sari, and the buyer's own turn among those who wait for it.
+spec fn is_her_turn(wait: Wait, queue: Queue, buyer: BuyerId) -> Bool {
+  wait.sari == queue.sari
+    and 1 <= wait.turn <= queue.waiting().size
+    and queue.waiting()[wait.turn - 1].buyer == buyer
+}
+
+fn Order.new(current: Sale, buyer: BuyerId) -> Order {
+  claim result.name == current.thread.buyers[buyer].name
+  claim result.pieces
+    == current.queues.filter(queue => gets_piece(queue, buyer)).map(queue => queue.sari)
+  claim result.total.units == result.pieces.sum(sari => sari.price.units)
+  claim result.is_final == not is_in_doubt(current, buyer)
+
+  spec waited_for = current.queues.filter(queue => waits(queue, buyer))
+  claim result.waiting.size == waited_for.size
+  claim every at, wait in result.waiting { is_her_turn(wait, waited_for[at], buyer) }
+
+  // She's never billed twice for one sari, or for one that she's told to wait for.
+  claim result.pieces.all_distinct(sari => sari.number)
+  claim every wait in result.waiting {
+    every sari in result.pieces { sari.number != wait.sari.number }
+  }
+
   bundle = Bundle.new(current.queues, buyer)
-  var text = "Order for {printable(current.buyer(buyer).name)}\n\n{bill(current, bundle)}"
+  Order {
+    name: current.buyer(buyer).name,
+    pieces: bundle.pieces.map(id => current.queues[id].sari),
+    total: bundle.total(current.queues),
+    waiting: bundle.waiting.map(id => wait_in(current.queues[id], buyer)),
+    is_final: not is_provisional(current, buyer),
+  }
+}
 
-  if not bundle.waiting.is_empty() { text.add("\nWaiting, and not in the total:\n") }
-  for id in bundle.waiting {
-    queue = current.queues[id]
-    place = queue.place_of(buyer) else panic("she's in each queue of her bundle")
-    turn = place - queue.sari.pieces + 1
-    status = if turn == 1 { "next in line" } else { "number {turn} on the waiting list" }
-    text.add("No. {queue.sari.number}  {printable(queue.sari.name)}: {status}\n")
+fn wait_in(queue: Queue, buyer: BuyerId) -> Wait {
+  claim if waits(queue, buyer) { is_her_turn(result, queue, buyer) }
+
+  place = queue.place_of(buyer) else panic("she's in each queue of her bundle")
+  Wait { sari: queue.sari, turn: place - queue.sari.pieces + 1 }
+}
+
+pub fn summary(current: Sale, buyer: BuyerId) -> Text {
+  claim result.ends_with(not_final) == is_in_doubt(current, buyer)
+
+  Order.new(current, buyer).text()
+}
+
+fn Order.text(self) -> Text {
+  claim result.ends_with(not_final) == not @is_final
+
+  var text = "Order for {printable(@name)}\n\n{@bill()}"
+
+  if not @waiting.is_empty() { text.add("\nWaiting, and not in the total:\n") }
+  for wait in @waiting {
+    invariant not text.ends_with(".\n")
+
+    status = if wait.turn == 1 { "next in line" } else { "number {wait.turn} on the waiting list" }
+    text.add("No. {wait.sari.number}  {printable(wait.sari.name)}: {status}\n")
   }
 
-  if is_provisional(current, buyer) {
-    text.add("\nNot final: an unclear comment might change this order.\n")
-  }
-
+  if not @is_final { text.add(not_final) }
   text
 }
 
 // The name comes last, so that a Bengali one can't push the prices out of line.
-fn bill(current: Sale, bundle: Bundle) -> Text {
-  var rows: List<List<Text>> = bundle.pieces.map(id => {
-    sari = current.queues[id].sari
-    ["No. {sari.number}", money_text(sari.price), printable(sari.name)]
-  })
+fn Order.bill(self) -> Text {
+  claim not result.ends_with(".\n")
 
-  count = bundle.pieces.size.with_noun("piece", "pieces")
-  rows.push(["Total", money_text(bundle.total(current.queues)), count])
-  unicode.format_table(rows, [:left, :right, :left])
+  var rows: List<List<Text>> =
+    @pieces.map(sari => ["No. {sari.number}", money_text(sari.price), printable(sari.name)])
+
+  rows.push(["Total", money_text(@total)])
+  prices = unicode.format_table(rows, [:left, :right, :left])
+  "{prices.trim_end()}  {@pieces.size.with_noun("piece", "pieces")}\n"
 }
 
 fn printable(text: Str) -> Text { printf.replace_control_chars(unicode.words(text).join(" ")) }
