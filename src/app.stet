@@ -96,12 +96,21 @@ pub fn App.search_for(edit self, take text: Text) {
 }
 
 pub fn App.print_order(edit self, buyer: BuyerId) {
+  claim before folder.save_order(_, name, text) {
+    name == order.file_name((old @sale).buyer(buyer))
+      and text == order.summary((old @sale).value, buyer)
+  }
+
   summary = order.summary(@sale.value, buyer)
   if @print(order.file_name(@sale.buyer(buyer)), summary) { @printed = summary }
 }
 
 pub fn App.print_all_orders(edit self) {
-  _ = @print("all.txt", order.all_summaries(@sale.value).join("\n{"-".repeat(40)}\n\n"))
+  claim before folder.save_order(_, name, text) {
+    name == "all.txt" and text == order.all_in_one((old @sale).value)
+  }
+
+  _ = @print("all.txt", order.all_in_one(@sale.value))
 }
 
 fn App.print(edit self, name: Str, text: Str) -> Bool {

@@ -100,12 +100,23 @@ fn Order.bill(self) -> Text {
 
 fn printable(text: Str) -> Text { printf.replace_control_chars(unicode.words(text).join(" ")) }
 
+fn buyers_with_pieces(current: Sale) -> List<BuyerId> {
+  claim result.all_distinct(buyer => buyer)
+  claim every buyer: BuyerId {
+    result.has(buyer) == any queue in current.queues { gets_piece(queue, buyer) }
+  }
+
+  current.buyers_by_name().filter(buyer => not Bundle.new(current.queues, buyer).pieces.is_empty())
+}
+
 // The summary of each buyer who gets a piece.
 pub fn all_summaries(current: Sale) -> List<Text> {
-  current.buyers_by_name()
-    .filter(buyer => not Bundle.new(current.queues, buyer).pieces.is_empty())
-    .map(buyer => summary(current, buyer))
+  claim result == buyers_with_pieces(current).map(buyer => summary(current, buyer))
+
+  buyers_with_pieces(current).map(buyer => summary(current, buyer))
 }
+
+pub fn all_in_one(current: Sale) -> Text { all_summaries(current).join("\n{"-".repeat(40)}\n\n") }
 
 // The hash keeps two buyers from sharing a file when their names differ only in punctuation.
 pub fn file_name(buyer: Buyer) -> Text {

@@ -103,10 +103,36 @@ pub fn Sale.author(self, comment: CommentId) -> Str { @buyer(@comment(comment).b
 
 // Leaves out the viewers who only chatted.
 pub fn Sale.buyers_by_name(self) -> List<BuyerId> {
+  claim result.all_distinct(buyer => buyer)
+  claim every buyer: BuyerId {
+    result.has(buyer)
+      == any message in @messages { message.buyer == buyer and message.meaning is not :chat }
+  }
+
   asking =
     Set.of(@messages.filter_map(each => if each.meaning is :chat { none } else { each.buyer }))
   named = asking.keys().map(buyer => (unicode.name_key(@buyer(buyer).name), buyer))
-  named.sorted().map(((_, buyer)) => buyer)
+  prove every buyer: BuyerId {
+    asking.has(buyer)
+      == any message in @messages { message.buyer == buyer and message.meaning is not :chat }
+  }
+
+  prove asking.keys().all_distinct(buyer => buyer)
+  prove named.all_distinct(pair => pair.1)
+  prove every buyer: BuyerId {
+    asking.has(buyer) == any pair in named { pair.1 == buyer }
+  }
+
+  spec unsorted = named
+  in_order = named.sorted()
+  prove is_permutation(in_order, unsorted)
+  proof permutation_distinct(in_order, unsorted, pair => pair.1)
+  prove in_order.all_distinct(pair => pair.1)
+  prove every buyer: BuyerId {
+    asking.has(buyer) == any pair in in_order { pair.1 == buyer }
+  }
+
+  in_order.map(((_, buyer)) => buyer)
 }
 
 // Returns none if the comment has nothing to do with that sari.
