@@ -155,6 +155,8 @@ pub fn App.undo_decision(edit self, comment: CommentId) {
 
 // The queues change only after the save, so the screen never shows what a restart would lose.
 fn App.decide(edit self, comment: CommentId, meant: Request?) {
+  claim if fails { identical(self, old self) }
+
   saved = folder.save_decision(@path, decisions.sources(@sale.thread)[comment], meant)
   @sale = Frozen.of(@sale.with_decisions(saved))
   @unclear_count = @sale.unclear_comments().size

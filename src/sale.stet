@@ -21,12 +21,32 @@ pub type Sale {
 }
   claim @messages.size == @thread.comments.size
   claim every at, message in @messages { message.buyer == @thread.comments[at].buyer }
+  claim @readings.size == @messages.size
+  claim every at, message in @messages {
+    if @decided.get(at) is some(meant) {
+      follows_decision(message.meaning, meant)
+    } else {
+      message.meaning == @readings[at]
+    }
+  }
   // With two queues for one number, a claim would get a piece from each.
   claim @queues.all_distinct(queue => queue.sari.number)
   claim every queue in @queues {
     is_line_for(queue.line, @messages, queue.sari.number, @messages.size)
       and are_doubts_for(queue.doubts, @messages, queue.sari.number, @messages.size)
   }
+
+// A decided comment asks for just what the seller said. If it can't, it's set aside, with a doubt
+// that covers any other number that its saris may have been given.
+spec fn follows_decision(meaning: Meaning, meant: Request) -> Bool {
+  match meaning {
+    :chat => meant.claims.is_empty() and meant.cancels.is_empty()
+    :request(request) => request == meant
+    :unclear(doubt) => doubt.named == meant.claims + meant.cancels
+      and doubt.may_claim_any == (meant.claims.size > 0)
+      and doubt.may_cancel_any == (meant.cancels.size > 0)
+  }
+}
 
 // What became of a comment in one sari's queue. A place counts from 0.
 pub type Outcome =
@@ -46,6 +66,7 @@ pub fn Outcome.place(self) -> Size? {
 pub fn Sale.new(saris: [Sari], take thread: Thread, vocabulary: Words, saved: Decisions) -> Sale {
   proved require saris.all_distinct(sari => sari.number)
   claim result.thread == thread
+  claim result.decided == saved.by_comment(result.thread)
   claim result.queues.map(queue => queue.sari) == saris
 
   listed = Set.of(saris.map(sari => sari.number))
@@ -55,7 +76,8 @@ pub fn Sale.new(saris: [Sari], take thread: Thread, vocabulary: Words, saved: De
 
 // Works out every queue again, so that a comment which is decided late still has its own place.
 pub fn Sale.with_decisions(self, saved: Decisions) -> Sale {
-  claim result.thread == @thread
+  claim result.thread == @thread and result.readings == @readings
+  claim result.decided == saved.by_comment(@thread)
   claim result.queues.map(queue => queue.sari) == @queues.map(queue => queue.sari)
 
   assemble(@queues.map(queue => queue.sari), copy @thread, copy @readings, saved)
@@ -84,6 +106,10 @@ fn assemble(
 // A decision is set aside if one of its saris has since left the stock list, and may have been
 // given another number.
 fn as_decided(meant: Request, listed: Set<SariNumber>) -> Meaning {
+  claim follows_decision(result, meant)
+  claim (result is :unclear(_))
+    == any number in meant.claims + meant.cancels { not listed.has(number) }
+
   named = meant.claims + meant.cancels
   if named.is_empty() { return :chat }
   gone = named.first_where(number => not listed.has(number)) else return :request(meant)
