@@ -71,6 +71,37 @@ pub spec fn are_doubts_for(
   }
 }
 
+// Whether `meant` is the message itself, or something that its doubt allows it to mean for the
+// sari.
+pub spec fn could_mean(message: Message, meant: Message, sari: SariNumber) -> Bool {
+  meant == message
+    or (meant.buyer == message.buyer
+      and message.meaning is :unclear(doubt)
+      and (doubt.named.has(sari)
+        or ((doubt.may_claim_any or not meant.meaning.claims(sari))
+          and (doubt.may_cancel_any or not meant.meaning.cancels(sari)))))
+}
+
+// The seller can rely on a queue that has no flag: the same claims stand in it, whatever all of the
+// unclear comments turn out to mean.
+pub proof fn unflagged_queue_is_settled(
+  messages: [Message],
+  meant: [Message],
+  sari: SariNumber,
+  end: Int,
+) {
+  require meant.size == messages.size and 0 <= end <= messages.size
+  require every at, message in messages {
+    could_mean(message, meant[at], sari) and not might_affect(messages, sari, at)
+  }
+
+  claim every at in 0..end {
+    stands(meant, sari, at, end) == stands(messages, sari, at, end)
+  }
+
+  if end > 0 { unflagged_queue_is_settled(messages, meant, sari, end - 1) }
+}
+
 pub fn Queue.new(sari: Sari, messages: [Message]) -> Queue {
   claim result.sari == sari
   claim is_line_for(result.line, messages, sari.number, messages.size)

@@ -22,6 +22,11 @@ pub fn read(text: Str, vocabulary: Words, listed: Set<SariNumber>) -> Meaning {
     doubt.may_claim_any or doubt.may_cancel_any
   }
 
+  // A comment only counts for saris that are in the stock.
+  claim if result is :request(request) {
+    every number in request.claims + request.cancels { listed.has(number) }
+  }
+
   parts = parts_of(tokens.split(text), vocabulary)
   named = named_saris(parts, listed)
   may_claim = suggests(parts, :claiming, vocabulary)
@@ -143,6 +148,8 @@ fn number_groups(parts: [Part]) -> List<[Part]> {
 
 // Returns the saris in order, with those inside a range such as "3-7".
 fn named_saris(parts: [Part], listed: Set<SariNumber>) -> List<SariNumber> {
+  claim every number in result { listed.has(number) }
+
   var named = Set.of(parts.filter_map(part => listed_number(part, listed)))
   for group in number_groups(parts) {
     for (low, high) in ranges(group) {

@@ -169,6 +169,13 @@ pub fn Sale.outcome(self, queue_id: QueueId, comment: CommentId) -> Outcome? {
   claim (result is some(:next(_)))
     == (@queues[queue_id].waiting().first() is some(place) and place.comment == comment)
 
+  // A standing claim is shown with its own place, and no other comment has one.
+  claim (result is some(found) and found.place() is not none)
+    == @queues[queue_id].line.any(place => place.comment == comment)
+  claim if result is some(found) and found.place() is some(at) {
+    at < @queues[queue_id].line.size and @queues[queue_id].line[at].comment == comment
+  }
+
   queue = @queues[queue_id]
   message = @messages[comment]
   if message.meaning is :unclear(_) and queue.doubts.has(comment) { return :unclear }

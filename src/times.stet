@@ -42,9 +42,21 @@ fn parse_dated(text: Str) -> Time? {
   Time { form: :zoned, micros: moment.micros() }
 }
 
+pub spec fn may_cross_midnight(times: [Time]) -> Bool {
+  times.all(each => each.form is :undated) and any early in times {
+    any late in times { late.micros - early.micros > half_day }
+  }
+}
+
 // Returns the positions of these times, with the earliest first. Equal times keep their order, or
 // reverse it if the whole list runs backward, as an export with the newest comment first does.
 pub fn order(times: [Time]) -> List<Size> {
+  claim result.size == times.size and result.all_distinct(at => at)
+  claim every at in result { at < times.size }
+  claim if not may_cross_midnight(times) {
+    every i in 1..result.size { times[result[i - 1]].micros <= times[result[i]].micros }
+  }
+
   instants = across_midnight(times)
   var positions = List<Size>.filled_by(times.size, at => at)
   if not instants.is_sorted() and instants.reversed().is_sorted() { positions.reverse() }
@@ -54,6 +66,11 @@ pub fn order(times: [Time]) -> List<Size> {
 // A sale doesn't pause for half a day. So in undated times, those below such a gap came after
 // midnight.
 fn across_midnight(times: [Time]) -> List<Int> {
+  claim result.size == times.size
+  claim if not may_cross_midnight(times) {
+    every at, each in times { result[at] == each.micros }
+  }
+
   instants = times.map(each => each.micros)
   if times.any(each => each.form is not :undated) { return instants }
 
