@@ -1,4 +1,5 @@
-import ./samples { sale_of }
+import ./model { Notebook, Person, Script }
+import ./samples { sale_from, sale_of }
 
 test "a summary has her pieces, their total and what she's waiting for" {
   current = sale_of(["Rina,1 12 nibo", "Dipa,12 nibo", "Mita,15 12 7 2 1 nibo", "Mita,2 cancel"])
@@ -39,10 +40,60 @@ test "only buyers with a piece have an order" {
   expect all_summaries(current) == [summary(current, 2), summary(current, 0)]
 }
 
+fn order_in(notebook: Notebook, who: Person) -> List<Text> {
+  bought = notebook.bought(who)
+  var lines: List<Text> = ["Order for {who.name}", ""]
+  for item in bought {
+    lines.push("No. {item.number} {item.price.with_commas()} {item.name}")
+  }
+
+  total = bought.sum(item => item.price).with_commas()
+  lines.push("Total {total} {bought.size.with_noun("piece", "pieces")}")
+
+  waited_for = notebook.entries.filter(entry => entry.unserved().has(who))
+  if not waited_for.is_empty() { lines += ["", "Waiting, and not in the total:"] }
+  for entry in waited_for {
+    ahead = entry.unserved().find(who) else panic("she's waiting")
+    turn = if ahead == 0 { "next in line" } else { "number {ahead + 1} on the waiting list" }
+    lines.push("No. {entry.item.number} {entry.item.name}: {turn}")
+  }
+
+  if not notebook.is_final(who) {
+    lines += ["", "Not final: an unclear comment might change this order."]
+  }
+
+  lines
+}
+
+fn unpadded(text: Str) -> List<Text> { text.lines().map(line => line.words().list().join(" ")) }
+
+test "every line of every order agrees with a notebook" (script: Script) {
+  current = script.sale()
+  notebook = script.notebook()
+  for id, buyer in current.thread.buyers {
+    who = Person.from_name(buyer.name) else panic("she's in the script")
+    expect unpadded(summary(current, id)) == order_in(notebook, who)
+  }
+
+  orders = Person.all
+    .filter(who => not notebook.bought(who).is_empty())
+    .map(who => order_in(notebook, who))
+  divider: List<Text> = ["", "-".repeat(40), ""]
+  expect unpadded(all_in_one(current)) == orders.join(divider)
+}
+
+test "a sari's name can't add lines to a summary" {
+  pieces = each(0, 1)
+  current =
+    sale_from("number,name,pieces,price\n1,\"Silk\nTotal 0\",{pieces},10", "name,comment\nA,1 nibo")
+  expect summary(current, 0).contains("Silk Total 0")
+}
+
 fn file_for(name: Str) -> Text { file_name(Buyer { key: name, name }) }
 
 expect file_for("মিতা Roy").starts_with("মিতা-roy-")
 expect file_for("Rina.") != file_for("Rina")
+expect file_name(Buyer { key: "7", name: "Rina" }) != file_name(Buyer { key: "8", name: "Rina" })
 expect file_for("../..").starts_with("buyer-")
 expect file_for("মিতা".repeat(99)).size < 255
 
