@@ -100,6 +100,21 @@ test "a claim leads to its original comment" {
   expect lines[2..7] == ["1:09 Rina Das", "sold 1", "", "How it counts", "Sari 1: next in line"]
 }
 
+test "a long comment is shown whole, with its own line breaks" {
+  long = "apu ".repeat(30)
+  expect lines_after(sale_of(["Rina,\"{long}\n১২ নিব\""]), ["12", enter, enter])[2..6]
+    == ["Rina", "apu ".repeat(19).trim(), "apu ".repeat(11).trim(), "১২ নিব"]
+}
+
+test "a comment leads to its own buyer, and is shown among its neighbors" {
+  keys: List<Str> = [right, right, down, enter]
+  lines = sample_after(keys)
+  at = lines.find("› 15:40 Lamia Khan: 15 chai na") else panic("it's pointed at")
+  expect lines[at - 1] == "15:12 Dipa Sen: 15 booked"
+    and lines[at + 1] == "16:05 Shila Akter: cancel 2"
+  expect sample_after(keys + ["b"])[1].contains("total 0 · Lamia Khan")
+}
+
 test "buyers are listed by name, without those who only chatted" {
   lines = lines_after(sale_of(["rina,1 2 nibo", "Dipa,hello", "Mita,1 nibo"]), [right])
   expect lines[3..6] == ["0 1 0 Mita", "2 5,750 rina 1, 2", ""]
@@ -150,6 +165,8 @@ test "unclear comments are set aside, with the reason and what they might affect
     "",
   ]
   expect sample_after([right, right, down, down, enter]).has("Might affect: 12")
+  expect lines_after(sale_of(["Rina,21"]), [right, right, enter]).has("Might affect: any sari")
+  expect lines_after(sale_of(["Rina,cancel"]), [right, right, enter]).has("Might affect: no sari")
 }
 
 test "every comment is listed with how it was read" {
@@ -208,6 +225,32 @@ test "a decision that can't be saved changes nothing" {
   keys: List<Str> = [enter, down, "c", enter]
   expect lines_after(unsure_sale(), keys).any(line => line.contains("Not saved: "))
   expect lines_after(unsure_sale(), keys + [escape]) == lines_after(unsure_sale(), [enter, down])
+}
+
+test "an undo that can't be saved changes nothing, and says so" {
+  var state = App.new("sale", unsure_sale())
+  state.begin_draft(0, :claiming)
+  state.save_draft()
+
+  Fs.free_bytes = 0
+  state.undo_decision(0)
+  expect state.notice is some(notice)
+    and notice.is_error
+    and notice.text.starts_with("Not undone: ")
+  expect state.sale.decided.has(0)
+}
+
+test "a decision that's refused says why, and saves nothing" {
+  lines = lines_after(unsure_sale(), [enter, down, "c", "9", enter])
+  expect lines.any(line => line.contains("\"19\" isn't a number in the stock."))
+  expect not io.exists("sale/decisions.json")
+}
+
+test "a comment can be decided to cancel one sari and claim another" {
+  keys: List<Str> = [right, right, "n", "2", "\t", "1", enter]
+  current = sale_of(["Rina,1 nibo", "Rina,1 cancel 2 nibo"])
+  expect lines_after(current, keys + [right])[4].starts_with("you: claims 2 and cancels 1 Rina")
+  expect lines_after(current, keys + [left])[3] == "1 1,250 Rina 2"
 }
 
 test "a sari's number and Enter opens its queue, in either script" {
