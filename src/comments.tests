@@ -26,6 +26,27 @@ test "a buyer_id tells namesakes apart, and follows a change of name" {
   expect thread.comments.map(each => each.buyer) == [0, 1, 2, 0]
 }
 
+test "a buyer_id is compared exactly, apart from the spaces around it" {
+  thread = parse("time,buyer_id,name,comment\n 0:01 ,aB,Rina,a\n0:02,Ab,Rina,b\n0:03, aB ,Rina,c\n")
+  expect thread.comments.map(each => each.buyer) == [0, 1, 0]
+}
+
+test "a time with an offset can't be compared with one that has none" {
+  expect parse(
+    "time,name,comment\n2027-01-08 21:04:07,A,hi\n2027-01-08T15:04:08Z,B,hi\n"
+  ) fails Mistake { line: 3, .. }
+}
+
+test "every comment is kept, just as it was written" (written: List<(Bool, Text)>) {
+  rows = written.map(((is_rina, text)) => {
+    "{if is_rina { "Rina" } else { "Mita" }},\"{text.replace("\"", "\"\"")}\"\n"
+  })
+
+  thread = parse("name,comment\n" + rows.join(""))
+  expect thread.comments.map(each => (thread.buyers[each.buyer].name == "Rina", each.text))
+    == written
+}
+
 test "a comment with no author or no usable time is refused with its line" {
   row = each("0:09,2,,hi", "0:09,,Mita,hi", ",2,Mita,hi", "2027-01-08 21:04:07,2,Mita,hi")
   expect parse("time,buyer_id,name,comment\n0:05,1,Rina,hi\n{row}\n") fails Mistake { line: 3, .. }

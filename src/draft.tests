@@ -16,3 +16,8 @@ test "a draft starts with the saris that the comment names" {
   expect Draft.new(current, 0, :canceling).request(current) == Request { cancels: [3, 12] }
   expect Draft.new(current, 0, :neither).request(current) == Request {}
 }
+
+test "a draft for a plain request starts with its saris too" {
+  current = sale_of([each("Rina,12 nibo", "Rina,12 cancel")])
+  expect Draft.new(current, 0, :claiming).request(current) == Request { claims: [12] }
+}

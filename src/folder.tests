@@ -46,9 +46,17 @@ test "decisions that can't be read are never overwritten" {
   expect Fs.files["sale/decisions.json"] == "shopping list"
 }
 
+test "a decisions file that can't be opened isn't taken for an empty one" {
+  io.make_folders("sale/decisions.json")
+  expect load("sale") fails Failure { .. }
+}
+
 test "decisions whose comments have gone are counted" {
   decide(0)
   decide(1)
   Fs.files["sale/comments.csv"] = copy "name,comment\nMita,nibo\n".bytes
   expect load("sale").1 == 1 and line() == [0]
+
+  Fs.files["sale/comments.csv"] = copy "name,comment\nDipa,nibo\n".bytes
+  expect load("sale").1 == 2 and line().is_empty()
 }

@@ -5,7 +5,7 @@ import ./stock { SariNumber }
 import ./tokens { Token }
 import ./words { Role, Words }
 
-const question_marks: List<Text> = ["?", "？", "❓", "❔", "⁉", "🤔"]
+const question_marks: List<Text> = ["?", "？", "❓", "❔", "⁉", "⁈", "⁇", "🤔"]
 const refusal_marks: List<Text> = ["❌", "❎", "✖", "✗", "✘", "🚫", "⛔", "👎", "🙅"]
 const list_marks: List<Text> = [",", "&", "#"]
 const range_signs: List<Text> = ["-", "–", "—", "~", "to", "theke", "থেকে"]

@@ -71,6 +71,7 @@ test verdict {
   "3 cancel - 7 nibo"         => "both claims and cancels: [3, 7] or own claims"
   "২টা নিব"                   => "unsure of \"টা\": [2] or any sari"
   "eta nibo"                  => "no sari number: [] or any sari"
+  "booking"                   => "no sari number: [] or any sari"
   "canceled"                  => "no sari number: [] or own claims"
   "21 nibo"                   => "21 isn't in the stock: [] or any sari"
   "21"                        => "21 isn't in the stock: [] or any sari"
@@ -80,6 +81,28 @@ test verdict {
   "21 cancel"                 => "21 isn't in the stock: [] or own claims"
   "01700000000"               => "01700000000 isn't in the stock: [] or any sari"
   "99999999999999999999 nibo" => "99999999999999999999 isn't in the stock: [] or any sari"
+}
+
+test "any question mark sets a request aside" {
+  mark = each("?", "？", "❓", "❔", "⁉️", "⁈", "⁇", "🤔")
+  expect verdict("12 nibo {mark}") == "may be a question: [12]"
+  expect verdict("12 cancel{mark}") == "may be a question: [12] or own claims"
+}
+
+test "any refusal sets a claim aside, and by itself may be a cancel" {
+  mark = each("❌", "❎", "✖️", "✗", "✘", "🚫", "⛔", "👎🏽", "🙅‍♀️")
+  expect verdict("12 nibo {mark}").ends_with(": [12] or any sari or own claims")
+  expect verdict(mark) == "no sari number: [] or own claims"
+}
+
+test "any range names the saris inside it" {
+  sign = each("-", "–", "—", "~", "to", "theke", "থেকে")
+  expect verdict("3 {sign} 7 nibo").ends_with(": [3, 4, 5, 7]")
+}
+
+test "any count may be about any sari" {
+  word = each("ta", "ti", "pc", "pcs", "piece", "pieces", "টা", "টি", "পিস")
+  expect verdict("2 {word} nibo").ends_with(": [2] or any sari")
 }
 
 table Piece   | text: Str {

@@ -8,10 +8,16 @@ test order_of {
   "0:07,0:05,0:05,0:09"        => [1, 2, 0, 3]
   "0:09,0:05,0:05,0:01"        => [3, 2, 1, 0]
   "23:59:50,00:00:10,22:00:00" => [2, 0, 1]
+  "1:00,0:59,1:00:00,59:59"    => [1, 0, 3, 2]
+  "20:00:00,08:00:00,08:00:01" => [1, 2, 0]
+  "20:00:00,08:00:00"          => [1, 0]
+  "20:00:01,08:00:00"          => [0, 1]
   "00:00:10,00:00:10,23:59:50" => [2, 1, 0]
   "2027-01-09 23:00:00,2027-01-08T09:00:00,2027-01-09 00:00:01" => [1, 2, 0]
   "2027-01-08T16:00:00Z,2027-01-08T21:00:00+0600,2027-01-08T21:00:00+05:30" => [1, 2, 0]
 }
+
+expect parse("1:02:03") == Time { form: :undated, micros: 3723 * micros_in_second }
 
 test "what isn't a time is refused" {
   text = each("", "5", "1:5", "1:60", "1:00:00:00", "9:15 PM", "2027-02-30 10:00:00", "-", "1/8/27")
