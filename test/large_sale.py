@@ -95,10 +95,13 @@ try:
 finally:
     program.kill()
 
-expected = {}
+expected, turns = {}, {}
 for number, line in lines.items():
     for buyer in line[:pieces[number]]:
         expected.setdefault(buyer, []).append(number)
+    for turn, buyer in enumerate(line[pieces[number]:], 1):
+        status = "next in line" if turn == 1 else f"number {turn} on the waiting list"
+        turns.setdefault(buyer, []).append(f"No. {number}  Silk {number}: {status}")
 
 printed = {}
 with open("sale/orders/all.txt", encoding="utf-8") as file:
@@ -108,5 +111,6 @@ with open("sale/orders/all.txt", encoding="utf-8") as file:
         assert buyer not in printed
         printed[buyer] = [int(number) for number in re.findall(r"^No\. (\d+)", bill, re.M)]
         assert rest.split()[0] == f"{sum(prices[number] for number in printed[buyer]):,}", order
+        assert re.findall(r"^No\. .*", rest, re.M) == turns.get(buyer, []), order
 
 assert printed == expected
