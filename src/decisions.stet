@@ -32,14 +32,10 @@ pub fn sources(thread: Thread) -> List<Source> {
   claim result.all_distinct(source => source)
 
   var all = List<Source>(), seen = Map<Source, Int>()
-  for id, comment in thread.comments {
-    invariant all.size == id
-    invariant every at, source in all { is_source_of(source, thread, at) }
+  for comment in thread.comments {
     invariant every source in all {
       seen.get(Source { ..source, repeat: 0 }) is some(count) and source.repeat < count
     }
-
-    invariant all.all_distinct(source => source)
 
     first = Source {
       buyer: thread.buyers[comment.buyer].key,

@@ -138,12 +138,7 @@ pub fn Sale.buyers_by_name(self) -> List<BuyerId> {
   asking =
     Set.of(@messages.filter_map(each => if each.meaning is :chat { none } else { each.buyer }))
   named = asking.keys().map(buyer => (unicode.name_key(@buyer(buyer).name), buyer))
-  prove every buyer: BuyerId {
-    asking.has(buyer)
-      == any message in @messages { message.buyer == buyer and message.meaning is not :chat }
-  }
 
-  prove asking.keys().all_distinct(buyer => buyer)
   prove named.all_distinct(pair => pair.1)
   prove every buyer: BuyerId {
     asking.has(buyer) == any pair in named { pair.1 == buyer }
@@ -151,9 +146,7 @@ pub fn Sale.buyers_by_name(self) -> List<BuyerId> {
 
   spec unsorted = named
   in_order = named.sorted()
-  prove is_permutation(in_order, unsorted)
   proof permutation_distinct(in_order, unsorted, pair => pair.1)
-  prove in_order.all_distinct(pair => pair.1)
   prove every buyer: BuyerId {
     asking.has(buyer) == any pair in in_order { pair.1 == buyer }
   }
