@@ -22,6 +22,14 @@ pub type Sale {
   claim @messages.size == @thread.comments.size
   claim every at, message in @messages { message.buyer == @thread.comments[at].buyer }
   claim @readings.size == @messages.size
+  // A decided comment is only set aside again if one of its saris has no queue.
+  claim every at, meant in @decided {
+    if at < @messages.size and @messages[at].meaning is :unclear(_) {
+      any number in meant.claims + meant.cancels {
+        every queue in @queues { queue.sari.number != number }
+      }
+    }
+  }
   claim every at, message in @messages {
     if @decided.get(at) is some(meant) {
       follows_decision(message.meaning, meant)
