@@ -83,6 +83,13 @@ test verdict {
   "99999999999999999999 nibo" => "99999999999999999999 isn't in the stock: [] or any sari"
 }
 
+// A claim may be for a sari that it gives no number for.
+test verdict {
+  "12 ar eta nibo"             => "unsure of \"eta\": [12] or any sari"
+  "12 er porer ta nibo"        => "unsure of \"porer\": [12] or any sari"
+  "cancel 12, cancel 15, book" => "both claims and cancels: [12, 15] or any sari or own claims"
+}
+
 test "any question mark sets a request aside" {
   mark = each("?", "？", "❓", "❔", "⁉️", "⁈", "⁇", "🤔")
   expect verdict("12 nibo {mark}") == "may be a question: [12]"
