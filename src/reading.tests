@@ -151,3 +151,13 @@ test "any text can be read, and a request names only saris in the stock" (text: 
     expect (request.claims + request.cancels).all(number => numbers.has(number))
   }
 }
+
+// The program can't know which words point at a sari, so these are made up.
+test "a claim with a word that nobody listed may be for any sari" (letters: List<u8>) {
+  var word = "z"
+  for letter in letters.first_items(6) { word.push('a' + letter % 26) }
+
+  var said = each("12 nibo", "3 - 7 book", "12 nibo ?", "12 cancel 15 nibo").words().list()
+  said.insert(each(0..=said.size), word)
+  expect meaning_of(said.join(" ")) is :unclear(Doubt { may_claim_any: true, .. })
+}
