@@ -5,7 +5,7 @@
 - What is unclear? A comment counts only if every word in it is known, since one unknown word can reverse it: "12 nibo na" means "I won't take 12". So the seller reads more comments than she would if the program guessed.
 - Is a number alone a claim? Here it's set aside, since it has none of her claim words.
 - Should a number that isn't in the stock flag every sari, even with no claim word? Here it does, since "21" may be a slip for 12. So a phone number on its own does too, and orders say "Not final" until the seller says that it's neither a claim nor a cancel.
-- Can a comment be about a sari that it doesn't name? "12 ar eta nibo" means "I'll take 12 and this one". It's set aside, but flags only 12, since the program doesn't know which words point at a sari.
+- Should an unknown word flag every sari when there's no claim word? It does beside one, as in "12 ar eta nibo" ("I'll take 12 and this one"). But "12 ar eta" flags only 12, and "don't cancel" only the queues that its author is in. Otherwise nearly every unclear comment would flag every sari.
 - Can a buyer have two pieces of one sari? Not here, since a repeated claim adds nothing. A comment that asks for two is set aside, and can be settled for one.
 - What does she do after reading an unclear comment? SPEC.md doesn't say. Here she says what it meant, and that's saved beside the comments, which are never changed.
 - What does printing mean? Here it writes a text file, to send to the buyer or to a printer.
@@ -30,7 +30,8 @@ Reading a comment:
 
 What an unclear comment flags:
 - Each sari that it names, including those inside a range, such as "3-7", "#7 - #3" or "৩ নং থেকে ৭ নং".
-- Every sari, if it may be a claim and its number is missing, isn't in the stock, or may be a count, as in "2 ta". It may be a claim if it has a claim word, or has no sign of a cancel. So "21 nibo" and "21" flag every sari, and "21 cancel" doesn't. If it also cancels, a number is missing unless a claim or cancel word stands between two numbers, as in "12 cancel 15 nibo".
+- Every sari, if it may be a claim and its number is missing, isn't in the stock, or may be a count, as in "2 ta". It may be a claim if it has a claim word, or has no sign of a cancel. So "21 nibo" and "21" flag every sari, and "21 cancel" doesn't. If it also cancels, a number is missing unless each claim or cancel word has its own, as in "12 cancel 15 nibo".
+- Every sari, if it has a claim word and an unknown word, which may point at any of them. Words such as "na", "kina" and "theke" can't (src/reading.stet).
 - Each queue that its author was in at the time, if it may be a cancel.
 - A bundle and its order say "Not final" while the buyer has an unclear comment or is in a flagged queue.
 

@@ -11,6 +11,9 @@ const list_marks: List<Text> = [",", "&", "#"]
 const range_signs: List<Text> = ["-", "–", "—", "~", "to", "theke", "থেকে"]
 const counting_words: List<Text> = ["ta", "ti", "pc", "pcs", "piece", "pieces", "টা", "টি", "পিস"]
 
+// These may reverse a request, but can't stand for a sari.
+const doubting_words: List<Text> = ["na", "no", "not", "dont", "kina", "naki", "না", "কিনা", "নাকি"]
+
 // A part of a comment. A known phrase is one part, however many words it has.
 type Part = number(Text) | phrase(Role, Text) | word(Text) | mark(Text)
 
@@ -38,14 +41,18 @@ pub fn read(text: Str, vocabulary: Words, listed: Set<SariNumber>) -> Meaning {
     if may_claim { Request { claims: named } } else { Request { cancels: named } }
   )
 
-  // A comment that both claims and cancels needs a number for each.
+  // A comment that both claims and cancels needs a number for each of its requests.
   lacks_a_number = if may_cancel {
-    number_groups(parts).size < 2 or named.size < 2
+    requests = parts.count(part => part is :phrase(:claiming | :canceling, _))
+    number_groups(parts).size < max(requests, 2) or named.size < 2
   } else {
     named.is_empty()
   }
 
-  is_unsure_which = lacks_a_number or first_unlisted(parts, listed) is not none or has_count(parts)
+  is_unsure_which = lacks_a_number
+    or first_unlisted(parts, listed) is not none
+    or has_count(parts)
+    or (may_claim and parts.any(part => may_point_at_a_sari(part)))
 
   // A number may be a claim without a claim word, unless the comment seems to cancel.
   :unclear(Doubt {
@@ -180,6 +187,11 @@ fn ranges(parts: [Part]) -> List<(Int, Int)> {
   }
 
   found
+}
+
+// An unknown word may mean "this one", "the next one" or "the red one".
+fn may_point_at_a_sari(part: Part) -> Bool {
+  part is :word(word) and not doubting_words.has(word) and not range_signs.has(word)
 }
 
 // In "2 ta nibo", the 2 may count pieces of whichever sari the seller was holding.

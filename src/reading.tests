@@ -46,7 +46,7 @@ test verdict {
   "12"                        => "no claim or cancel word: [12]"
   "12 rakhen"                 => "no claim or cancel word: [12]"
   "12 sundor, rakhen"         => "no claim or cancel word: [12]"
-  "12 nibona"                 => "no claim or cancel word: [12]"
+  "12 nibona"                 => "no claim or cancel word: [12] or any sari"
   "12 nibo?"                  => "may be a question: [12]"
   "12 chai na"                => "unsure of \"na\": [12]"
   "12 nibo, na"               => "unsure of \"na\": [12]"
