@@ -90,6 +90,18 @@ test verdict {
   "cancel 12, cancel 15, book" => "both claims and cancels: [12, 15] or any sari or own claims"
 }
 
+// A number that's written as something else is no sari's.
+test verdict {
+  "mine <3"    => "unsure of \"<3\": [3] or any sari"
+  "nibo :3"    => "unsure of \":3\": [3] or any sari"
+  "book +1"    => "unsure of \"+1\": [1] or any sari"
+  "12/- nibo"  => "unsure of \"12/\": [12] or any sari"
+  "cancel </3" => "unsure of \"/3\": [3] or own claims"
+}
+
+// In a large stock, both halves of a price are saris' numbers.
+expect read("1,250 nibo", words.parse("claim: nibo"), Set.of([1, 250])) is :unclear(_)
+
 test "any question mark sets a request aside" {
   mark = each("?", "？", "❓", "❔", "⁉️", "⁈", "⁇", "🤔")
   expect verdict("12 nibo {mark}") == "may be a question: [12]"
