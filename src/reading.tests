@@ -1,8 +1,9 @@
 const sample_words: [u8] = embed "../sample/words.txt"
 const numbers = [1, 2, 3, 4, 5, 7, 12, 15]
 
-fn meaning_of(text: Str) -> Meaning {
-  read(text, words.parse(sample_words.utf8_lossy()), Set.of(numbers))
+// `more_words` is another line for the sample's words.txt.
+fn meaning_of(text: Str, more_words: Str = "") -> Meaning {
+  read(text, words.parse(sample_words.utf8_lossy() + more_words), Set.of(numbers))
 }
 
 // Says in a few words how a comment is read.
@@ -172,4 +173,27 @@ test "a claim with a word that nobody listed may be for any sari" (letters: List
   var said = each("12 nibo", "3 - 7 book", "12 nibo ?", "12 cancel 15 nibo").words().list()
   said.insert(each(0..=said.size), word)
   expect meaning_of(said.join(" ")) is :unclear(Doubt { may_claim_any: true, .. })
+}
+
+test "a price, a count or a face is never taken for a sari" {
+  pattern = each("৳N", "$ N", "N৳", "N/=", "N tk", "N%", "+N", "×N", "N*", "xN", "N piece", "<N")
+  figure = pattern.replace("N", each("3", "১২"))
+  text = each("{figure} nibo", "book {figure}", "book 7, {figure}")
+  expect meaning_of(text, each("", "ignore: tk, x, piece"))
+    is :unclear(Doubt { may_claim_any: true, .. })
+}
+
+test "a number that's only decorated is a sari's" {
+  pattern = each("#N", "👉N", "N😍", "(N)", "code: N", "code:N", "code-N", "N...", "N নম্বর টা")
+  (written, number) = each(("3", 3), ("১২", 12))
+  expect verdict("{pattern.replace("N", written)} nibo") == "claims [{number}]"
+}
+
+test "a comma that may mark thousands doesn't make a list" {
+  (high, low) = (each(1, 12), each(100, 250, 999))
+  vocabulary = words.parse("claim: nibo")
+  listed = Set.of([high, low, 101])
+  expect read("{high},{low} nibo", vocabulary, listed) is :unclear(_)
+  expect read(each("{high}, {low} nibo", "{low},{high} nibo", "101,{low} nibo"), vocabulary, listed)
+    is :request(Request { claims: [_, _], cancels: [] })
 }
