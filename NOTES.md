@@ -25,12 +25,13 @@ Reading a comment:
 - Polite words such as "apu", "please" and "নম্বর" are ignored without being listed (src/words.stet). The seller's own lists override that.
 - Emoji and punctuation are ignored unless they're listed. But a question mark makes a request unclear, and so does a refusal such as ❌ beside a claim.
 - Several numbers count only as one list, as in "4, 7 book". "4-7 book" and "12 nibo 2" are set aside.
+- A number that's written as a count, a price or a face makes a request unclear, whatever the seller's lists say: "2 ta", "+1", "×2", "৳500", "500/-", "1,250", "<3" (src/figures.stet).
 - A comment is chat if it has no number and no claim or cancel word, or word that starts with one. So a number that's spelled out, with no claim word, is missed, though the seller can decide on any comment.
 - A comment with a number is chat only if it has a chat word, and either names no sari in the stock or has no unknown word.
 
 What an unclear comment flags:
 - Each sari that it names, including those inside a range, such as "3-7", "#7 - #3" or "৩ নং থেকে ৭ নং".
-- Every sari, if it may be a claim and its number is missing, isn't in the stock, or may be a count, as in "2 ta". It may be a claim if it has a claim word, or has no sign of a cancel. So "21 nibo" and "21" flag every sari, and "21 cancel" doesn't. If it also cancels, a number is missing unless each claim or cancel word has its own, as in "12 cancel 15 nibo".
+- Every sari, if it may be a claim and its number is missing, isn't in the stock, or may be a count, a price or a face. It may be a claim if it has a claim word, or has no sign of a cancel. So "21 nibo" and "21" flag every sari, and "21 cancel" doesn't. If it also cancels, a number is missing unless each claim or cancel word has its own, as in "12 cancel 15 nibo".
 - Every sari, if it has a claim word and an unknown word, which may point at any of them. Words such as "na", "kina" and "theke" can't (src/reading.stet).
 - Each queue that its author was in at the time, if it may be a cancel.
 - A bundle and its order say "Not final" while the buyer has an unclear comment or is in a flagged queue.

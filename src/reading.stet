@@ -1,5 +1,6 @@
 // Works out what a comment asks for. It never guesses, since a wrong guess gives away somebody
 // else's sari.
+import ./figures
 import ./meaning { Doubt, Meaning, Reason, Request }
 import ./stock { SariNumber }
 import ./tokens { Token }
@@ -9,7 +10,6 @@ const question_marks: List<Text> = ["?", "？", "❓", "❔", "⁉", "⁈", "⁇
 const refusal_marks: List<Text> = ["❌", "❎", "✖", "✗", "✘", "🚫", "⛔", "👎", "🙅"]
 const list_marks: List<Text> = [",", "&", "#"]
 const range_signs: List<Text> = ["-", "–", "—", "~", "to", "theke", "থেকে"]
-const counting_words: List<Text> = ["ta", "ti", "pc", "pcs", "piece", "pieces", "টা", "টি", "পিস"]
 
 // These may reverse a request, but can't stand for a sari.
 const doubting_words: List<Text> = ["na", "no", "not", "dont", "kina", "naki", "না", "কিনা", "নাকি"]
@@ -37,7 +37,9 @@ pub fn read(text: Str, vocabulary: Words, listed: Set<SariNumber>) -> Meaning {
     or parts.any(part => part is :mark(mark) and refusal_marks.has(mark))
   if not may_claim and not may_cancel and is_chat(parts, named) { return :chat }
 
-  reason = objection(parts, listed) else return :request(
+  // In "2 ta nibo" or "nibo +1", she may want whichever sari the seller was holding.
+  figure = figures.find(text)
+  reason = objection(parts, figure, listed) else return :request(
     if may_claim { Request { claims: named } } else { Request { cancels: named } }
   )
 
@@ -51,7 +53,7 @@ pub fn read(text: Str, vocabulary: Words, listed: Set<SariNumber>) -> Meaning {
 
   is_unsure_which = lacks_a_number
     or first_unlisted(parts, listed) is not none
-    or has_count(parts)
+    or figure is not none
     or (may_claim and parts.any(part => may_point_at_a_sari(part)))
 
   // A number may be a claim without a claim word, unless the comment seems to cancel.
@@ -102,7 +104,7 @@ fn is_chat(parts: [Part], named: [SariNumber]) -> Bool {
 }
 
 // Returns none only for a plain claim or a plain cancel.
-fn objection(parts: [Part], listed: Set<SariNumber>) -> Reason? {
+fn objection(parts: [Part], figure: Text?, listed: Set<SariNumber>) -> Reason? {
   claims = has_role(parts, :claiming)
   cancels = has_role(parts, :canceling)
   if not parts.any(part => part is :number(_)) { return :no_number }
@@ -119,7 +121,8 @@ fn objection(parts: [Part], listed: Set<SariNumber>) -> Reason? {
     }
   }
 
-  if is_one_list(parts) { none } else { :scattered_numbers }
+  if not is_one_list(parts) { return :scattered_numbers }
+  :unexpected(try figure)
 }
 
 // "12, 15 nibo" is a list. In "12 nibo 2" or "12/2 nibo", the 2 may not be a sari.
@@ -192,13 +195,4 @@ fn ranges(parts: [Part]) -> List<(Int, Int)> {
 // An unknown word may mean "this one", "the next one" or "the red one".
 fn may_point_at_a_sari(part: Part) -> Bool {
   part is :word(word) and not doubting_words.has(word) and not range_signs.has(word)
-}
-
-// In "2 ta nibo", the 2 may count pieces of whichever sari the seller was holding.
-fn has_count(parts: [Part]) -> Bool {
-  for at in 0..parts.size {
-    if parts[at..] is [:number(_), :word(word), ..] and counting_words.has(word) { return true }
-  }
-
-  false
 }
