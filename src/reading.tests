@@ -103,6 +103,10 @@ test verdict {
 // In a large stock, both halves of a price are saris' numbers.
 expect read("1,250 nibo", words.parse("claim: nibo"), Set.of([1, 250])) is :unclear(_)
 
+// She may ignore "to" for the sake of "I want to book 12".
+expect meaning_of("book 3 to 7", "ignore: to") is :unclear(Doubt { named: [3, 4, 5, 7], .. })
+expect verdict("3...7 nibo") == "numbers aren't one list: [3, 4, 5, 7]"
+
 test "any question mark sets a request aside" {
   mark = each("?", "？", "❓", "❔", "⁉️", "⁈", "⁇", "🤔")
   expect verdict("12 nibo {mark}") == "may be a question: [12]"
