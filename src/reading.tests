@@ -120,8 +120,14 @@ test "any refusal sets a claim aside, and by itself may be a cancel" {
 }
 
 test "any range names the saris inside it" {
-  sign = each("-", "–", "—", "~", "to", "theke", "থেকে")
+  sign =
+    each("-", "‐", "–", "—", "―", "−", "➖", "~", "…", "..", "....", "→", "to", "theke", "থেকে")
   expect verdict("3 {sign} 7 nibo").ends_with(": [3, 4, 5, 7]")
+
+  // It does so even if the seller has listed its sign.
+  text = each("3 {sign} 7 nibo", "cancel #7 {sign} #3")
+  expect meaning_of(text, "{each("ignore", "chat")}: {sign}")
+    is :unclear(Doubt { named: [3, 4, 5, 7], .. })
 }
 
 test "any count may be about any sari" {
