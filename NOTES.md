@@ -30,7 +30,7 @@ Reading a comment:
 - A comment with a number is chat only if it has a chat word, and either names no sari in the stock or has no unknown word.
 
 What an unclear comment flags:
-- Each sari that it names, including those inside a range, such as "3-7", "#7 - #3" or "৩ নং থেকে ৭ নং".
+- Each sari that it names, including those inside a range, such as "3-7", "3...7", "#7 - #3" or "৩ নং থেকে ৭ নং". It's a range even if the seller has its sign on her ignore or chat list.
 - Every sari, if it may be a claim and its number is missing, isn't in the stock, or may be a count, a price or a face. It may be a claim if it has a claim word, or has no sign of a cancel. So "21 nibo" and "21" flag every sari, and "21 cancel" doesn't. If it also cancels, a number is missing unless each claim or cancel word has its own, as in "12 cancel 15 nibo".
 - Every sari, if it has a claim word and an unknown word, which may point at any of them. Words such as "na", "kina" and "theke" can't (src/reading.stet).
 - Each queue that its author was in at the time, if it may be a cancel.

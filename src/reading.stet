@@ -9,7 +9,10 @@ import ./words { Role, Words }
 const question_marks: List<Text> = ["?", "？", "❓", "❔", "⁉", "⁈", "⁇", "🤔"]
 const refusal_marks: List<Text> = ["❌", "❎", "✖", "✗", "✘", "🚫", "⛔", "👎", "🙅"]
 const list_marks: List<Text> = [",", "&", "#"]
-const range_signs: List<Text> = ["-", "–", "—", "~", "to", "theke", "থেকে"]
+
+const range_signs: List<Text> = [
+  "-", "‐", "–", "—", "―", "−", "➖", "~", "…", "→", "to", "theke", "থেকে",
+]
 
 // These may reverse a request, but can't stand for a sari.
 const doubting_words: List<Text> = ["na", "no", "not", "dont", "kina", "naki", "না", "কিনা", "নাকি"]
@@ -127,9 +130,9 @@ fn objection(parts: [Part], figure: Text?, listed: Set<SariNumber>) -> Reason? {
 
 // "12, 15 nibo" is a list. In "12 nibo 2" or "12/2 nibo", the 2 may not be a sari.
 fn is_one_list(parts: [Part]) -> Bool {
-  first = parts.find_where(part => part is :number(_)) else return true
-  last = parts.find_last_where(part => part is :number(_)) else return true
-  parts[first..last].all(part => {
+  first = parts.find_where(part => part is :number(_)) else panic("a request has a number")
+  last = parts.find_last_where(part => part is :number(_)) else panic("a request has a number")
+  ranges(parts).is_empty() and parts[first..last].all(part => {
     part is :number(_) | :phrase(:filler, _) or (part is :mark(mark) and list_marks.has(mark))
   })
 }
@@ -172,7 +175,7 @@ fn named_saris(parts: [Part], listed: Set<SariNumber>) -> List<SariNumber> {
 
 // A range may run backward, and have more than its sign between its ends, as in "#7 - #3".
 fn ranges(parts: [Part]) -> List<(Int, Int)> {
-  var found = List<(Int, Int)>(), previous: Int? = none, has_sign = false
+  var found = List<(Int, Int)>(), previous: Int? = none, has_sign = false, dots = 0
   for part in parts {
     match part {
       :number(digits) => {
@@ -183,9 +186,12 @@ fn ranges(parts: [Part]) -> List<(Int, Int)> {
 
         previous = number
         has_sign = false
+        dots = 0
       }
-      :mark(text) | :word(text) => if range_signs.has(text) { has_sign = true }
-      :phrase(_, _) => {}
+      :mark(text) | :word(text) | :phrase(_, text) => {
+        dots += text.count(".")
+        if range_signs.has(text) or dots > 1 { has_sign = true }
+      }
     }
   }
 
