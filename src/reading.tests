@@ -107,6 +107,14 @@ expect read("1,250 nibo", words.parse("claim: nibo"), Set.of([1, 250])) is :uncl
 expect meaning_of("book 3 to 7", "ignore: to") is :unclear(Doubt { named: [3, 4, 5, 7], .. })
 expect verdict("3...7 nibo") == "numbers aren't one list: [3, 4, 5, 7]"
 
+// The seller's "lagbe na" is still there when it's run together or drawn out.
+test verdict {
+  "এটা লাগবেনা" => "no sari number: [] or own claims"
+  "lagbe naa"   => "no sari number: [] or own claims"
+}
+
+expect meaning_of("eta amar jonno", "claim: amar") is :unclear(Doubt { may_claim_any: true, .. })
+
 test "any question mark sets a request aside" {
   mark = each("?", "？", "❓", "❔", "⁉️", "⁈", "⁇", "🤔")
   expect verdict("12 nibo {mark}") == "may be a question: [12]"
