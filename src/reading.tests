@@ -215,3 +215,13 @@ test "a comma that may mark thousands doesn't make a list" {
   expect read(each("{high}, {low} nibo", "{low},{high} nibo", "101,{low} nibo"), vocabulary, listed)
     is :request(Request { claims: [_, _], cancels: [] })
 }
+
+test "a listed phrase is never lost, however it's spaced or drawn out" {
+  (label, other) = each(("claim", "cancel: zzz"), ("cancel", "claim: zzz"))
+  phrase = each("lagbe na", "রেখে দেন", "ar na", "do not want", "jonno rakhen", "amar", "me")
+  typed = phrase.replace(" ", each(" ", "", "...", ", ")) + each("", "h", " jonno")
+  vocabulary = words.parse("{other}\n{label}: {each(phrase, phrase.replace(" ", ""))}")
+  meaning = read("{each("", "eta", "amar", "for")} {typed}", vocabulary, Set.of(numbers))
+  expect meaning is :unclear(doubt)
+    and if label == "claim" { doubt.may_claim_any } else { doubt.may_cancel_any }
+}
