@@ -94,8 +94,26 @@ fn has_role(parts: [Part], role: Role) -> Bool {
 }
 
 fn suggests(parts: [Part], role: Role, vocabulary: Words) -> Bool {
-  has_role(parts, role)
-    or parts.any(part => part is :word(word) and vocabulary.resembles(word, role))
+  has_role(parts, role) or has_variant(parts, role, vocabulary)
+}
+
+// Whether an unknown word helps to spell a listed phrase, once spaces and marks are left out. So
+// "lagbena" and "lagbe naa" have "lagbe na", and "canceled" has "cancel".
+fn has_variant(parts: [Part], role: Role, vocabulary: Words) -> Bool {
+  var letters = "", word_starts = List<Size>(), unknown_starts = List<Size>()
+  for part in parts {
+    :word(text) | :phrase(_, text) = part else continue
+    if part is :word(_) { unknown_starts.push(letters.size) }
+    for word in text.words() {
+      word_starts.push(letters.size)
+      letters.add(word)
+    }
+  }
+
+  word_starts.any(start => {
+    unknown = unknown_starts.get(unknown_starts.partition_point(at => at < start)) else return false
+    start + vocabulary.spelled_size(letters[start..], role) > unknown
+  })
 }
 
 // This is for a comment with no sign of a claim or a cancel. A number may still be one, unless the

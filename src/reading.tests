@@ -47,10 +47,10 @@ test verdict {
   "12"                        => "no claim or cancel word: [12]"
   "12 rakhen"                 => "no claim or cancel word: [12]"
   "12 sundor, rakhen"         => "no claim or cancel word: [12]"
-  "12 nibona"                 => "no claim or cancel word: [12] or any sari"
+  "12 nibona"                 => "no claim or cancel word: [12] or any sari or own claims"
   "12 nibo?"                  => "may be a question: [12]"
   "12 chai na"                => "unsure of \"na\": [12]"
-  "12 nibo, na"               => "unsure of \"na\": [12]"
+  "12 nibo, na"               => "unsure of \"na\": [12] or any sari or own claims"
   "not booked 12"             => "unsure of \"not\": [12]"
   "12 nibo dam koto"          => "unsure of \"dam\": [12]"
   "12 nibo ❌"                => "unsure of \"❌\": [12] or any sari or own claims"
@@ -225,3 +225,6 @@ test "a listed phrase is never lost, however it's spaced or drawn out" {
   expect meaning is :unclear(doubt)
     and if label == "claim" { doubt.may_claim_any } else { doubt.may_cancel_any }
 }
+
+// "বাদামি" means brown, and only starts like the cancel word "বাদ".
+expect meaning_of("বাদামি রং সুন্দর", "ignore: বাদামি") is :chat

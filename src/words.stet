@@ -11,7 +11,12 @@ pub table Role | label: Str {
   filler       | "ignore"
 }
 
-pub type Words { roles: Map<List<Token>, Role>, longest_phrase: Size }
+pub type Words {
+  roles: Map<List<Token>, Role>,
+  longest_phrase: Size,
+  // Each phrase without its spaces and marks.
+  spellings: List<(Text, Role)>,
+}
 
 // These never change what a comment asks for. "No" isn't among them, since it's a refusal as often
 // as it's short for "number", and nor is "ta", since "2 ta" may ask for two pieces.
@@ -34,8 +39,26 @@ pub fn parse(text: Str) -> Words {
     fail Mistake { line: 1, message: "it needs a list of claim words, such as \"claim: nibo\"" }
   }
 
-  for phrase in usual_fillers.split(',') { _ = roles.get_or_insert(tokens.split(phrase), :filler) }
-  Words { roles, longest_phrase: roles.map((phrase, _) => phrase.size).max() else 0 }
+  add_usual_fillers(edit roles)
+  longest_phrase = roles.map((phrase, _) => phrase.size).max() else panic("there's a claim word")
+  spellings = roles.map((phrase, role) => {
+    (phrase.filter(token => token.kind is :word).map(token => token.text).join(""), role)
+  })
+
+  Words { roles, longest_phrase, spellings }
+}
+
+// None of them may hide a word of the seller's. If "amar" is a claim, then so is "amar jonno".
+fn add_usual_fillers(edit roles: Map<List<Token>, Role>) {
+  for written in usual_fillers.split(',') {
+    phrase = tokens.split(written)
+    var role = Role.filler
+    for at in 0..phrase.size {
+      if roles.get(phrase[at..at + 1]) is some(own) and own is :claiming | :canceling { role = own }
+    }
+
+    _ = roles.get_or_insert(phrase, role)
+  }
 }
 
 fn add_list(edit roles: Map<List<Token>, Role>, text: Str, line: Int) {
@@ -72,9 +95,12 @@ pub fn Words.phrase_at(self, rest: [Token]) -> (Role, Size)? {
   none
 }
 
-// Whether an unknown word starts with a word that has this role, as "canceled" does with "cancel".
-pub fn Words.resembles(self, word: Str, role: Role) -> Bool {
-  @roles.any(
-    (phrase, listed) => listed == role and phrase is [only] and word.starts_with(only.text)
-  )
+// Returns how many bytes at the start of `letters` spell a phrase that has this role, or 0.
+pub fn Words.spelled_size(self, letters: Str, role: Role) -> Size {
+  var longest: Size = 0
+  for (spelling, listed) in @spellings {
+    if listed == role and letters.starts_with(spelling) { longest = max(longest, spelling.size) }
+  }
+
+  longest
 }

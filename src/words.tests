@@ -24,5 +24,5 @@ expect parse("claim: nibo\nbook, sold") fails Mistake { line: 2, .. }
 expect parse("claim: nibo\nbuy: sold") fails Mistake { line: 2, .. }
 expect parse("claim: +1") fails Mistake { line: 1, .. }
 expect parse("cancel: bad") fails Mistake { line: 1, .. }
-expect parse("claim: nibo\ncancel: cancel").resembles("canceled", :canceling)
-expect not parse("claim: nibo\ncancel: cancel").resembles("canceled", :claiming)
+expect parse("claim: nibo\ncancel: cancel").spelled_size("canceled", :canceling) == 6
+expect parse("claim: nibo\ncancel: cancel").spelled_size("canceled", :claiming) == 0
