@@ -115,6 +115,12 @@ test verdict {
 
 expect meaning_of("eta amar jonno", "claim: amar") is :unclear(Doubt { may_claim_any: true, .. })
 
+// These may mean the opposite of their claim or cancel word.
+test verdict {
+  "I don't want cancel 12" => "unsure of \"dont want cancel\": [12] or own claims"
+  "12 nibo ✕"              => "unsure of \"✕\": [12] or any sari or own claims"
+}
+
 test "any question mark sets a request aside" {
   mark = each("?", "？", "❓", "❔", "⁉️", "⁈", "⁇", "🤔")
   expect verdict("12 nibo {mark}") == "may be a question: [12]"
