@@ -122,13 +122,13 @@ test verdict {
 }
 
 test "any question mark sets a request aside" {
-  mark = each("?", "？", "❓", "❔", "⁉️", "⁈", "⁇", "🤔")
+  mark = each("?", "？", "❓", "❔", "⁉️", "⁈", "⁇", "🤔", "؟", "¿", "‽", "﹖")
   expect verdict("12 nibo {mark}") == "may be a question: [12]"
   expect verdict("12 cancel{mark}") == "may be a question: [12] or own claims"
 }
 
 test "any refusal sets a claim aside, and by itself may be a cancel" {
-  mark = each("❌", "❎", "✖️", "✗", "✘", "🚫", "⛔", "👎🏽", "🙅‍♀️")
+  mark = each("❌", "❎", "✖️", "✗", "✘", "✕", "×", "☓", "☒", "🛑", "🚫", "⛔", "👎🏽", "🙅‍♀️")
   expect verdict("12 nibo {mark}").ends_with(": [12] or any sari or own claims")
   expect verdict(mark) == "no sari number: [] or own claims"
 }
@@ -234,3 +234,19 @@ test "a listed phrase is never lost, however it's spaced or drawn out" {
 
 // "বাদামি" means brown, and only starts like the cancel word "বাদ".
 expect meaning_of("বাদামি রং সুন্দর", "ignore: বাদামি") is :chat
+
+test "one cancel phrase may reverse the next, unless something parts them" {
+  first = each("cancel", "don't want", "লাগবে না", "বাতিল")
+  second = each("cancel", "don't want", "লাগবে না", "বাতিল")
+  pair = "{first} {each("", "to")} {second}"
+  cancel = Meaning.request(Request { cancels: [12] })
+  together = meaning_of(each("12 {pair}", "I {pair} 12"), "ignore: to")
+  if first == second {
+    expect together == cancel
+  } else {
+    expect together is :unclear(Doubt { named: [12], .. })
+  }
+
+  expect meaning_of("12 {first}, {second}") == cancel
+  expect meaning_of("12 {first} ❌", "cancel: ❌") == cancel
+}
