@@ -6,8 +6,12 @@ import ./stock { SariNumber }
 import ./tokens { Token }
 import ./words { Role, Words }
 
-const question_marks: List<Text> = ["?", "？", "❓", "❔", "⁉", "⁈", "⁇", "🤔"]
-const refusal_marks: List<Text> = ["❌", "❎", "✖", "✗", "✘", "🚫", "⛔", "👎", "🙅"]
+const question_marks: List<Text> = ["?", "？", "❓", "❔", "⁉", "⁈", "⁇", "🤔", "؟", "¿", "‽", "﹖"]
+
+const refusal_marks: List<Text> = [
+  "❌", "❎", "✖", "✗", "✘", "✕", "×", "☓", "☒", "🛑", "🚫", "⛔", "👎", "🙅",
+]
+
 const list_marks: List<Text> = [",", "&", "#"]
 
 const range_signs: List<Text> = [
@@ -142,8 +146,21 @@ fn objection(parts: [Part], figure: Text?, listed: Set<SariNumber>) -> Reason? {
     }
   }
 
+  if double_cancel(parts) is some(pair) { return :unexpected(pair) }
   if not is_one_list(parts) { return :scattered_numbers }
   :unexpected(try figure)
+}
+
+// Returns two cancel phrases in a row, since one may reverse the other, as in "don't want cancel".
+fn double_cancel(parts: [Part]) -> Text? {
+  said = parts.filter(part => part is not :phrase(:filler, _))
+  for at in 0..said.size {
+    [:phrase(:canceling, first), :phrase(:canceling, second), ..] = said[at..] else continue
+    pair = "{first} {second}"
+    if first != second and tokens.split(pair).all(token => token.kind is :word) { return pair }
+  }
+
+  none
 }
 
 // "12, 15 nibo" is a list. In "12 nibo 2" or "12/2 nibo", the 2 may not be a sari.
