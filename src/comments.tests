@@ -53,3 +53,9 @@ test "a comment with no author or no usable time is refused with its line" {
 }
 
 expect parse("time,name,comment\n") == Thread { buyers: [], comments: [] }
+
+test "a pinned comment doesn't change who was first in a newest-first export" {
+  rows = "0:01,Shop,Welcome\n0:09,Dipa,hi\n0:05,Mita,1 nibo\n0:05,Rina,1 nibo\n0:02,Tania,hi\n"
+  expect parse("time,name,comment\n{rows}").buyers.map(buyer => buyer.name)
+    == ["Shop", "Tania", "Rina", "Mita", "Dipa"]
+}
