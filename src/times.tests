@@ -29,3 +29,22 @@ test "each position comes once, and no time comes before an earlier one" (second
   expect positions.sorted() == List<Size>.filled_by(seconds.size, at => at)
   expect positions.map(at => seconds[at]).is_sorted()
 }
+
+test "ties keep their true order, whichever way a file runs and wherever one row strays" (
+  crowds: [u8; 5],
+  stray_second: u8,
+  stray_row: u8,
+) {
+  // Each row is a comment's true position and its second.
+  var rows = List<(Int?, Int)>()
+  for second, crowd in crowds {
+    for _ in 0..=crowd % 3 { rows.push((rows.size, second)) }
+  }
+
+  truth = rows.filter_map(row => row.0)
+  if each(false, true) { rows.reverse() }
+  rows.insert(stray_row % (rows.size + 1), (none, stray_second % 6))
+
+  positions = order_of(rows.map(row => "0:0{row.1}").join(","))
+  expect positions.filter_map(at => rows[at].0) == truth
+}
