@@ -38,7 +38,7 @@ What an unclear comment flags:
 - A bundle and its order say "Not final" while the buyer has an unclear comment or is in a flagged queue.
 
 Order and buyers:
-- Comments with the same time keep the file's order, or reverse it if the whole file runs from newest to oldest.
+- Comments with the same time keep the file's order, or reverse it if the file runs from newest to oldest. It does if its times fall from one row to the next more often than they rise.
 - Times with no date that have a gap of over 12 hours are taken to cross midnight.
 - A buyer who cancels and claims again goes to the back. Canceling a sari that she hasn't claimed does nothing.
 - Names that differ only in case or spacing are one buyer. Namesakes with different ids are shown with their ids.

@@ -49,7 +49,7 @@ pub spec fn may_cross_midnight(times: [Time]) -> Bool {
 }
 
 // Returns the positions of these times, with the earliest first. Equal times keep their order, or
-// reverse it if the whole list runs backward, as an export with the newest comment first does.
+// reverse it if the list runs backward, as an export with the newest comment first does.
 pub fn order(times: [Time]) -> List<Size> {
   claim result.size == times.size and result.all_distinct(at => at)
   claim every at in result { at < times.size }
@@ -59,8 +59,19 @@ pub fn order(times: [Time]) -> List<Size> {
 
   instants = across_midnight(times)
   var positions = List<Size>.filled_by(times.size, at => at)
-  if not instants.is_sorted() and instants.reversed().is_sorted() { positions.reverse() }
+  if runs_backward(instants) { positions.reverse() }
   positions.sorted_by(at => instants[at])
+}
+
+// Most of the steps decide, since a pinned comment or a reply may be out of place.
+fn runs_backward(instants: [Int]) -> Bool {
+  var rises = 0, falls = 0
+  for at in 1..instants.size {
+    if instants[at] > instants[at - 1] { rises += 1 }
+    if instants[at] < instants[at - 1] { falls += 1 }
+  }
+
+  falls > rises
 }
 
 // A sale doesn't pause for half a day. So in undated times, those below such a gap came after
