@@ -48,3 +48,6 @@ test "ties keep their true order, whichever way a file runs and wherever one row
   positions = order_of(rows.map(row => "0:0{row.1}").join(","))
   expect positions.filter_map(at => rows[at].0) == truth
 }
+
+// These count from the start of the video, and the last came from a replay on the next day.
+expect order_of("0:05,0:09,14:00:00") == [0, 1, 2]
