@@ -5,7 +5,8 @@ import ./digits
 // Times in different forms can't be compared.
 pub type Form = undated | dated | zoned
 
-pub data Time { form: Form, micros: Int }
+// "4:07" and "26:00:00" can only count from the start of the sale. "21:04:07" may be a time of day.
+pub data Time { form: Form, micros: Int, may_be_time_of_day: Bool = false }
 
 const micros_in_second = 1_000_000
 const half_day = 12 * 3600 * micros_in_second
@@ -27,7 +28,8 @@ fn parse_undated(text: Str) -> Time? {
     seconds = seconds * 60 + Int(value)
   }
 
-  Time { form: :undated, micros: seconds * micros_in_second }
+  micros = seconds * micros_in_second
+  Time { form: :undated, micros, may_be_time_of_day: fields.size == 3 and micros < 2 * half_day }
 }
 
 fn parse_dated(text: Str) -> Time? {
@@ -43,7 +45,7 @@ fn parse_dated(text: Str) -> Time? {
 }
 
 pub spec fn may_cross_midnight(times: [Time]) -> Bool {
-  times.all(each => each.form is :undated) and any early in times {
+  times.all(each => each.may_be_time_of_day) and any early in times {
     any late in times { late.micros - early.micros > half_day }
   }
 }

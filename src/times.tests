@@ -17,7 +17,8 @@ test order_of {
   "2027-01-08T16:00:00Z,2027-01-08T21:00:00+0600,2027-01-08T21:00:00+05:30" => [1, 2, 0]
 }
 
-expect parse("1:02:03") == Time { form: :undated, micros: 3723 * micros_in_second }
+expect parse("1:02:03")
+  == Time { form: :undated, micros: 3723 * micros_in_second, may_be_time_of_day: true }
 
 test "what isn't a time is refused" {
   text = each("", "5", "1:5", "1:60", "1:00:00:00", "9:15 PM", "2027-02-30 10:00:00", "-", "1/8/27")
@@ -51,3 +52,9 @@ test "ties keep their true order, whichever way a file runs and wherever one row
 
 // These count from the start of the video, and the last came from a replay on the next day.
 expect order_of("0:05,0:09,14:00:00") == [0, 1, 2]
+
+test "times from the start of a sale never wrap around" (hours: List<u8>) {
+  written = hours.map(hour => "{hour % 48}:00:00") + [each("4:07", "24:00:00")]
+  stamps = written.filter_map(text => parse(text))
+  expect stamps.size == written.size and order(stamps).map(at => stamps[at].micros).is_sorted()
+}
