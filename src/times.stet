@@ -76,7 +76,7 @@ fn runs_backward(instants: [Int]) -> Bool {
   falls > rises
 }
 
-// A sale doesn't pause for half a day. So in undated times, those below such a gap came after
+// A sale doesn't pause for half a day. So in times of day, those below such a gap came after
 // midnight.
 fn across_midnight(times: [Time]) -> List<Int> {
   claim result.size == times.size
@@ -85,7 +85,7 @@ fn across_midnight(times: [Time]) -> List<Int> {
   }
 
   instants = times.map(each => each.micros)
-  if times.any(each => each.form is not :undated) { return instants }
+  if not times.all(each => each.may_be_time_of_day) { return instants }
 
   sorted = instants.sorted()
   for at in 1..sorted.size {
