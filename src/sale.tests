@@ -76,3 +76,8 @@ test flagged_after_deciding {
   Request { claims: [99] }              => [1, 2, 3, 4, 5, 7, 12, 15]
   Request { claims: [5], cancels: [1] } => []
 }
+
+test "an invisible mark in a name doesn't get a buyer a second piece, or lose her cancel" {
+  expect holders(sale_of(["Rina,2 nibo", "\u{200e}Rina,2 nibo"]), 2) == ["Rina"]
+  expect holders(sale_of(["Rina,1 nibo", "Mita,1 nibo", "\u{200e}Rina,1 cancel"]), 1) == ["Mita"]
+}
