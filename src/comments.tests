@@ -59,3 +59,14 @@ test "a pinned comment doesn't change who was first in a newest-first export" {
   expect parse("time,name,comment\n{rows}").buyers.map(buyer => buyer.name)
     == ["Shop", "Tania", "Rina", "Mita", "Dipa"]
 }
+
+test "names that look the same are one buyer, or are shown with their ids" {
+  unseen = each("\u{200b}", "\u{200c}", "\u{200d}", "\u{200f}", "\u{202c}", "\u{2069}", "\u{feff}")
+  name = each("Rina Das", "মিতা রায়")
+  var letters = name.char_list().map(char => "{char}")
+  letters.insert(each(0..=letters.size), unseen)
+  alike = each(letters.join(""), "{unseen} {name}", name.replace(" ", " {unseen} "))
+
+  expect parse("name,comment\n{name},a\n{alike},b\n").buyers.size == 1
+  expect parse("buyer_id,name,comment\n7,{name},a\n8,{alike},b\n").buyers[0].name == "{name} (7)"
+}
