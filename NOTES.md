@@ -41,7 +41,7 @@ Order and buyers:
 - Comments with the same time keep the file's order, or reverse it if the file runs from newest to oldest. It does if its times fall from one row to the next more often than they rise.
 - Times with no date that have a gap of over 12 hours are taken to cross midnight, unless one of them can't be a time of day, such as "4:07" or "26:00:00".
 - A buyer who cancels and claims again goes to the back. Canceling a sari that she hasn't claimed does nothing.
-- Names that differ only in case or spacing are one buyer. Namesakes with different ids are shown with their ids.
+- Names that differ only in case, spacing or invisible characters are one buyer. Namesakes with different ids are shown with their ids.
 - A mistake in a file, such as a missing name or a time that can't be read, stops the program with its line. No row is skipped unless it's empty.
 
 Decisions and orders:

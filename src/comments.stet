@@ -5,7 +5,7 @@ import ./sheet { Row }
 import ./times { Time }
 
 // `key` tells buyers apart. It's the buyer_id if the file has that column, and otherwise comes from
-// the name.
+// the name on her first comment.
 pub data Buyer { key: Text, name: Text }
 
 // `time` and `text` are just as they're written at `line` of the file.
@@ -20,7 +20,8 @@ pub fn parse(text: Str) -> Thread {
   for at in time_order(rows) {
     row = rows[at]
     author = author_of(row)
-    buyer = ids.get_or_insert(author.key, thread.buyers.size)
+    identity = if row.original("buyer_id") is none { appearance(author.name) } else { author.key }
+    buyer = ids.get_or_insert(identity, thread.buyers.size)
     if buyer == thread.buyers.size { thread.buyers.push(author) }
     thread.comments.push(Comment {
       buyer,
@@ -60,10 +61,20 @@ fn author_of(row: Row) -> Buyer {
   Buyer { key: id, name }
 }
 
+// Is the same for names that differ only in case, spacing or invisible characters.
+fn appearance(name: Str) -> Text {
+  var seen = ""
+  for char in name.chars {
+    if not unicode.is_default_ignorable(char) { seen.push_char(char) }
+  }
+
+  unicode.name_key(unicode.words(seen).join(" "))
+}
+
 fn tell_namesakes_apart(edit buyers: List<Buyer>) {
   var counts = Map<Text, Int>()
-  for buyer in buyers { counts.increment(unicode.name_key(buyer.name)) }
+  for buyer in buyers { counts.increment(appearance(buyer.name)) }
   for edit buyer in buyers {
-    if counts[unicode.name_key(buyer.name)] > 1 { buyer.name = "{buyer.name} ({buyer.key})" }
+    if counts[appearance(buyer.name)] > 1 { buyer.name = "{buyer.name} ({buyer.key})" }
   }
 }

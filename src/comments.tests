@@ -70,3 +70,6 @@ test "names that look the same are one buyer, or are shown with their ids" {
   expect parse("name,comment\n{name},a\n{alike},b\n").buyers.size == 1
   expect parse("buyer_id,name,comment\n7,{name},a\n8,{alike},b\n").buyers[0].name == "{name} (7)"
 }
+
+// Saved decisions are filed under this key, so it keeps the name's invisible characters.
+expect parse("name,comment\nRi\u{200c}na,a\n").buyers[0].key == "ri\u{200c}na"
