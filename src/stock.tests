@@ -46,6 +46,7 @@ test parse_price {
   "18,50"    => none
   "1.8,5"    => none
   "1.850,00" => none
+  "4.500"    => none
   "1.855"    => none
   "-5"       => none
 }
