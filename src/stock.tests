@@ -51,6 +51,15 @@ test parse_price {
   "-5"       => none
 }
 
+test "a price is read as it's printed, and refused if its marks have slipped" (hundreds: u16) {
+  amount = Money.read("{(Int(hundreds) + 10) * 100}") else panic("it's a whole number")
+  printed = money_text(amount)
+  expect parse_price(printed) == amount
+
+  slipped = each(printed.replace(",", "."), printed.replace(",", ",,"), ",{printed}", "{printed}e1")
+  expect parse_price(slipped) is none
+}
+
 test money_text {
   6500    => "6,500"
   1850.50 => "1,850.50"
