@@ -42,6 +42,7 @@ Order and buyers:
 - Times with no date that have a gap of over 12 hours are taken to cross midnight, unless one of them can't be a time of day, such as "4:07" or "26:00:00".
 - A buyer who cancels and claims again goes to the back. Canceling a sari that she hasn't claimed does nothing.
 - Names that differ only in case, spacing or invisible characters are one buyer. Namesakes with different ids are shown with their ids.
+- A price has only digits, commas for thousands or lakhs, and at most two decimals. So "4.500" and "18,50" are mistakes.
 - A mistake in a file, such as a missing name or a time that can't be read, stops the program with its line. No row is skipped unless it's empty.
 
 Decisions and orders:

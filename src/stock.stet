@@ -38,14 +38,20 @@ fn parse_sari(row: Row) -> Sari {
 
 fn parse_pieces(text: Str) -> Size? { Size.of(try digits.whole_number(text)) }
 
-// Commas may mark thousands or lakhs. "18,50" is refused, since it may mean 18.50.
+// Commas may mark thousands or lakhs. "18,50" is refused, since it may mean 18.50, and so is
+// "4.500", which may mean 4,500.
 fn parse_price(text: Str) -> Money? {
   amount = digits.western(text)
   (whole, fraction) = amount.cut('.')
-  if whole.cut_last(',').1 is some(last_group) and last_group.size != 3 { return none }
-  if fraction is some(places) and places.has(',') { return none }
-  price = try Money.read(amount.replace(",", ""))
-  if price < 0 { none } else { price }
+  if not amount.bytes.all(byte => byte is '0'..='9' | ',' | '.') { return none }
+  if whole.cut_last(',') is (higher, some(last_group)) {
+    if last_group.size != 3 or not higher.split(',').all(group => 1 <= group.size <= 3) {
+      return none
+    }
+  }
+
+  if fraction is some(places) and (places.size > 2 or places.has(',')) { return none }
+  Money.read(amount.replace(",", ""))
 }
 
 pub fn money_text(amount: Money) -> Text { amount.text().with_commas().trim_suffix(".00") }
