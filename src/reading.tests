@@ -250,3 +250,6 @@ test "one cancel phrase may reverse the next, unless something parts them" {
   expect meaning_of("12 {first}, {second}") == cancel
   expect meaning_of("12 {first} ❌", "cancel: ❌") == cancel
 }
+
+expect read("🔟, 2️⃣ nibo", words.parse("claim: nibo"), Set.of([2, 10]))
+  == :request(Request { claims: [2, 10] })

@@ -267,6 +267,10 @@ test "letters go into a search until an arrow ends it, and Esc clears it" {
   expect sample_after([enter, "/rina", down, escape]) == sample_after([enter])
 }
 
+test "a number in keycaps can be found" {
+  expect sample_after([right, right, right, "12"]).any(line => line.contains("Shila Akter"))
+}
+
 test "Esc goes back to the row that was open" {
   frame = frame_after(sample_sale(), [down, down, down, enter, enter, escape, escape, escape])
   expect squeezed(ui.highlighted_text(frame)).starts_with("Saris 4 2 of 2")
