@@ -5,6 +5,7 @@ import ./digits
 import ./meaning { BuyerId, CommentId }
 import ./sale { QueueId, Sale }
 import ./stock { Sari }
+import ./tokens
 
 pub type Page =
   | saris
@@ -74,7 +75,7 @@ pub fn Page.find(self, current: Sale, typed: Str) -> List<Item> {
   }
 }
 
-fn searchable(text: Str) -> Text { digits.western(unicode.name_key(text)) }
+fn searchable(text: Str) -> Text { digits.western(unicode.name_key(tokens.visible(text))) }
 
 fn Item.matches(self, current: Sale, wanted: Str) -> Bool {
   match self {

@@ -30,11 +30,11 @@ pub fn split(text: Str) -> List<Token> {
 
 // Drops what keyboards add unseen, such as joiners. Dropping the box around a keycap digit makes
 // 1️⃣2️⃣ into 12, and dropping apostrophes makes "don't" and "dont" the same word.
-fn visible(text: Str) -> Text {
+pub fn visible(text: Str) -> Text {
   var kept = ""
   for char in text.chars {
     if unicode.is_default_ignorable(char) or char is '\u{20e3}' | '\'' | '’' { continue }
-    kept.push_char(char)
+    if char == '🔟' { kept.add("10") } else { kept.push_char(char) }
   }
 
   kept
