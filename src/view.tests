@@ -227,6 +227,12 @@ test "a decision that can't be saved changes nothing" {
   expect lines_after(unsure_sale(), keys + [escape]) == lines_after(unsure_sale(), [enter, down])
 }
 
+test "a long comment doesn't hide that its decision wasn't saved" {
+  Fs.free_bytes = 0
+  lines = lines_after(sale_of(["Rina,{"hmm ".repeat(400)}1 nibo"]), [right, right, "c", enter])
+  expect lines.any(line => line.contains("Not saved: "))
+}
+
 test "an undo that can't be saved changes nothing, and says so" {
   var state = App.new("sale", unsure_sale())
   state.begin_draft(0, :claiming)
