@@ -233,6 +233,14 @@ test "a long comment doesn't hide that its decision wasn't saved" {
   expect lines.any(line => line.contains("Not saved: "))
 }
 
+test "a decision's fields, error and keys are in sight beside any comment" (length: u8) {
+  current = sale_of(["Rina,1 nibo{" hmm".repeat(4 * Int(length))}?"])
+  screen = lines_after(current, [right, right, each("c", "x"), "9", enter]).join("\n")
+  for text in ["Claims:", "Cancels:", "isn't a number in the stock", "escape close"] {
+    expect screen.contains(text)
+  }
+}
+
 test "an undo that can't be saved changes nothing, and says so" {
   var state = App.new("sale", unsure_sale())
   state.begin_draft(0, :claiming)
