@@ -52,3 +52,4 @@ Decisions and orders:
 
 The screen:
 - A column of numbers grows to fit them, and names and comments are cut off instead. A long list of saris ends in "…", and Enter shows all of it.
+- The box for a decision shows only the start of a very long comment. Its own page shows all of it.

@@ -6,6 +6,9 @@ import ./tables
 
 const width = ui.Length.fixed(66)
 
+// On a screen of 24 rows, this leaves room for a decision's fields and its error.
+const max_comment_rows = 12
+
 pub fn show(edit state: App) {
   if state.printed is not none { order_summary(edit state) }
   if state.draft is not none { decision(edit state) }
@@ -22,7 +25,7 @@ fn order_summary(edit state: App) {
 fn decision(edit state: App) {
   ui.dialog("decision", "What did this comment mean?", width: width, gap: 1, () => {
     edit draft = state.draft else return
-    ui.column(() => {
+    ui.column(height: :at_most(max_comment_rows), () => {
       ui.label(state.sale.author(draft.comment), style: Style { bold: true })
       ui.text(tables.one_line(state.sale.value, draft.comment))
     })
