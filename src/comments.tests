@@ -73,3 +73,5 @@ test "names that look the same are one buyer, or are shown with their ids" {
 
 // Saved decisions are filed under this key, so it keeps the name's invisible characters.
 expect parse("name,comment\nRi\u{200c}na,a\n").buyers[0].key == "ri\u{200c}na"
+
+expect parse("name,comment\nMita,\"\t\n\ta\"\nMita,\"\t\n\ta\"\n").comments.size == 2
