@@ -21,7 +21,7 @@ pub fn Row.mistake(self, message: Str) -> Mistake { Mistake { line: @line, messa
 pub fn rows(text: Str, required: [Str]) -> List<Row> {
   var found = List<Row>()
   {
-    var reader = csv.named_reader(text, csv.guess_separator(text))
+    var reader = csv.named_reader(text, csv.guess_separator(first_row(text)))
     reader.rename_columns(name => unicode.name_key(name))
     if required.first_where(name => not reader.names.has(name)) is some(missing) {
       fail Mistake { line: 1, message: "the first row needs a column called \"{missing}\"" }
@@ -38,4 +38,16 @@ pub fn rows(text: Str, required: [Str]) -> List<Row> {
   }
 
   found
+}
+
+// The other rows hold what customers wrote, which mustn't choose the separator.
+fn first_row(text: Str) -> Str {
+  rest = text.trim_start()
+  var is_quoted = false
+  for at, byte in rest.bytes {
+    if byte == '"' { is_quoted = not is_quoted }
+    if byte == '\n' and not is_quoted { return rest[..at + 1] }
+  }
+
+  rest
 }

@@ -13,3 +13,5 @@ test "nothing in a file's cells changes its separator" {
   found = rows("{heading}\n{row.repeat(count)}", ["name"])
   expect found.size == count and found.all(each => each.original("comment") == cell[..])
 }
+
+expect rows("name;\"shelf\nor box\"\nSilk;2\n", ["name"])[0].cell("name") == "Silk"
