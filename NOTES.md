@@ -6,6 +6,10 @@
 - Is a number alone a claim? Here it's set aside, since it has none of her claim words.
 - Should a number that isn't in the stock flag every sari, even with no claim word? Here it does, since "21" may be a slip for 12. So a phone number on its own does too, and orders say "Not final" until the seller says that it's neither a claim nor a cancel.
 - Should an unknown word flag every sari when there's no claim word? It does beside one, as in "12 ar eta nibo" ("I'll take 12 and this one"). But "12 ar eta" flags only 12, and "don't cancel" only the queues that its author is in. Otherwise nearly every unclear comment would flag every sari.
+- Should more chat be set aside? "baro number" spells out 12, and "21 sundor, rakhen" has a chat word and no sari's number. Neither has a claim word, so both are chat. Setting aside every comment with an unknown word would catch them, along with most greetings.
+- Should the seller's own comments count? Here she's a buyer like any other, so her "12 sold" is a claim until she says that it's neither.
+- Should times need a date or seconds? "23:59" is read as minutes and seconds, so "00:01" comes before it. And with no date, a comment from the next day may be taken for one from before the sale. Refusing such files would also refuse good ones.
+- Should `c` and `x` suggest every sari that a comment names? They do, so for "12 cancel 15 nibo" the seller has to correct the line before she presses Enter. It could start empty instead.
 - Can a buyer have two pieces of one sari? Not here, since a repeated claim adds nothing. A comment that asks for two is set aside, and can be settled for one.
 - What does she do after reading an unclear comment? SPEC.md doesn't say. Here she says what it meant, and that's saved beside the comments, which are never changed.
 - What does printing mean? Here it writes a text file, to send to the buyer or to a printer.
