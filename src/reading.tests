@@ -207,6 +207,16 @@ test "a price, a count or a face is never taken for a sari" {
     is :unclear(Doubt { may_claim_any: true, .. })
 }
 
+test "a sign that the seller has made a claim or a cancel counts as one" {
+  sign = each("+", "x", "*", "$")
+  text = each("{sign}12", "12 {sign}")
+  expect meaning_of(text, "claim: {sign}") == :request(Request { claims: [12] })
+  expect meaning_of(text, "cancel: {sign}") == :request(Request { cancels: [12] })
+}
+
+// This may be a count or a refusal.
+expect verdict("×2") == "no claim or cancel word: [2] or any sari or own claims"
+
 test "a number that's only decorated is a sari's" {
   pattern = each("#N", "👉N", "N😍", "(N)", "code: N", "code:N", "code-N", "N...", "N নম্বর টা")
   (written, number) = each(("3", 3), ("১২", 12))
