@@ -30,7 +30,7 @@ Reading a comment:
 - Emoji and punctuation are ignored unless they're listed. But a question mark makes a request unclear, and so does a refusal such as ❌ beside a claim.
 - Two different cancel phrases in a row are set aside, as in "don't want cancel 12". "12 cancel, lagbe na" is a cancel.
 - Several numbers count only as one list, as in "4, 7 book". "4-7 book" and "12 nibo 2" are set aside.
-- A number that's written as a count, a price or a face makes a request unclear, whatever the seller's lists say: "2 ta", "+1", "×2", "৳500", "500/-", "1,250", "<3" (src/figures.stet).
+- A number that's written as a count, a price or a face makes a request unclear, unless the seller has made its sign a claim or a cancel: "2 ta", "+1", "×2", "৳500", "500/-", "1,250", "<3" (src/figures.stet).
 - A comment is chat if it has no number and no claim or cancel phrase, even with other spacing or a longer ending, as in "lagbena" or "canceled". So a number that's spelled out, with no claim word, is missed, though the seller can decide on any comment.
 - A comment with a number is chat only if it has a chat word, and either names no sari in the stock or has no unknown word.
 

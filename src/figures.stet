@@ -1,18 +1,22 @@
 // Numbers that are written as something other than a sari's: a count, a price or part of a face.
 import unicode
 import ./tokens { Token }
+import ./words { Words }
 
 const prefixes: List<Text> = ["<", "+", "x", "×", "*", "/", "৳", "₹", "$", "tk"]
 const suffixes: List<Text> = ["%", "x", "×", "*", "/", "৳", "₹", "$", "tk", "taka", "টাকা"]
 const counting_words: List<Text> = ["ta", "ti", "pc", "pcs", "piece", "pieces", "টা", "টি", "পিস"]
 
-// Returns such a number with its sign, as in "+1". The seller's lists of words can't hide one.
-pub fn find(text: Str) -> Text? {
+// Returns such a number with its sign, as in "+1". The seller's ignore list can't hide a sign, but
+// she may make it a claim or a cancel.
+pub fn find(text: Str, vocabulary: Words) -> Text? {
   all = tokens.split(text)
   for at in 1..all.size {
     (left, right) = (all[at - 1], all[at])
     is_suffix = suffixes.has(right.text) or counting_words.has(right.text)
     if (left.kind is :number and is_suffix) or (right.kind is :number and prefixes.has(left.text)) {
+      sign = if left.kind is :number { at } else { at - 1 }
+      if vocabulary.phrase_at(all[sign..]) is some((:claiming | :canceling, _)) { continue }
       return left.text + right.text
     }
   }

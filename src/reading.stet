@@ -45,7 +45,7 @@ pub fn read(text: Str, vocabulary: Words, listed: Set<SariNumber>) -> Meaning {
   if not may_claim and not may_cancel and is_chat(parts, named) { return :chat }
 
   // In "2 ta nibo" or "nibo +1", she may want whichever sari the seller was holding.
-  figure = figures.find(text)
+  figure = figures.find(text, vocabulary)
   reason = objection(parts, figure, listed) else return :request(
     if may_claim { Request { claims: named } } else { Request { cancels: named } }
   )
@@ -63,11 +63,13 @@ pub fn read(text: Str, vocabulary: Words, listed: Set<SariNumber>) -> Meaning {
     or figure is not none
     or (may_claim and parts.any(part => may_point_at_a_sari(part)))
 
-  // A number may be a claim without a claim word, unless the comment seems to cancel.
+  // A number may be a claim without a claim word, unless the comment seems to cancel. The cross in
+  // "×2" may do either.
+  may_multiply = figure is some(written) and written.contains("×")
   :unclear(Doubt {
     reason,
     named,
-    may_claim_any: (may_claim or not may_cancel) and is_unsure_which,
+    may_claim_any: (may_claim or not may_cancel or may_multiply) and is_unsure_which,
     may_cancel_any: may_cancel,
   })
 }
