@@ -82,3 +82,33 @@ test "it warns if the comments have no times, since an export may run backward" 
     press(open_sale(), "", "no \"time\" column")
   })
 }
+
+test "the seller doesn't win her own sari" with scenarios {
+  scenarios.run(main, autostart: false, () => {
+    write_sample()
+    lists = read_file("sale/words.txt") else panic("the sample has one")
+    write_file("sale/words.txt", "{lists}seller: Sari Ghor 24, Moni\n")
+    write_file(
+      "sale/comments.csv",
+      """
+        time,name,comment
+        0:01,Rina,12 nibo
+        0:02,sari ghor 24,12 sold
+        0:03,Mita,12 nibo
+        0:04,Sari Ghor 24,sold
+        0:05,Rina,12 cancel
+        """,
+    )
+
+    program = open_sale()
+    first = screen(program).words().list().join(" ")
+    expect first.contains(" 12 1 of 1 Maroon Mirpur katan Mita │")
+    expect first.contains("Set aside (0)") and not first.contains("Unclear comments")
+    expect first.contains("In words.txt, seller \"Moni\" matches nobody.")
+
+    press(program, "\x1b[CP", "Printed to orders/all.txt")
+    expect not screen(program).lower_ascii().contains("ghor")
+    expect read_file("sale/orders/all.txt")
+      == "Order for Mita\n\nNo. 12  6,500  Maroon Mirpur katan\nTotal   6,500  1 piece\n"
+  })
+}

@@ -9,17 +9,19 @@ const sample_stock: [u8] = embed "../sample/stock.csv"
 const sample_words: [u8] = embed "../sample/words.txt"
 const sample_comments: [u8] = embed "../sample/comments.csv"
 
-// A sale with the sample's words.
-pub fn sale_from(stock_file: Str, comments_file: Str) -> Sale {
+// A sale with the sample's words. `more_words` is another line for them.
+pub fn sale_from(stock_file: Str, comments_file: Str, more_words: Str = "") -> Sale {
   Sale.new(
     stock.parse(stock_file),
     comments.parse(comments_file),
-    words.parse(sample_words.utf8_lossy()),
+    words.parse(sample_words.utf8_lossy() + more_words),
     Decisions {},
   )
 }
 
-fn with_comments(file: Str) -> Sale { sale_from(sample_stock.utf8_lossy(), file) }
+pub fn with_comments(file: Str, more_words: Str = "") -> Sale {
+  sale_from(sample_stock.utf8_lossy(), file, more_words)
+}
 
 pub fn sample_sale() -> Sale { with_comments(sample_comments.utf8_lossy()) }
 

@@ -3,7 +3,7 @@ import io
 import system { FakeDisk }
 import extra/tui { Frame }
 import ./sale { Sale }
-import ./samples { sale_from, sale_of, sample_sale }
+import ./samples { sale_from, sale_of, sample_sale, with_comments }
 
 fn disk_with_folder() -> FakeDisk {
   var disk = FakeDisk.new()
@@ -305,4 +305,15 @@ test "no keys or clicks break a screen of any size" (columns: u8, rows: u8, choi
     _ = render(edit session, edit state)
     expect state.here.items.value.is_empty() or state.selected_item() is not none
   }
+}
+
+test "the seller's comment only counts while she has decided that it does" {
+  current =
+    with_comments("buyer_id,name,comment\n900,Mita,15 booked\n7,Mita,15 nibo", "seller: 900")
+  expect lines_after(current, []).has("15 1 of 4 Indigo batik cotton Mita (7)")
+  expect lines_after(current, [left])[3] == "seller Mita (900) 15 booked"
+
+  decided: List<Str> = [left, "c", "15", enter]
+  expect lines_after(current, decided + [right]).has("15 2 of 4 Indigo batik cotton Mita (900)")
+  expect lines_after(current, decided + ["u", right]).has("15 1 of 4 Indigo batik cotton Mita (7)")
 }
