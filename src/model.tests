@@ -26,7 +26,12 @@ pub type Remark =
 pub type Pieces = Int where 0 <= it <= 3
 
 // With a rush, everybody first claims everything, so that the waiting lists are long.
-pub data Script { pieces: [Pieces; 3], has_rush: Bool, later: List<(Person, Remark)> }
+pub data Script {
+  pieces: [Pieces; 3],
+  has_rush: Bool,
+  later: List<(Person, Remark)>,
+  seller: Person?,
+}
 
 pub data Entry { item: Item, pieces: Pieces, line: List<Person> = [], is_flagged: Bool = false }
 
@@ -66,7 +71,8 @@ pub fn Script.sale(self) -> Sale {
     rows.push("{at / 60}:{(at % 60).zero_pad(2)},{who.name},{remark.wording()}\n")
   }
 
-  current = sale_from(stock_file, "time,name,comment\n" + rows.reversed().join(""))
+  sellers = if @seller is some(who) { "seller: {who.name}" } else { "" }
+  current = sale_from(stock_file, "time,name,comment\n" + rows.reversed().join(""), sellers)
   sources = decisions.sources(current.thread)
   var saved = Decisions {}
   for at, (_, remark) in @remarks() {
@@ -80,6 +86,7 @@ pub fn Script.notebook(self) -> Notebook {
   var entries = Item.all.map(item => Entry { item, pieces: @pieces[Int(item)] })
   var asking = Set<Person>(), unclear = Set<Person>()
   for (who, remark) in @remarks() {
+    if @seller == who and remark is not :decided_claim(_) { continue }
     if remark is not :chat { asking.add(who) }
     if remark is :asks_about(_) | :vague_claim | :vague_cancel | :unlisted_number {
       unclear.add(who)

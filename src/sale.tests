@@ -1,4 +1,4 @@
-import ./samples { sale_of, sample_sale }
+import ./samples { sale_of, sample_sale, with_comments }
 
 fn holders(current: Sale, number: Int) -> List<Text> {
   queue = current.queues.first_where(each => each.sari.number == number) else panic("it's listed")
@@ -80,4 +80,34 @@ test flagged_after_deciding {
 test "an invisible mark in a name doesn't get a buyer a second piece, or lose her cancel" {
   expect holders(sale_of(["Rina,2 nibo", "\u{200e}Rina,2 nibo"]), 2) == ["Rina"]
   expect holders(sale_of(["Rina,1 nibo", "Mita,1 nibo", "\u{200e}Rina,1 cancel"]), 1) == ["Mita"]
+}
+
+// Everybody claims sari 15, which has a piece for each of them.
+fn buyers_despite(sellers: Str) -> List<Text> {
+  file = """
+    buyer_id,name,comment
+    900,Mita,15 nibo
+    7,Mita,15 nibo
+    aB,Sari Ghor 24,15 nibo
+    8,Moni,15 nibo
+    8,মনি আপু,15 nibo
+    """
+  holders(with_comments(file, "seller: {sellers}"), 15)
+}
+
+// An entry matches a whole name that the account has used, or its exact id.
+test buyers_despite {
+  ""                           => ["Mita (900)", "Mita (7)", "Sari Ghor 24", "Moni"]
+  "90, Ab, Sari, 24, Mita (7)" => ["Mita (900)", "Mita (7)", "Sari Ghor 24", "Moni"]
+  "900,, aB\u{a0}"             => ["Mita (7)", "Moni"]
+  "MITA"                       => ["Sari Ghor 24", "Moni"]
+  "sari  \u{200e}ghor 24"      => ["Mita (900)", "Mita (7)", "Moni"]
+  "মনি আপু"                     => ["Mita (900)", "Mita (7)", "Sari Ghor 24"]
+  "7\nSeller: moni"            => ["Mita (900)", "Sari Ghor 24"]
+}
+
+test "a seller's name isn't a word in other people's comments" {
+  current =
+    with_comments("name,comment\nRina,12 nibo Moni\nBook,5 nibo\nMita,5 book", "seller: Moni, Book")
+  expect current.unclear_comments() == [0] and holders(current, 5) == ["Mita"]
 }
