@@ -7,7 +7,6 @@
 - Should a number that isn't in the stock flag every sari, even with no claim word? Here it does, since "21" may be a slip for 12. So a phone number on its own does too, and orders say "Not final" until the seller says that it's neither a claim nor a cancel.
 - Should an unknown word flag every sari when there's no claim word? It does beside one, as in "12 ar eta nibo" ("I'll take 12 and this one"). But "12 ar eta" flags only 12, and "don't cancel" only the queues that its author is in. Otherwise nearly every unclear comment would flag every sari.
 - Should more chat be set aside? "baro number" spells out 12, and "21 sundor, rakhen" has a chat word and no sari's number. Neither has a claim word, so both are chat. Setting aside every comment with an unknown word would catch them, along with most greetings.
-- Should the seller's own comments count? Here she's a buyer like any other, so her "12 sold" is a claim until she says that it's neither.
 - Should times need a date or seconds? "23:59" is read as minutes and seconds, so "00:01" comes before it. And with no date, a comment from the next day may be taken for one from before the sale. Refusing such files would also refuse good ones.
 - Should `c` and `x` suggest every sari that a comment names? They do, so for "12 cancel 15 nibo" the seller has to correct the line before she presses Enter. It could start empty instead.
 - Can a buyer have two pieces of one sari? Not here, since a repeated claim adds nothing. A comment that asks for two is set aside, and can be settled for one.
@@ -22,6 +21,8 @@
 5. An unclear comment never gives or takes a piece, and every queue that it might affect is flagged.
 6. Every claim leads to the comment that made it, just as the buyer wrote it.
 7. A buyer's order has just the pieces that the queues give her.
+8. My own comments never take a piece or flag a queue, unless I decide one myself.
+9. Every decision that I've already saved still counts as I made it.
 
 ## Other rules
 Reading a comment:
@@ -46,6 +47,7 @@ Order and buyers:
 - Times with no date that have a gap of over 12 hours are taken to cross midnight, unless one of them can't be a time of day, such as "4:07" or "26:00:00".
 - A buyer who cancels and claims again goes to the back. Canceling a sari that she hasn't claimed does nothing.
 - Names that differ only in case, spacing or invisible characters are one buyer. Namesakes with different ids are shown with their ids.
+- A `seller:` entry is compared with every name that an account has commented under, as buyers' names are compared. The account is only in Buyers while one of its comments is decided as a claim or a cancel.
 - A price has only digits, commas for thousands or lakhs, and at most two decimals. So "4.500" and "18,50" are mistakes.
 - A mistake in a file, such as a missing name or a time that can't be read, stops the program with its line. No row is skipped unless it's empty.
 

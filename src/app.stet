@@ -47,6 +47,12 @@ pub fn App.warn_about_files(edit self, unmatched_decisions: Int) {
     warnings.push("comments.csv has no \"time\" column, so its first row counts as the earliest.")
   }
 
+  if not @sale.sellers.unmatched.is_empty() {
+    entries = @sale.sellers.unmatched.map(entry => "\"{entry}\"")
+    verb = if entries.size == 1 { "matches" } else { "match" }
+    warnings.push("In words.txt, seller {entries.join(", ")} {verb} nobody.")
+  }
+
   if unmatched_decisions > 0 {
     count = unmatched_decisions.with_noun("saved decision doesn't", "saved decisions don't")
     warnings.push("{count} match any comment.")

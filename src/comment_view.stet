@@ -47,6 +47,7 @@ fn byline(current: Sale, id: CommentId) -> Text {
 fn consequences(current: Sale, id: CommentId) {
   match current.messages[id].meaning {
     :chat => ui.text("It neither claims nor cancels.")
+    :seller => ui.text("It's the seller's, so it neither claims nor cancels.")
     :request(_) => outcomes(current, id)
     :unclear(doubt) => {
       ui.text("Set aside: {doubt.reason.explanation()}", style: tables.flagged)

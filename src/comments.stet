@@ -4,9 +4,19 @@ import ./meaning { BuyerId }
 import ./sheet { Row }
 import ./times { Time }
 
-// `key` tells buyers apart. It's the buyer_id if the file has that column, and otherwise comes from
-// the name on her first comment.
-pub data Buyer { key: Text, name: Text }
+pub data Buyer {
+  // Tells buyers apart. It's the buyer_id if the file has that column, and otherwise comes from
+  // `name`.
+  key: Text,
+  // The name on her first comment, and any others that she has used since.
+  name: Text,
+  other_names: Set<Text> = Set(),
+  has_namesake: Bool = false,
+}
+
+pub fn Buyer.full_name(self) -> Text {
+  if @has_namesake { "{@name} ({@key})" } else { @name }
+}
 
 // `time` and `text` are just as they're written at `line` of the file.
 pub data Comment { buyer: BuyerId, time: Text, text: Text, line: Int }
@@ -23,6 +33,8 @@ pub fn parse(text: Str) -> Thread {
     identity = if row.original("buyer_id") is none { appearance(author.name) } else { author.key }
     buyer = ids.get_or_insert(identity, thread.buyers.size)
     if buyer == thread.buyers.size { thread.buyers.push(author) }
+    edit known = thread.buyers[buyer]
+    if author.name != known.name { _ = known.other_names.add(author.name) }
     thread.comments.push(Comment {
       buyer,
       time: row.original("time") else "",
@@ -62,7 +74,7 @@ fn author_of(row: Row) -> Buyer {
 }
 
 // Is the same for names that differ only in case, spacing or invisible characters.
-fn appearance(name: Str) -> Text {
+pub fn appearance(name: Str) -> Text {
   var seen = ""
   for char in name.chars {
     if not unicode.is_default_ignorable(char) { seen.push_char(char) }
@@ -75,6 +87,6 @@ fn tell_namesakes_apart(edit buyers: List<Buyer>) {
   var counts = Map<Text, Int>()
   for buyer in buyers { counts.increment(appearance(buyer.name)) }
   for edit buyer in buyers {
-    if counts[appearance(buyer.name)] > 1 { buyer.name = "{buyer.name} ({buyer.key})" }
+    if counts[appearance(buyer.name)] > 1 { buyer.has_namesake = true }
   }
 }

@@ -17,12 +17,12 @@ test "with no times, the file's order counts" {
 
 test "a name's case and spacing don't make another buyer" {
   expect parse("name,comment\nRina Das,a\n RINA  das ,b\n").buyers
-    == [Buyer { key: "rina das", name: "Rina Das" }]
+    == [Buyer { key: "rina das", name: "Rina Das", other_names: Set.of(["RINA das"]) }]
 }
 
 test "a buyer_id tells namesakes apart, and follows a change of name" {
   thread = parse("buyer_id,name,comment\n7,Rina,a\n8,rina,b\n9,Mita,c\n7,Rina Das,d\n")
-  expect thread.buyers.map(buyer => buyer.name) == ["Rina (7)", "rina (8)", "Mita"]
+  expect thread.buyers.map(buyer => buyer.full_name()) == ["Rina (7)", "rina (8)", "Mita"]
   expect thread.comments.map(each => each.buyer) == [0, 1, 2, 0]
 }
 
@@ -68,7 +68,8 @@ test "names that look the same are one buyer, or are shown with their ids" {
   alike = each(letters.join(""), "{unseen} {name}", name.replace(" ", " {unseen} "))
 
   expect parse("name,comment\n{name},a\n{alike},b\n").buyers.size == 1
-  expect parse("buyer_id,name,comment\n7,{name},a\n8,{alike},b\n").buyers[0].name == "{name} (7)"
+  expect parse("buyer_id,name,comment\n7,{name},a\n8,{alike},b\n").buyers[0].full_name()
+    == "{name} (7)"
 }
 
 // Saved decisions are filed under this key, so it keeps the name's invisible characters.

@@ -13,7 +13,7 @@ pub data Refusal { message: Text }
 // Starts with the saris that the comment names, so that Enter is often all that's needed.
 pub fn Draft.new(current: Sale, comment: CommentId, choice: Choice) -> Draft {
   named = number_list(match current.messages[comment].meaning {
-    :chat => []
+    :chat | :seller => []
     :request(request) => request.claims + request.cancels
     :unclear(doubt) => doubt.named
   })

@@ -7,7 +7,8 @@ pub type BuyerId = Size
 // A position in the sale's list of comments, which has the earliest first.
 pub type CommentId = Size
 
-pub type Meaning = chat | request(Request) | unclear(Doubt)
+// `seller` is a comment by the seller or a helper, whatever its words are.
+pub type Meaning = chat | seller | request(Request) | unclear(Doubt)
 
 pub data Request { claims: List<SariNumber> = [], cancels: List<SariNumber> = [] }
 
@@ -47,7 +48,7 @@ pub data Message { buyer: BuyerId, meaning: Meaning }
 pub fn Meaning.cancels(self, sari: SariNumber) -> Bool {
   // The queue's claims rely on this, and on `claims` below.
   claim match self {
-    :chat | :unclear(_) => not result
+    :chat | :seller | :unclear(_) => not result
     :request(request) => result == any number in request.cancels { number == sari }
   }
 
@@ -57,7 +58,7 @@ pub fn Meaning.cancels(self, sari: SariNumber) -> Bool {
 // The program never both claims and cancels a sari, but an edited decisions file could.
 pub fn Meaning.claims(self, sari: SariNumber) -> Bool {
   claim match self {
-    :chat | :unclear(_) => not result
+    :chat | :seller | :unclear(_) => not result
     :request(request) =>
       result == (not @cancels(sari) and any number in request.claims { number == sari })
   }

@@ -30,7 +30,7 @@ spec fn is_her_turn(wait: Wait, queue: Queue, buyer: BuyerId) -> Bool {
 }
 
 fn Order.new(current: Sale, buyer: BuyerId) -> Order {
-  claim result.name == current.thread.buyers[buyer].name
+  claim result.name == current.thread.buyers[buyer].full_name()
   claim result.pieces
     == current.queues.filter(queue => gets_piece(queue, buyer)).map(queue => queue.sari)
   claim result.total.units == result.pieces.sum(sari => sari.price.units)
@@ -48,7 +48,7 @@ fn Order.new(current: Sale, buyer: BuyerId) -> Order {
 
   bundle = Bundle.new(current.queues, buyer)
   Order {
-    name: current.buyer(buyer).name,
+    name: current.buyer(buyer).full_name(),
     pieces: bundle.pieces.map(id => current.queues[id].sari),
     total: bundle.total(current.queues),
     waiting: bundle.waiting.map(id => wait_in(current.queues[id], buyer)),
@@ -120,7 +120,9 @@ pub fn all_in_one(current: Sale) -> Text { all_summaries(current).join("\n{"-".r
 
 // The hash keeps two buyers from sharing a file when their names differ only in punctuation.
 pub fn file_name(buyer: Buyer) -> Text {
-  words = tokens.split(buyer.name).filter(token => token.kind is not :mark).map(token => token.text)
+  words = tokens.split(buyer.full_name())
+    .filter(token => token.kind is not :mark)
+    .map(token => token.text)
   name = if words.is_empty() { "buyer" } else { words.join("-") }
   "{name.first_bytes(max_name_bytes)}-{codec.hex(sha256.sha256(buyer.key)[..4])}.txt"
 }

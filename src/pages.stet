@@ -80,7 +80,7 @@ fn searchable(text: Str) -> Text { digits.western(unicode.name_key(tokens.visibl
 fn Item.matches(self, current: Sale, wanted: Str) -> Bool {
   match self {
     :sari(queue) => sari_matches(current.queues[queue].sari, wanted)
-    :buyer(buyer) => searchable(current.buyer(buyer).name).contains(wanted)
+    :buyer(buyer) => searchable(current.buyer(buyer).full_name()).contains(wanted)
     :comment(comment) | :entry(_, comment) => {
       searchable("{current.author(comment)}\n{current.comment(comment).text}").contains(wanted)
     }

@@ -32,6 +32,9 @@ pub fn read(text: Str, vocabulary: Words, listed: Set<SariNumber>) -> Meaning {
     doubt.may_claim_any or doubt.may_cancel_any
   }
 
+  // That depends on who wrote it, and never on its words.
+  claim result is not :seller
+
   // A comment only counts for saris that are in the stock.
   claim if result is :request(request) {
     every number in request.claims + request.cancels { listed.has(number) }

@@ -10,6 +10,7 @@ fn meaning_of(text: Str, more_words: Str = "") -> Meaning {
 fn verdict(text: Str) -> Text {
   match meaning_of(text) {
     :chat => "chat"
+    :seller => "seller"
     :request(Request { claims, cancels: [] }) => "claims {claims}"
     :request(Request { claims: [], cancels }) => "cancels {cancels}"
     :request(_) => "both"
@@ -167,6 +168,7 @@ test "no comment that might be a request is lost, or counted on a guess" (pieces
   few = pieces.first_items(6)
   match meaning_of(few.map(piece => piece.text).join(" ")) {
     :chat => expect not few.has(:claim_word) and not few.has(:cancel_word)
+    :seller => panic("no words make a comment the seller's")
     :request(request) => {
       expect not few.any(piece => piece is :unknown | :question | :unlisted | :chat_word)
       expect request.claims.has(12) == (few.has(:twelve) and few.has(:claim_word))

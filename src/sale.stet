@@ -5,6 +5,7 @@ import ./decisions { Decisions }
 import ./meaning { BuyerId, CommentId, Doubt, Meaning, Message, Request }
 import ./queue { Queue, are_doubts_for, is_line_for }
 import ./reading
+import ./sellers { Sellers }
 import ./stock { Sari, SariNumber }
 import ./words { Words }
 
@@ -13,7 +14,8 @@ pub type QueueId = Size
 
 pub type Sale {
   pub readonly thread: Thread,
-  // What each comment's words say. A decision of the seller's overrides that.
+  pub readonly sellers: Sellers,
+  // How each comment is read. A decision of the seller's overrides that.
   readings: List<Meaning>,
   pub readonly decided: Map<CommentId, Request>,
   pub readonly messages: List<Message>,
@@ -22,6 +24,9 @@ pub type Sale {
   claim @messages.size == @thread.comments.size
   claim every at, message in @messages { message.buyer == @thread.comments[at].buyer }
   claim @readings.size == @messages.size
+  claim every at, comment in @thread.comments {
+    (@readings[at] is :seller) == @sellers.accounts.has(comment.buyer)
+  }
   // A decided comment is only set aside again if one of its saris has no queue.
   claim every at, meant in @decided {
     if at < @messages.size and @messages[at].meaning is :unclear(_) {
@@ -37,6 +42,14 @@ pub type Sale {
       message.meaning == @readings[at]
     }
   }
+  // The seller's own comments never take a place or flag a queue, unless she has decided them.
+  claim every queue in @queues {
+    every at, comment in @thread.comments {
+      if @sellers.accounts.has(comment.buyer) and not @decided.has(at) {
+        not queue.doubts.has(at) and not queue.line.any(place => place.comment == at)
+      }
+    }
+  }
   // With two queues for one number, a claim would get a piece from each.
   claim @queues.all_distinct(queue => queue.sari.number)
   claim every queue in @queues {
@@ -49,6 +62,7 @@ pub type Sale {
 spec fn follows_decision(meaning: Meaning, meant: Request) -> Bool {
   match meaning {
     :chat => meant.claims.is_empty() and meant.cancels.is_empty()
+    :seller => false
     :request(request) => request == meant
     :unclear(doubt) => doubt.named == meant.claims + meant.cancels
       and doubt.may_claim_any == (meant.claims.size > 0)
@@ -74,30 +88,42 @@ pub fn Outcome.place(self) -> Size? {
 pub fn Sale.new(saris: [Sari], take thread: Thread, vocabulary: Words, saved: Decisions) -> Sale {
   proved require saris.all_distinct(sari => sari.number)
   claim result.thread == thread
+  claim result.sellers == Sellers.new(vocabulary.sellers, result.thread.buyers)
   claim result.decided == saved.by_comment(result.thread)
   claim result.queues.map(queue => queue.sari) == saris
 
   listed = Set.of(saris.map(sari => sari.number))
-  readings = thread.comments.map(comment => reading.read(comment.text, vocabulary, listed))
-  assemble(saris, thread, readings, saved)
+  sellers = Sellers.new(vocabulary.sellers, thread.buyers)
+  readings = thread.comments.map(comment => if sellers.accounts.has(comment.buyer) {
+    Meaning.seller
+  } else {
+    reading.read(comment.text, vocabulary, listed)
+  })
+
+  assemble(saris, thread, sellers, readings, saved)
 }
 
 // Works out every queue again, so that a comment which is decided late still has its own place.
 pub fn Sale.with_decisions(self, saved: Decisions) -> Sale {
-  claim result.thread == @thread and result.readings == @readings
+  claim result.thread == @thread and result.sellers == @sellers and result.readings == @readings
   claim result.decided == saved.by_comment(@thread)
   claim result.queues.map(queue => queue.sari) == @queues.map(queue => queue.sari)
 
-  assemble(@queues.map(queue => queue.sari), copy @thread, copy @readings, saved)
+  assemble(@queues.map(queue => queue.sari), copy @thread, copy @sellers, copy @readings, saved)
 }
 
 fn assemble(
   saris: [Sari],
   take thread: Thread,
+  take sellers: Sellers,
   take readings: List<Meaning>,
   saved: Decisions,
 ) -> Sale {
   require readings.size == thread.comments.size
+  proved require every at, comment in thread.comments {
+    (readings[at] is :seller) == sellers.accounts.has(comment.buyer)
+  }
+
   proved require saris.all_distinct(sari => sari.number)
 
   listed = Set.of(saris.map(sari => sari.number))
@@ -108,7 +134,7 @@ fn assemble(
   })
 
   queues = saris.map(sari => Queue.new(sari, messages))
-  Sale { thread, readings, decided, messages, queues }
+  Sale { thread, sellers, readings, decided, messages, queues }
 }
 
 // A decision is set aside if one of its saris has since left the stock list, and may have been
@@ -133,19 +159,24 @@ pub fn Sale.buyer(self, id: BuyerId) -> read Buyer { @thread.buyers[id] }
 
 pub fn Sale.comment(self, id: CommentId) -> read Comment { @thread.comments[id] }
 
-pub fn Sale.author(self, comment: CommentId) -> Str { @buyer(@comment(comment).buyer).name }
+pub fn Sale.author(self, comment: CommentId) -> Text { @buyer(@comment(comment).buyer).full_name() }
 
-// Leaves out the viewers who only chatted.
+// Leaves out the viewers who only chatted, and the seller unless a decision makes her a buyer.
 pub fn Sale.buyers_by_name(self) -> List<BuyerId> {
   claim result.all_distinct(buyer => buyer)
   claim every buyer: BuyerId {
-    result.has(buyer)
-      == any message in @messages { message.buyer == buyer and message.meaning is not :chat }
+    result.has(buyer) == any message in @messages {
+      message.buyer == buyer and message.meaning is not :chat | :seller
+    }
   }
 
-  asking =
-    Set.of(@messages.filter_map(each => if each.meaning is :chat { none } else { each.buyer }))
-  named = asking.keys().map(buyer => (unicode.name_key(@buyer(buyer).name), buyer))
+  asking = Set.of(@messages.filter_map(each => if each.meaning is :chat | :seller {
+    none
+  } else {
+    each.buyer
+  }))
+
+  named = asking.keys().map(buyer => (unicode.name_key(@buyer(buyer).full_name()), buyer))
 
   prove named.all_distinct(pair => pair.1)
   prove every buyer: BuyerId {

@@ -2,7 +2,7 @@ import ./samples { sale_of, sample_sale, with_comments }
 
 fn holders(current: Sale, number: Int) -> List<Text> {
   queue = current.queues.first_where(each => each.sari.number == number) else panic("it's listed")
-  queue.holders().map(place => Text(current.author(place.comment)))
+  queue.holders().map(place => current.author(place.comment))
 }
 
 test "the sample's pieces go to the earliest standing claims" {

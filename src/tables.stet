@@ -78,6 +78,7 @@ fn comment_row(current: Sale, page: Page, comment: CommentId) -> Row {
 fn read_as(meaning: Meaning) -> (Text, Style) {
   match meaning {
     :chat => ("chat", Style { dim: true })
+    :seller => ("seller", Style { dim: true })
     :unclear(doubt) => (doubt.reason.explanation(), flagged)
     :request(request) => {
       var parts = List<Text>()
@@ -108,7 +109,7 @@ fn buyer_row(current: Sale, buyer: BuyerId) -> Row {
       "{bundle.pieces.size}",
       count_or_blank(bundle.waiting.size),
       money_text(bundle.total(current.queues)),
-      current.buyer(buyer).name,
+      current.buyer(buyer).full_name(),
       number_list(bundle.pieces.map(queue => current.queues[queue].sari.number)),
     ],
   }
@@ -197,7 +198,7 @@ pub fn title(current: Sale, page: Page) -> Text {
     :bundle(buyer) => {
       bundle = Bundle.new(current.queues, buyer)
       total = money_text(bundle.total(current.queues))
-      "{bundle.pieces.size.with_noun("piece", "pieces")} · total {total} · {current.buyer(buyer).name}"
+      "{bundle.pieces.size.with_noun("piece", "pieces")} · total {total} · {current.buyer(buyer).full_name()}"
     }
     :comment(comment) => "Line {current.comment(comment).line} of comments.csv"
   }

@@ -311,9 +311,11 @@ test "the seller's comment only counts while she has decided that it does" {
   current =
     with_comments("buyer_id,name,comment\n900,Mita,15 booked\n7,Mita,15 nibo", "seller: 900")
   expect lines_after(current, []).has("15 1 of 4 Indigo batik cotton Mita (7)")
-  expect lines_after(current, [left])[3] == "seller Mita (900) 15 booked"
+  expect lines_after(current, [right, right, right])[3] == "seller Mita (900) 15 booked"
 
-  decided: List<Str> = [left, "c", "15", enter]
-  expect lines_after(current, decided + [right]).has("15 2 of 4 Indigo batik cotton Mita (900)")
-  expect lines_after(current, decided + ["u", right]).has("15 1 of 4 Indigo batik cotton Mita (7)")
+  decided: List<Str> = [right, right, right, "c", "15", enter]
+  expect lines_after(current, decided + [left, left, left])
+    .has("15 2 of 4 Indigo batik cotton Mita (900)")
+  expect lines_after(current, decided + ["u", left, left, left])
+    .has("15 1 of 4 Indigo batik cotton Mita (7)")
 }

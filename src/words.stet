@@ -1,9 +1,9 @@
-// The words that the seller's customers use.
+// The words that the seller's customers use, and her list of her own accounts.
 import unicode
 import ./sheet { Mistake }
 import ./tokens { Token }
 
-// The lists that the seller's file may have.
+// The lists of phrases that the seller's file may have.
 pub table Role | label: Str {
   claiming     | "claim"
   canceling    | "cancel"
@@ -16,6 +16,8 @@ pub type Words {
   longest_phrase: Size,
   // Each phrase without its spaces and marks.
   spellings: List<(Text, Role)>,
+  // Each is the name or the buyer_id of one of her own or her helpers' accounts.
+  pub readonly sellers: List<Text>,
 }
 
 // These never change what a comment asks for. "No" isn't among them, since it's a refusal as often
@@ -29,10 +31,15 @@ const usual_fillers = """
 
 // Each line is a list, such as "claim: nibo, নিব, book it". One that starts with # is a remark.
 pub fn parse(text: Str) -> Words {
-  var roles = Map<List<Token>, Role>()
+  var roles = Map<List<Token>, Role>(), sellers = List<Text>()
   for index, line in text.trim_prefix("\u{feff}").lines() {
     if line.is_blank() or line.trim().starts_with("#") { continue }
-    add_list(edit roles, line, index + 1)
+    (label, some(entries)) = line.cut(':') else fail unknown_list(index + 1)
+    if unicode.name_key(label) == "seller" {
+      add_sellers(edit sellers, entries)
+    } else {
+      add_list(edit roles, label, entries, index + 1)
+    }
   }
 
   if not roles.any((_, role) => role is :claiming) {
@@ -45,7 +52,7 @@ pub fn parse(text: Str) -> Words {
     (phrase.filter(token => token.kind is :word).map(token => token.text).join(""), role)
   })
 
-  Words { roles, longest_phrase, spellings }
+  Words { roles, longest_phrase, spellings, sellers }
 }
 
 // None of them may hide a word of the seller's. If "amar" is a claim, then so is "amar jonno".
@@ -61,8 +68,13 @@ fn add_usual_fillers(edit roles: Map<List<Token>, Role>) {
   }
 }
 
-fn add_list(edit roles: Map<List<Token>, Role>, text: Str, line: Int) {
-  (label, some(phrases)) = text.cut(':') else fail unknown_list(line)
+fn add_sellers(edit sellers: List<Text>, entries: Str) {
+  for entry in entries.split(',').map(written => unicode.trim(written)) {
+    if not entry.is_empty() { sellers.push_unique(entry) }
+  }
+}
+
+fn add_list(edit roles: Map<List<Token>, Role>, label: Str, phrases: Str, line: Int) {
   role =
     Role.all.first_where(each => each.label == unicode.name_key(label)) else fail unknown_list(line)
 
@@ -82,7 +94,7 @@ fn add_list(edit roles: Map<List<Token>, Role>, text: Str, line: Int) {
 }
 
 fn unknown_list(line: Int) -> Mistake {
-  Mistake { line, message: "a line should start with claim:, cancel:, chat: or ignore:" }
+  Mistake { line, message: "a line should start with claim:, cancel:, chat:, ignore: or seller:" }
 }
 
 // Returns the role and the length of the longest phrase that `rest` starts with, so that "nibo na"
