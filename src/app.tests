@@ -29,3 +29,38 @@ test line_at {
   "3:00,2:00,2:00"                                        => ("Dipa Mita Rina", "")
   "2027-01-08 23:58,2027-01-08 23:59:30,2027-01-09 00:01" => ("Rina Mita Dipa", "")
 }
+
+// Each row takes two lines, so the one at position `at` starts on line 2 * at + 2.
+fn warnings_for(times: [Text]) -> Text {
+  rows = times.map(written => "{written},Rina,\"12\nnibo\"\n")
+  warnings(with_comments("time,name,comment\n" + rows.join("")))
+}
+
+test "the first step back is named, whichever way a file runs, unless it has dates" (
+  steps: List<(u8, Bool)>,
+) {
+  // Most steps go the file's way, and any may follow a run of equal times.
+  var minutes: List<Int> = [30], direction = each(1, -1), first_back: Int? = none
+  for (ties, goes_back) in steps.first_items(8) {
+    now = minutes[minutes.size - 1]
+    minutes.grow_by(ties % 3, now)
+    if goes_back {
+      first_back = first_back else minutes.size
+      minutes.push(now - 3 * direction)
+    }
+
+    minutes += [now + direction, now + 2 * direction]
+  }
+
+  expected = if first_back is some(at) { out_of_order(2 * at + 2) } else { "" }
+  expect warnings_for(minutes.map(minute => "{minute}:00")) == expected
+
+  // These times of day are on both sides of midnight.
+  clock = minutes.map(minute => {
+    if minute < 32 { "23:{minute + 28}:00" } else { "0:{(minute - 32).zero_pad(2)}:00" }
+  })
+
+  expect warnings_for(clock) == expected
+  offset = each("", "+06:00")
+  expect warnings_for(minutes.map(minute => "2027-01-08 21:{minute}:00{offset}")) == ""
+}

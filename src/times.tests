@@ -58,3 +58,15 @@ test "times from the start of a sale never wrap around" (hours: List<u8>) {
   stamps = written.filter_map(text => parse(text))
   expect stamps.size == written.size and order(stamps).map(at => stamps[at].micros).is_sorted()
 }
+
+test "a date with no seconds is read as second 0" {
+  minute = each("2027-01-08 23:58", "2027-01-08T00:00", "২০২৭-০১-০৮ ২৩:৫৮")
+  offset = each("", "Z", "+06:00", "+0600", "-05:00")
+  expect parse("{minute}{offset}") is some(found) and parse("{minute}:00{offset}") == found
+}
+
+test "a date still needs its hour and its minute" {
+  expect parse(
+    "2027-01-08{each("", " 23", " 23+06:00", " 23:5", " 23:58:", " 23:58.5", " 23:580")}"
+  ) is none
+}
