@@ -7,7 +7,6 @@
 - Should a number that isn't in the stock flag every sari, even with no claim word? Here it does, since "21" may be a slip for 12. So a phone number on its own does too, and orders say "Not final" until the seller says that it's neither a claim nor a cancel.
 - Should an unknown word flag every sari when there's no claim word? It does beside one, as in "12 ar eta nibo" ("I'll take 12 and this one"). But "12 ar eta" flags only 12, and "don't cancel" only the queues that its author is in. Otherwise nearly every unclear comment would flag every sari.
 - Should more chat be set aside? "baro number" spells out 12, and "21 sundor, rakhen" has a chat word and no sari's number. Neither has a claim word, so both are chat. Setting aside every comment with an unknown word would catch them, along with most greetings.
-- Should times need a date or seconds? "23:59" is read as minutes and seconds, so "00:01" comes before it. And with no date, a comment from the next day may be taken for one from before the sale. Refusing such files would also refuse good ones.
 - Should `c` and `x` suggest every sari that a comment names? They do, so for "12 cancel 15 nibo" the seller has to correct the line before she presses Enter. It could start empty instead.
 - Can a buyer have two pieces of one sari? Not here, since a repeated claim adds nothing. A comment that asks for two is set aside, and can be settled for one.
 - What does she do after reading an unclear comment? SPEC.md doesn't say. Here she says what it meant, and that's saved beside the comments, which are never changed.
@@ -45,6 +44,7 @@ What an unclear comment flags:
 Order and buyers:
 - Comments with the same time keep the file's order, or reverse it if the file runs from newest to oldest. It does if its times fall from one row to the next more often than they rise.
 - Times with no date that have a gap of over 12 hours are taken to cross midnight, unless one of them can't be a time of day, such as "4:07" or "26:00:00".
+- "23:59" is minutes and seconds, so "00:01" comes before it. The warning about a time that's out of order doesn't change the order. Equal times don't cause it, and nor does crossing midnight as above.
 - A buyer who cancels and claims again goes to the back. Canceling a sari that she hasn't claimed does nothing.
 - Names that differ only in case, spacing or invisible characters are one buyer. Namesakes with different ids are shown with their ids.
 - A `seller:` entry is compared with every name that an account has commented under, as buyers' names are compared. The account is only in Buyers while one of its comments is decided as a claim or a cancel.

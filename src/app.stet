@@ -47,6 +47,12 @@ pub fn App.warn_about_files(edit self, unmatched_decisions: Int) {
     warnings.push("comments.csv has no \"time\" column, so its first row counts as the earliest.")
   }
 
+  if @sale.thread.line_out_of_order is some(line) {
+    warnings.push(
+      "comments.csv, line {line}: the time is out of order. Give dates, to be sure who was first."
+    )
+  }
+
   if not @sale.sellers.unmatched.is_empty() {
     entries = @sale.sellers.unmatched.map(entry => "\"{entry}\"")
     verb = if entries.size == 1 { "matches" } else { "match" }

@@ -21,13 +21,26 @@ pub fn Buyer.full_name(self) -> Text {
 // `time` and `text` are just as they're written at `line` of the file.
 pub data Comment { buyer: BuyerId, time: Text, text: Text, line: Int }
 
-// The earliest comment is first.
-pub data Thread { buyers: List<Buyer>, comments: List<Comment> }
+pub data Thread {
+  buyers: List<Buyer>,
+  // The earliest is first.
+  comments: List<Comment>,
+  // The first line whose time has no date and steps against the file's direction.
+  line_out_of_order: Int? = none,
+}
 
 pub fn parse(text: Str) -> Thread {
   rows = sheet.rows(text, ["name", "comment"])
-  var thread = Thread { buyers: [], comments: [] }, ids = Map<Text, BuyerId>()
-  for at in time_order(rows) {
+  stamps = times_of(rows)
+  line_out_of_order = times.first_step_back(stamps).map(at => rows[at].line)
+  order = if stamps.is_empty() {
+    List<Size>.filled_by(rows.size, at => at)
+  } else {
+    times.order(stamps)
+  }
+
+  var thread = Thread { buyers: [], comments: [], line_out_of_order }, ids = Map<Text, BuyerId>()
+  for at in order {
     row = rows[at]
     author = author_of(row)
     identity = if row.original("buyer_id") is none { appearance(author.name) } else { author.key }
@@ -47,10 +60,11 @@ pub fn parse(text: Str) -> Thread {
   thread
 }
 
-fn time_order(rows: [Row]) -> List<Size> {
+// Returns an empty list if the file has no such column.
+fn times_of(rows: [Row]) -> List<Time> {
   var stamps = List<Time>()
   for row in rows {
-    written = row.original("time") else return List<Size>.filled_by(rows.size, at => at)
+    written = row.original("time") else return []
     stamp = times.parse(unicode.trim(written))
       else fail row.mistake("the time should look like 4:07, 21:04:07 or 2027-01-08 21:04:07")
     if stamps.first() is some(first) and first.form != stamp.form {
@@ -60,7 +74,7 @@ fn time_order(rows: [Row]) -> List<Size> {
     stamps.push(stamp)
   }
 
-  times.order(stamps)
+  stamps
 }
 
 fn author_of(row: Row) -> Buyer {

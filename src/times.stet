@@ -12,6 +12,7 @@ const micros_in_second = 1_000_000
 const half_day = 12 * 3600 * micros_in_second
 
 // Reads "4:07" or "1:04:07", or a date and time such as "2027-01-08 21:04:07", with any offset.
+// A date's seconds may be left out.
 pub fn parse(written: Str) -> Time? {
   text = digits.western(written)
   if text.has('-') { parse_dated(text) } else { parse_undated(text) }
@@ -33,7 +34,7 @@ fn parse_undated(text: Str) -> Time? {
 }
 
 fn parse_dated(text: Str) -> Time? {
-  stamp = text.replace(" ", "T")
+  stamp = with_seconds(text.replace(" ", "T"))
   if time.parse("{stamp}Z") is some(moment) {
     return Time { form: :dated, micros: moment.micros() }
   }
@@ -42,6 +43,12 @@ fn parse_dated(text: Str) -> Time? {
   minutes = stamp.last_bytes(2)
   moment = try (time.parse(stamp) else time.parse("{stamp.trim_suffix(minutes)}:{minutes}"))
   Time { form: :zoned, micros: moment.micros() }
+}
+
+fn with_seconds(stamp: Str) -> Text {
+  minute = stamp.first_bytes("2027-01-08T21:04".size)
+  offset = stamp[minute.size..]
+  if offset.get(0) is some(':' | '.') { stamp } else { "{minute}:00{offset}" }
 }
 
 pub spec fn may_cross_midnight(times: [Time]) -> Bool {
@@ -63,6 +70,20 @@ pub fn order(times: [Time]) -> List<Size> {
   var positions = List<Size>.filled_by(times.size, at => at)
   if runs_backward(instants) { positions.reverse() }
   positions.sorted_by(at => instants[at])
+}
+
+// Returns the position of the first time that steps against the list's direction. With no dates,
+// that may be a time that was misread, as "00:01" is after "23:59".
+pub fn first_step_back(times: [Time]) -> Size? {
+  if times.any(each => each.form is not :undated) { return none }
+
+  instants = across_midnight(times)
+  direction = if runs_backward(instants) { -1 } else { 1 }
+  for at in 1..instants.size {
+    if (instants[at] - instants[at - 1]) * direction < 0 { return at }
+  }
+
+  none
 }
 
 // Most of the steps decide, since a pinned comment or a reply may be out of place.
