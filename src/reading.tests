@@ -81,7 +81,6 @@ test verdict {
   "12 21"                     => "21 isn't in the stock: [12] or any sari"
   "12, 51 nibo"               => "51 isn't in the stock: [12] or any sari"
   "21 cancel"                 => "21 isn't in the stock: [] or own claims"
-  "01700000000"               => "01700000000 isn't in the stock: [] or any sari"
   "99999999999999999999 nibo" => "99999999999999999999 isn't in the stock: [] or any sari"
 }
 
@@ -265,3 +264,16 @@ test "one cancel phrase may reverse the next, unless something parts them" {
 
 expect read("🔟, 2️⃣ nibo", words.parse("claim: nibo"), Set.of([2, 10]))
   == :request(Request { claims: [2, 10] })
+
+// A mobile number is ignored.
+test verdict {
+  "01700000000"                => "chat"
+  "01712345678"                => "chat"
+  "আপু ০১৭১২৩৪৫৬৭৮"             => "chat"
+  "Rina, Mirpur, 01712-345678" => "chat"
+  "12 nibo +8801712345678"     => "claims [12]"
+  "01712345678 12 cancel"      => "cancels [12]"
+  "12 01712345678"             => "no claim or cancel word: [12]"
+  "nibo 01712345678"           => "no sari number: [] or any sari"
+  "0171234567"                 => "0171234567 isn't in the stock: [] or any sari"
+}
