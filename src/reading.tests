@@ -277,3 +277,94 @@ test verdict {
   "nibo 01712345678"           => "no sari number: [] or any sari"
   "0171234567"                 => "0171234567 isn't in the stock: [] or any sari"
 }
+
+type Digit = Int where 0 <= it <= 9
+
+data Mobile { digits: [Digit; 9], country: Digit, has_hyphen: Bool, is_bengali: Bool }
+
+fn Mobile.text(self) -> Text {
+  var text: Text = ["01", "8801", "+8801"][@country % 3]
+  for at, digit in @digits {
+    if at == 3 and @has_hyphen { text.add("-") }
+    text.add_int(digit)
+  }
+
+  if not @is_bengali { return text }
+  for digit, char in "০১২৩৪৫৬৭৮৯".char_list() { text = text.replace("{digit}", "{char}") }
+  text
+}
+
+// These are what a number could join up with: signs, counting words, and halves of phrases.
+const fragments: List<Text> = [
+  "12", "৭", "88", "345678", "01712", "nibo", "cancel", "lagbe", "na", "dam", "eta", "ta", "tk",
+  "to", "x", "+", "-", "/", "<", ",", ".", "?", "❌", ":3",
+]
+
+fn comment_of(picks: [(u8, Bool)]) -> Text {
+  var text = ""
+  for (pick, has_space) in picks.first_items(5) {
+    text.add("{if has_space { " " } else { "" }}{fragments[pick % fragments.size]}")
+  }
+
+  text
+}
+
+test "a mobile number at either end never changes how a comment counts" (
+  mobile: Mobile,
+  picks: List<(u8, Bool)>,
+) {
+  vocabulary = words.parse(sample_words.utf8_lossy() + each("", "claim: +", "cancel: -"))
+  listed = Set.of(numbers)
+  for text in [comment_of(picks), "12 nibo {comment_of(picks)}", "{comment_of(picks)} 12 cancel"] {
+    plain = read(text, vocabulary, listed)
+    expect read("{mobile.text()} {text}", vocabulary, listed) == plain
+    expect read("{text} {mobile.text()}", vocabulary, listed) == plain
+  }
+}
+
+test "a mobile number inside a comment counts as a polite word does" (
+  mobile: Mobile,
+  picks: List<(u8, Bool)>,
+) {
+  (before, after) = each(("12 nibo", "na"), ("4,", "7 book"), ("3 -", "7 book"), ("2", "ta nibo"))
+  expect meaning_of("{before} {mobile.text()} {after} {comment_of(picks)}")
+    == meaning_of("{before} apu {after} {comment_of(picks)}")
+}
+
+test "a mobile number needs no space, and may have the marks that a phone adds" {
+  text = each(
+    "12 nibo,01712345678",
+    "nibo 12+8801712345678",
+    "12 nibo \u{202a}01712\u{2011}345678\u{202c}",
+  )
+  expect verdict(text) == "claims [12]"
+}
+
+test "any other long number may still be a slip for any sari" {
+  number = each(
+    "0171234567",
+    "017123456789",
+    "02712345678",
+    "1712345678",
+    "801712345678",
+    "8901712345678",
+    "88801712345678",
+    "88 01712345678",
+    "+880 1712345678",
+    "0171-2345678",
+    "01712-34567",
+    "01712-3456789",
+    "01712 345678",
+    "01712 - 345678",
+    "01712--345678",
+    "01712.345678",
+  )
+
+  expect meaning_of(each(number, "12 nibo {number}")) is :unclear(Doubt { may_claim_any: true, .. })
+}
+
+test "a number in the stock is a sari's, even if it looks like a mobile number" {
+  (written, number) = each(("01712345678", 1712345678), ("8801712345678", 8801712345678))
+  expect read("{written} nibo 01812345678", words.parse("claim: nibo"), Set.of([number]))
+    == :request(Request { claims: [number] })
+}
