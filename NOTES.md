@@ -4,7 +4,7 @@
 - SPEC.md speaks of "the browser", and asks for a terminal program. The browser is taken to be that program.
 - What is unclear? A comment counts only if every word in it is known, since one unknown word can reverse it: "12 nibo na" means "I won't take 12". So the seller reads more comments than she would if the program guessed.
 - Is a number alone a claim? Here it's set aside, since it has none of her claim words.
-- Should a number that isn't in the stock flag every sari, even with no claim word? Here it does, since "21" may be a slip for 12. So a phone number on its own does too, and orders say "Not final" until the seller says that it's neither a claim nor a cancel.
+- Should a number that isn't in the stock flag every sari, even with no claim word? Here it does, since "21" may be a slip for 12.
 - Should an unknown word flag every sari when there's no claim word? It does beside one, as in "12 ar eta nibo" ("I'll take 12 and this one"). But "12 ar eta" flags only 12, and "don't cancel" only the queues that its author is in. Otherwise nearly every unclear comment would flag every sari.
 - Should more chat be set aside? "baro number" spells out 12, and "21 sundor, rakhen" has a chat word and no sari's number. Neither has a claim word, so both are chat. Setting aside every comment with an unknown word would catch them, along with most greetings.
 - Should `c` and `x` suggest every sari that a comment names? They do, so for "12 cancel 15 nibo" the seller has to correct the line before she presses Enter. It could start empty instead.
@@ -22,11 +22,13 @@
 7. A buyer's order has just the pieces that the queues give her.
 8. My own comments never take a piece or flag a queue, unless I decide one myself.
 9. Every decision that I've already saved still counts as I made it.
+10. A mobile number at the start or end of a comment, with a space between, never changes how that comment counts.
 
 ## Other rules
 Reading a comment:
 - The longest listed phrase wins, so "nibo na" beats "nibo". Case, apostrophes and invisible characters don't matter.
 - Polite words such as "apu", "please" and "নম্বর" are ignored without being listed (src/words.stet). The seller's own lists override that, so if "amar" is a claim, "amar jonno" is one too.
+- A mobile number is ignored as a polite word is, so it still parts a phrase such as "nibo na". It's read as any other number if its digits, with any 88, are a number in the stock.
 - Emoji and punctuation are ignored unless they're listed. But a question mark makes a request unclear, and so does a refusal such as ❌ beside a claim.
 - Two different cancel phrases in a row are set aside, as in "don't want cancel 12". "12 cancel, lagbe na" is a cancel.
 - Several numbers count only as one list, as in "4, 7 book". "4-7 book" and "12 nibo 2" are set aside.

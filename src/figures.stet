@@ -8,9 +8,8 @@ const suffixes: List<Text> = ["%", "x", "×", "*", "/", "৳", "₹", "$", "tk",
 const counting_words: List<Text> = ["ta", "ti", "pc", "pcs", "piece", "pieces", "টা", "টি", "পিস"]
 
 // Returns such a number with its sign, as in "+1". The seller's ignore list can't hide a sign, but
-// she may make it a claim or a cancel.
-pub fn find(text: Str, vocabulary: Words) -> Text? {
-  all = tokens.split(text)
+// she may make it a claim or a cancel. `all` has the text's tokens.
+pub fn find(text: Str, all: [Token], vocabulary: Words) -> Text? {
   for at in 1..all.size {
     (left, right) = (all[at - 1], all[at])
     is_suffix = suffixes.has(right.text) or counting_words.has(right.text)

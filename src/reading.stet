@@ -2,6 +2,7 @@
 // else's sari.
 import ./figures
 import ./meaning { Doubt, Meaning, Reason, Request }
+import ./mobiles
 import ./stock { SariNumber }
 import ./tokens { Token }
 import ./words { Role, Words }
@@ -40,7 +41,8 @@ pub fn read(text: Str, vocabulary: Words, listed: Set<SariNumber>) -> Meaning {
     every number in request.claims + request.cancels { listed.has(number) }
   }
 
-  parts = parts_of(tokens.split(text), vocabulary)
+  all = mobiles.split(text, listed)
+  parts = parts_of(all, vocabulary)
   named = named_saris(parts, listed)
   may_claim = suggests(parts, :claiming, vocabulary)
   may_cancel = suggests(parts, :canceling, vocabulary)
@@ -48,7 +50,7 @@ pub fn read(text: Str, vocabulary: Words, listed: Set<SariNumber>) -> Meaning {
   if not may_claim and not may_cancel and is_chat(parts, named) { return :chat }
 
   // In "2 ta nibo" or "nibo +1", she may want whichever sari the seller was holding.
-  figure = figures.find(text, vocabulary)
+  figure = figures.find(text, all, vocabulary)
   reason = objection(parts, figure, listed) else return :request(
     if may_claim { Request { claims: named } } else { Request { cancels: named } }
   )
@@ -89,6 +91,7 @@ fn parts_of(all: [Token], vocabulary: Words) -> List<Part> {
         :number => :number(text)
         :word => :word(text)
         :mark => :mark(text)
+        :mobile => :phrase(:filler, text)
       })
 
       at += 1

@@ -1,7 +1,8 @@
 // Splits what somebody typed into words, numbers and marks.
 import unicode
 
-pub type Kind = word | number | mark
+// Only `mobiles.split` finds mobile numbers.
+pub type Kind = word | number | mark | mobile
 
 // A word is in lower case, a number is in Western digits, and a mark is one character, such as a
 // comma or an emoji.
