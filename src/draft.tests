@@ -11,7 +11,7 @@ expect typed("1", "১") fails Refusal { message: "Sari 1 can't be both claimed 
 expect typed("", "") fails Refusal { message: "Type the sari's number." }
 
 test "a draft starts with the saris that the comment names" {
-  current = sale_of(["Rina,12 3 hmm"])
+  current = sale_of(["Rina,12 3 nibo"])
   expect Draft.new(current, 0, :claiming).request(current) == Request { claims: [3, 12] }
   expect Draft.new(current, 0, :canceling).request(current) == Request { cancels: [3, 12] }
   expect Draft.new(current, 0, :neither).request(current) == Request {}

@@ -319,3 +319,19 @@ test "the seller's comment only counts while she has decided that it does" {
   expect lines_after(current, decided + ["u", left, left, left])
     .has("15 1 of 4 Indigo batik cotton Mita (7)")
 }
+
+test "the decision box doesn't guess among an unclear comment's saris" {
+  current = sale_of([each("Rina,12 cancel 15 nibo", "Rina,12 nibo 2 ta")])
+  lines = lines_after(current, [right, right, each("c", "x"), enter])
+  for text in ["Claims: nothing", "Cancels: nothing", "Type the sari's number."] {
+    expect lines.has(text)
+  }
+
+  expect not io.exists("sale/decisions.json")
+}
+
+test "the decision box suggests an unclear comment's only sari, and all of a clear one's" {
+  expect lines_after(sale_of(["Rina,12 nibo?"]), [right, right, "c"]).has("Claims: 12")
+  expect lines_after(sale_of(["Rina,\"4, 7 book\""]), [right, right, right, "x"])
+    .has("Cancels: 4, 7")
+}
