@@ -7,7 +7,6 @@
 - Should a number that isn't in the stock flag every sari, even with no claim word? Here it does, since "21" may be a slip for 12.
 - Should an unknown word flag every sari when there's no claim word? It does beside one, as in "12 ar eta nibo" ("I'll take 12 and this one"). But "12 ar eta" flags only 12, and "don't cancel" only the queues that its author is in. Otherwise nearly every unclear comment would flag every sari.
 - Should more chat be set aside? "baro number" spells out 12, and "21 sundor, rakhen" has a chat word and no sari's number. Neither has a claim word, so both are chat. Setting aside every comment with an unknown word would catch them, along with most greetings.
-- Should `c` and `x` suggest every sari that a comment names? They do, so for "12 cancel 15 nibo" the seller has to correct the line before she presses Enter. It could start empty instead.
 - Can a buyer have two pieces of one sari? Not here, since a repeated claim adds nothing. A comment that asks for two is set aside, and can be settled for one.
 - What does she do after reading an unclear comment? SPEC.md doesn't say. Here she says what it meant, and that's saved beside the comments, which are never changed.
 - What does printing mean? Here it writes a text file, to send to the buyer or to a printer.
@@ -54,6 +53,7 @@ Order and buyers:
 - A mistake in a file, such as a missing name or a time that can't be read, stops the program with its line. No row is skipped unless it's empty.
 
 Decisions and orders:
+- `c` and `x` suggest the saris that a comment names. But both lines start empty if it's set aside and names more than one, if it was decided to claim one and cancel another, or if it's read as chat or "seller".
 - A decided comment takes effect at the time when it was written.
 - A decision belongs to a comment's buyer, time and text, so it survives a new export. If its comment has gone, it's kept, with a warning at the start. If its sari has left the stock, the comment is set aside again.
 - orders/all.txt leaves out buyers who get nothing. Prices have no currency sign.

@@ -1,5 +1,5 @@
 // A decision about a comment, while the seller is typing it.
-import ./meaning { CommentId, Request }
+import ./meaning { CommentId, Doubt, Request }
 import ./sale { Sale }
 import ./stock { SariNumber, number_list }
 import ./tokens
@@ -10,12 +10,15 @@ pub data Draft { comment: CommentId, choice: Choice, claims: Text, cancels: Text
 
 pub data Refusal { message: Text }
 
-// Starts with the saris that the comment names, so that Enter is often all that's needed.
+// Starts with the saris that the comment names, so that Enter is often all that's needed. It
+// starts empty if they may not all be meant in the same way, as in "12 cancel 15 nibo".
 pub fn Draft.new(current: Sale, comment: CommentId, choice: Choice) -> Draft {
   named = number_list(match current.messages[comment].meaning {
     :chat | :seller => []
-    :request(request) => request.claims + request.cancels
-    :unclear(doubt) => doubt.named
+    :request(Request { claims: saris, cancels: [] } | Request { claims: [], cancels: saris }) =>
+      saris
+    :unclear(Doubt { named: [only], .. }) => [only]
+    :request(_) | :unclear(_) => []
   })
 
   Draft {
