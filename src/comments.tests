@@ -76,3 +76,14 @@ test "names that look the same are one buyer, or are shown with their ids" {
 expect parse("name,comment\nRi\u{200c}na,a\n").buyers[0].key == "ri\u{200c}na"
 
 expect parse("name,comment\nMita,\"\t\n\ta\"\nMita,\"\t\n\ta\"\n").comments.size == 2
+
+test "a name is shown with its id just when somebody else has it, however many do" (
+  names: List<u8>,
+) {
+  written = names.map(name => "N{name % 3}")
+  rows = List.filled_by(written.size, id => "{id},{written[id]},hi\n")
+  for id, buyer in parse("buyer_id,name,comment\n" + rows.join("")).buyers {
+    is_shared = written[..id].has(written[id]) or written[id + 1..].has(written[id])
+    expect buyer.full_name() == if is_shared { "{written[id]} ({id})" } else { written[id] }
+  }
+}

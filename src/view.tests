@@ -335,3 +335,19 @@ test "the decision box suggests an unclear comment's only sari, and all of a cle
   expect lines_after(sale_of(["Rina,\"4, 7 book\""]), [right, right, right, "x"])
     .has("Cancels: 4, 7")
 }
+
+const nusrats: List<Text> = ["100012345678901", "100012345678902", "100012345678903"]
+
+fn sale_to_nusrats() -> Sale {
+  with_comments(
+    "buyer_id,name,comment\n" + nusrats.map(id => "{id},Nusrat Jahan,15 nibo\n").join("")
+  )
+}
+
+test "each of three namesakes has an order that's headed with her whole id" {
+  expect lines_after(sale_to_nusrats(), [right, "P"]).has("Printed to orders/all.txt")
+  orders = io.read_text("sale/orders/all.txt").lines()
+  expect orders.filter(line => line.starts_with("Order for ")).map(line => Text(line))
+    == nusrats.map(id => "Order for Nusrat Jahan ({id})")
+  expect orders.count(line => squeezed(line) == "Total 950 1 piece") == 3
+}
