@@ -351,3 +351,14 @@ test "each of three namesakes has an order that's headed with her whole id" {
     == nusrats.map(id => "Order for Nusrat Jahan ({id})")
   expect orders.count(line => squeezed(line) == "Total 950 1 piece") == 3
 }
+
+// Whether the rows differ in more than their first word, which may be a place or a sari's number.
+fn look_different(rows: [Text]) -> Bool {
+  Set.of(rows.map(row => Text(row.cut(' ').1 else ""))).size == rows.size
+}
+
+test "namesakes with long ids look different" {
+  keys: List<Str> = each(["15", enter], [right], [right, right, right])
+  rows = lines_after(sale_to_nusrats(), keys)[3..6]
+  expect look_different(rows) and rows.all(row => row.contains("Nusrat Jahan"))
+}
