@@ -362,3 +362,49 @@ test "namesakes with long ids look different" {
   rows = lines_after(sale_to_nusrats(), keys)[3..6]
   expect look_different(rows) and rows.all(row => row.contains("Nusrat Jahan"))
 }
+
+type IdLength = Int where 1 <= it <= 24
+type NameLength = Int where 1 <= it <= 12
+
+test "namesakes look different in every list, wherever their ids differ" (
+  id_length: IdLength,
+  changed_at: (u8, u8),
+  name_length: NameLength,
+  script: u8,
+) {
+  name = ["Nusrat ", "মিতা ", "🌸Mim ", "Ri\x07na "][script % 4].repeat(name_length)
+  first = "1".repeat(id_length)
+  (second, third) = (changed_at.0 % id_length, changed_at.1 % id_length)
+  ids: List<Text> = [
+    first,
+    "{first[..second]}2{first[second + 1..]}",
+    "{first[..third]}3{first[third..]}",
+  ]
+
+  // Each gets a sari of her own and waits for another. They all claim sari 7, and ask about it.
+  var saris = "number,name,pieces,price\n", rows = "buyer_id,name,comment\n"
+  for number in 1..=7 {
+    saris.add("{number},Silk,{[1, 0, 3][(number - 1) / 3]},900\n")
+  }
+
+  for id in ids { rows.add("{id},{name},7 nibo\n") }
+  for id in ids { rows.add("{id},{name},7 nibo?\n") }
+  for at, id in ids { rows.add("{id},{name},{at + 1} {at + 4} nibo\n") }
+  current = sale_from(saris, rows)
+
+  first_page = lines_after(current, [])
+  expect look_different(first_page[3..6]) and look_different(first_page[6..9])
+  lists: List<List<Str>> = [["7", enter], [right, right], [right, right, right]]
+  for keys in lists { expect look_different(lines_after(current, keys)[3..6]) }
+
+  buyers = lines_after(current, [right])[3..6]
+  expect look_different(buyers.map(row => Text(row[..row.size - "1, 7".size])))
+
+  around = lines_after(current, [right, right, right, enter])
+  at = around.find("Around it") else panic("it's on the screen")
+  expect look_different(around[at + 1..at + 4].map(row => "- {row.trim_prefix("› ")}"))
+
+  for place, id in ids {
+    expect lines_after(current, ["7", enter, down.repeat(place), "b"])[1].contains("({id})")
+  }
+}
