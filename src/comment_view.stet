@@ -9,10 +9,10 @@ import ./tables
 // How many comments to show from each side. They often reveal which sari was being held up.
 const neighbors = 3
 
-pub fn show(current: Sale, id: CommentId) {
+pub fn show(current: Sale, id: CommentId, width: Int) {
   ui.scroll("comment", () => ui.column(gap: 1, () => {
     ui.column(() => {
-      ui.text(byline(current, id), style: Style { bold: true })
+      ui.text(byline(current, id, current.author(id)), style: Style { bold: true })
       ui.text(current.comment(id).text)
     })
 
@@ -31,8 +31,9 @@ pub fn show(current: Sale, id: CommentId) {
       ui.label("Around it", style: ui.theme().muted)
       for other in max(id - neighbors, 0)..min(id + neighbors + 1, current.thread.comments.size) {
         pointer = if other == id { "›" } else { " " }
+        author = tables.author(current, other, room: width / 2)
         ui.label(
-          "{pointer} {byline(current, other)}: {tables.one_line(current, other)}",
+          "{pointer} {byline(current, other, author)}: {tables.one_line(current, other)}",
           style: Style { bold: other == id },
         )
       }
@@ -40,8 +41,8 @@ pub fn show(current: Sale, id: CommentId) {
   }))
 }
 
-fn byline(current: Sale, id: CommentId) -> Text {
-  "{current.comment(id).time}  {current.author(id)}".trim()
+fn byline(current: Sale, id: CommentId, author: Str) -> Text {
+  "{current.comment(id).time}  {author}".trim()
 }
 
 fn consequences(current: Sale, id: CommentId) {

@@ -4,6 +4,8 @@ import ./meaning { BuyerId }
 import ./sheet { Row }
 import ./times { Time }
 
+const tag_length = 4
+
 pub data Buyer {
   // Tells buyers apart. It's the buyer_id if the file has that column, and otherwise comes from
   // `name`.
@@ -11,11 +13,12 @@ pub data Buyer {
   // The name on her first comment, and any others that she has used since.
   name: Text,
   other_names: Set<Text> = Set(),
-  has_namesake: Bool = false,
+  // If she has namesakes, this tells her from them where there's no room for her id.
+  tag: Text? = none,
 }
 
 pub fn Buyer.full_name(self) -> Text {
-  if @has_namesake { "{@name} ({@key})" } else { @name }
+  if @tag is none { @name } else { "{@name} ({@key})" }
 }
 
 // `time` and `text` are just as they're written at `line` of the file.
@@ -98,9 +101,18 @@ pub fn appearance(name: Str) -> Text {
 }
 
 fn tell_namesakes_apart(edit buyers: List<Buyer>) {
-  var counts = Map<Text, Int>()
-  for buyer in buyers { counts.increment(appearance(buyer.name)) }
-  for edit buyer in buyers {
-    if counts[appearance(buyer.name)] > 1 { buyer.has_namesake = true }
+  var by_name = Map<Text, List<BuyerId>>()
+  for id, buyer in buyers { by_name.get_or_insert(appearance(buyer.name), []).push(id) }
+  for _, namesakes in by_name {
+    if namesakes.size > 1 {
+      for at, tag in tags(namesakes.map(id => buyers[id].key)) { buyers[namesakes[at]].tag = tag }
+    }
   }
+}
+
+// The ends of the ids, or if any of those look alike, "#1", "#2" and so on.
+fn tags(ids: [Text]) -> List<Text> {
+  ends = ids.map(id => id.char_list().last_items(tag_length).map(char => "{char}").join(""))
+  if Set.of(ends.map(end => appearance(end))).size == ids.size { return ends }
+  List.filled_by(ids.size, at => "#{at + 1}")
 }

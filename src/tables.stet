@@ -4,6 +4,7 @@ import extra/term_ui { TableColumn }
 import extra/tui { Style }
 import ./bundle { Bundle, is_provisional }
 import ./meaning { BuyerId, CommentId, Meaning }
+import ./names
 import ./pages { Item, Page }
 import ./queue { Claim, Queue }
 import ./sale { Outcome, QueueId, Sale }
@@ -55,16 +56,17 @@ fn number(title: Str) -> TableColumn { TableColumn { title, width: :fit, align: 
 
 fn words(title: Str, share: u16) -> TableColumn { TableColumn { title, width: :weighted(share) } }
 
-pub fn row(current: Sale, page: Page, item: Item) -> Row {
+// `room` is how many columns a buyer's name may take.
+pub fn row(current: Sale, page: Page, item: Item, room: Int) -> Row {
   match item {
-    :sari(queue) => sari_row(current, current.queues[queue])
-    :buyer(buyer) => buyer_row(current, buyer)
-    :comment(comment) => comment_row(current, page, comment)
-    :entry(queue, comment) => entry_row(current, page, queue, comment)
+    :sari(queue) => sari_row(current, current.queues[queue], room)
+    :buyer(buyer) => buyer_row(current, buyer, room)
+    :comment(comment) => comment_row(current, page, comment, room)
+    :entry(queue, comment) => entry_row(current, page, queue, comment, room)
   }
 }
 
-fn comment_row(current: Sale, page: Page, comment: CommentId) -> Row {
+fn comment_row(current: Sale, page: Page, comment: CommentId, room: Int) -> Row {
   text = one_line(current, comment)
   (reading, style) = read_as(current.messages[comment].meaning)
   label = if current.decided.has(comment) { "you: {reading}" } else { reading }
@@ -72,7 +74,7 @@ fn comment_row(current: Sale, page: Page, comment: CommentId) -> Row {
     return Row { cells: ["", "", "unclear", "", label, text], style }
   }
 
-  Row { cells: [label, current.author(comment), text], style }
+  Row { cells: [label, author(current, comment, room), text], style }
 }
 
 fn read_as(meaning: Meaning) -> (Text, Style) {
@@ -89,33 +91,33 @@ fn read_as(meaning: Meaning) -> (Text, Style) {
   }
 }
 
-fn entry_row(current: Sale, page: Page, queue: QueueId, comment: CommentId) -> Row {
+fn entry_row(current: Sale, page: Page, queue: QueueId, comment: CommentId, room: Int) -> Row {
   outcome = current.outcome(queue, comment) else panic("an entry is about its queue's sari")
   place = if outcome.place() is some(at) { "{at + 1}" } else { "" }
   (label, style) = describe(outcome)
   text = one_line(current, comment)
   if page is not :bundle(_) {
-    return Row { cells: [place, label, current.author(comment), text], style }
+    return Row { cells: [place, label, author(current, comment, room), text], style }
   }
 
   sari = current.queues[queue].sari
   Row { cells: ["{sari.number}", place, label, money_text(sari.price), sari.name, text], style }
 }
 
-fn buyer_row(current: Sale, buyer: BuyerId) -> Row {
+fn buyer_row(current: Sale, buyer: BuyerId, room: Int) -> Row {
   bundle = Bundle.new(current.queues, buyer)
   Row {
     cells: [
       "{bundle.pieces.size}",
       count_or_blank(bundle.waiting.size),
       money_text(bundle.total(current.queues)),
-      current.buyer(buyer).full_name(),
+      names.in_list(current.buyer(buyer), room),
       number_list(bundle.pieces.map(queue => current.queues[queue].sari.number)),
     ],
   }
 }
 
-fn sari_row(current: Sale, queue: Queue) -> Row {
+fn sari_row(current: Sale, queue: Queue, room: Int) -> Row {
   Row {
     cells: [
       "{queue.sari.number}",
@@ -123,8 +125,8 @@ fn sari_row(current: Sale, queue: Queue) -> Row {
       "{queue.holders().size} of {queue.sari.pieces}",
       count_or_blank(queue.waiting().size),
       queue.sari.name,
-      first_name(current, queue.holders()),
-      first_name(current, queue.waiting()),
+      first_name(current, queue.holders(), room),
+      first_name(current, queue.waiting(), room),
     ],
     style: if queue.is_flagged() { flagged } else { Style {} },
   }
@@ -160,8 +162,12 @@ pub fn warning(current: Sale, page: Page) -> Text? {
   }
 }
 
-fn first_name(current: Sale, claims: [Claim]) -> Text {
-  if claims.first() is some(first) { current.author(first.comment) } else { "" }
+fn first_name(current: Sale, claims: [Claim], room: Int) -> Text {
+  if claims.first() is some(first) { author(current, first.comment, room) } else { "" }
+}
+
+pub fn author(current: Sale, comment: CommentId, room: Int) -> Text {
+  names.in_list(current.buyer(current.comment(comment).buyer), room)
 }
 
 fn count_or_blank(count: Size) -> Text {
@@ -182,7 +188,7 @@ pub table describe(outcome: Outcome) -> (Str, Style) {
   :unclear      => ("unclear", flagged)
 }
 
-pub fn title(current: Sale, page: Page) -> Text {
+pub fn title(current: Sale, page: Page, room: Int) -> Text {
   match page {
     :saris => {
       taken = current.queues.sum(queue => queue.holders().size)
@@ -198,7 +204,8 @@ pub fn title(current: Sale, page: Page) -> Text {
     :bundle(buyer) => {
       bundle = Bundle.new(current.queues, buyer)
       total = money_text(bundle.total(current.queues))
-      "{bundle.pieces.size.with_noun("piece", "pieces")} · total {total} · {current.buyer(buyer).full_name()}"
+      start = "{bundle.pieces.size.with_noun("piece", "pieces")} · total {total} · "
+      start + names.in_title(current.buyer(buyer), room - unicode.display_width(start))
     }
     :comment(comment) => "Line {current.comment(comment).line} of comments.csv"
   }

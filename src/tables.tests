@@ -2,7 +2,7 @@ import ./model { Person, Script }
 import ./samples { sale_of }
 
 fn cells(current: Sale, page: Page) -> List<List<Text>> {
-  page.items(current).map(item => row(current, page, item).cells)
+  page.items(current).map(item => row(current, page, item, room: 80).cells)
 }
 
 fn count_text(count: Int) -> Text {
@@ -21,7 +21,7 @@ test "the saris and their queues agree with a notebook" (script: Script) {
   current = script.sale()
   entries = script.notebook().entries
   taken = entries.sum(entry => entry.served().size)
-  expect title(current, :saris) == "3 saris · {taken.with_noun("piece", "pieces")} taken"
+  expect title(current, :saris, room: 80) == "3 saris · {taken.with_noun("piece", "pieces")} taken"
   expect (warning(current, :saris) is not none) == entries.any(entry => entry.is_flagged)
 
   rows = cells(current, :saris)
@@ -37,7 +37,7 @@ test "the saris and their queues agree with a notebook" (script: Script) {
     ]
 
     pieces = entry.pieces.with_noun("piece", "pieces")
-    expect title(current, :queue(id))
+    expect title(current, :queue(id), room: 80)
       == "Sari {entry.item.number} · {pieces} at {entry.item.price.with_commas()} · {entry.item.name}"
     expect (warning(current, :queue(id)) is not none) == entry.is_flagged
 

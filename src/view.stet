@@ -6,27 +6,31 @@ import ./app { App }
 import ./comment_view
 import ./dialogs
 import ./meaning { CommentId }
-import ./pages { Tab }
+import ./pages { Item, Tab }
 import ./tables
+
+// What a panel's border and padding take from its width.
+const panel_edges = 4
 
 pub fn show(edit state: App) {
   tab_bar(edit state)
 
   // Each page has a component of its own, so that it doesn't inherit another's scroll position.
-  ui.component("{state.here.page}", () => {
+  ui.component("{state.here.page}", () => ui.with_size((width, _) => {
+    room = width - panel_edges
     ui.panel(
-      tables.title(state.sale.value, state.here.page),
+      tables.title(state.sale.value, state.here.page, room),
       height: :fill,
       padding: (1, 0),
       () => {
         if state.here.page is :comment(id) {
-          comment_view.show(state.sale.value, id)
+          comment_view.show(state.sale.value, id, room)
         } else {
           listing(edit state)
         }
       },
     )
-  })
+  }))
 
   status_line(state)
   search_line(state)
@@ -126,10 +130,21 @@ fn listing(edit state: App) {
     items.value.size,
     state.here.selected,
     (at, column) => {
-      row = tables.row(state.sale.value, state.here.page, items.value[at])
-      ui.label(row.cells[column], style: row.style, align: columns[column].align)
+      item = items.value[at]
+
+      // A column that fits its cells has no width until they're drawn. It never has names.
+      if columns[column].width is :weighted(_) {
+        ui.with_size(height: :fixed(1), (room, _) => cell(state, item, columns, column, room))
+      } else {
+        cell(state, item, columns, column, room: 0)
+      }
     },
   )
+}
+
+fn cell(state: App, item: Item, columns: [ui.TableColumn], column: Size, room: Size) {
+  row = tables.row(state.sale.value, state.here.page, item, room)
+  ui.label(row.cells[column], style: row.style, align: columns[column].align)
 }
 
 fn page_keys(edit state: App) {

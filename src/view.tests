@@ -363,6 +363,14 @@ test "namesakes with long ids look different" {
   expect look_different(rows) and rows.all(row => row.contains("Nusrat Jahan"))
 }
 
+test "a namesake has the end of her id where it doesn't fit, or a number if the ends are alike" {
+  (other, tag) = each(("100012345678902", "8901"), ("200012345678901", "#1"))
+  current =
+    with_comments("buyer_id,name,comment\n100012345678901,Mita Roy,1 nibo\n{other},Mita Roy,hi")
+  expect lines_after(current, [])[3] == "1 1 of 1 Red Dhakai jamdani Mita Roy…{tag}"
+  expect lines_after(current, [right])[3] == "1 4,500 Mita Roy (100012345678901) 1"
+}
+
 type IdLength = Int where 1 <= it <= 24
 type NameLength = Int where 1 <= it <= 12
 

@@ -1,0 +1,30 @@
+// Buyers' names on the screen. What tells namesakes apart comes last, so the name is cut off first.
+import unicode
+import ./comments { Buyer }
+
+// A namesake has her whole id if there's room, and otherwise her tag.
+pub fn in_list(buyer: Buyer, columns: Int) -> Text {
+  tag = buyer.tag else return buyer.name
+  whole = as_drawn(buyer.full_name())
+  if unicode.display_width(whole) <= columns { return whole }
+  shortened(buyer.name, "…{tag}", columns, ellipsis: "")
+}
+
+pub fn in_title(buyer: Buyer, columns: Int) -> Text {
+  if buyer.tag is none { buyer.name } else { shortened(buyer.name, " ({buyer.key})", columns) }
+}
+
+fn shortened(name: Str, ending: Str, columns: Int, ellipsis: Str = "…") -> Text {
+  room = columns - unicode.display_width(as_drawn(ending))
+  unicode.truncate(as_drawn(name), room, ellipsis) + ending
+}
+
+// A control character has no width, but the screen draws it as "?".
+fn as_drawn(text: Str) -> Text {
+  var drawn = ""
+  for char in text.chars {
+    drawn.push_char(if unicode.category(char) is :control { '?' } else { char })
+  }
+
+  drawn
+}
