@@ -416,3 +416,23 @@ test "namesakes look different in every list, wherever their ids differ" (
     expect lines_after(current, ["7", enter, down.repeat(place), "b"])[1].contains("({id})")
   }
 }
+
+// Rina claims the whole stock.
+fn long_order(saris: Int) -> Sale {
+  var stock_file = "number,name,pieces,price\n", claims = "name,comment\n"
+  for number in 1..=saris {
+    stock_file.add("{number},Silk,1,1000\n")
+    claims.add("Rina,{number} nibo\n")
+  }
+
+  sale_from(stock_file, claims)
+}
+
+fn order_after(keys: [Str]) -> Text { lines_after(long_order(40), [right, "p"] + keys).join("\n") }
+
+test "the arrows lead to a long order's total, and back" {
+  expect not order_after([]).contains("Total 40,000")
+  expect order_after([down.repeat(50)]).contains("Total 40,000 40 pieces")
+  expect not order_after([down.repeat(50)]).contains("Order for Rina")
+  expect order_after([down.repeat(50), up.repeat(50)]).contains("Order for Rina")
+}
