@@ -17,6 +17,8 @@ const up = "\x1b[A"
 const left = "\x1b[D"
 const down = "\x1b[B"
 const right = "\x1b[C"
+const page_up = "\x1b[5~"
+const page_down = "\x1b[6~"
 const end = "\x1b[F"
 const enter = "\r"
 const escape = "\x1b"
@@ -435,4 +437,30 @@ test "the arrows lead to a long order's total, and back" {
   expect order_after([down.repeat(50)]).contains("Total 40,000 40 pieces")
   expect not order_after([down.repeat(50)]).contains("Order for Rina")
   expect order_after([down.repeat(50), up.repeat(50)]).contains("Order for Rina")
+}
+
+type OrderLength = Int where 1 <= it <= 40
+type ScreenHeight = Int where 10 <= it <= 30
+
+test "either pair of keys shows every line of an order, and leads back" (
+  saris: OrderLength,
+  rows: ScreenHeight,
+) {
+  (forward, back) = each((down, up), (page_down, page_up))
+  var state = App.new("sale", long_order(saris)), session = ui.Session.new((80, rows))
+  session.send_keys(right + "p")
+  var seen = render(edit session, edit state).text()
+  summary = state.printed else panic("it has been printed")
+  for _ in summary.lines() {
+    session.send_keys(forward)
+    seen.add(render(edit session, edit state).text())
+  }
+
+  for line in summary.lines() { expect seen.contains(line) }
+
+  session.send_keys(back.repeat(summary.lines().size))
+  expect render(edit session, edit state).text().contains("Order for Rina")
+  session.send_keys(if saris % 2 == 0 { enter } else { escape })
+  _ = render(edit session, edit state)
+  expect state.printed is none and state.here.page is :buyers
 }
