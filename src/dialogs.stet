@@ -16,7 +16,7 @@ pub fn show(edit state: App) {
 
 fn order_summary(edit state: App) {
   ui.dialog("order", "Order summary", width: width, () => {
-    if state.printed is some(summary) { ui.text(summary) }
+    if state.printed is some(summary) { ui.scroll("summary", height: :fit, () => ui.text(summary)) }
     if ui.is_pressed(:escape, help: "close") or ui.is_pressed(:enter) { state.printed = none }
     ui.key_help()
   })
