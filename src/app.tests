@@ -64,3 +64,14 @@ test "the first step back is named, whichever way a file runs, unless it has dat
   offset = each("", "+06:00")
   expect warnings_for(minutes.map(minute => "2027-01-08 21:{minute}:00{offset}")) == ""
 }
+
+fn seller_warning(entries: Str) -> Text {
+  warnings(with_comments("time,buyer_id,name,comment\n0:01,900,Moni,hi", "seller: {entries}"))
+}
+
+test seller_warning {
+  ""                => ""
+  "900, moni,"      => ""
+  "Mony, 900, Mony" => "In words.txt, seller \"Mony\" matches nobody."
+  "৯০০, Moni, Shop" => "In words.txt, seller \"৯০০\", \"Shop\" match nobody."
+}

@@ -6,24 +6,17 @@ import ./meaning { BuyerId }
 pub data Sellers { accounts: Set<BuyerId>, unmatched: List<Text> }
 
 pub fn Sellers.new(entries: [Text], buyers: [Buyer]) -> Sellers {
-  var accounts = Set<BuyerId>(), unmatched = List<Text>()
-  for entry in entries {
-    var is_matched = false
-    for id, buyer in buyers {
-      if not matches(entry, buyer) { continue }
-      _ = accounts.add(id)
-      is_matched = true
+  wanted = entries.map(entry => (entry, appearance(entry)))
+  var accounts = Set<BuyerId>(), matched = Set<Text>()
+  for id, buyer in buyers {
+    names = [appearance(buyer.name)] + buyer.other_names.map(name => appearance(name))
+    for (entry, as_name) in wanted {
+      if entry == buyer.key or names.has(as_name) {
+        _ = accounts.add(id)
+        _ = matched.add(entry)
+      }
     }
-
-    if not is_matched { unmatched.push(entry) }
   }
 
-  Sellers { accounts, unmatched }
-}
-
-fn matches(entry: Str, buyer: Buyer) -> Bool {
-  wanted = appearance(entry)
-  entry == buyer.key
-    or appearance(buyer.name) == wanted
-    or buyer.other_names.any(name => appearance(name) == wanted)
+  Sellers { accounts, unmatched: entries.filter(entry => not matched.has(entry)) }
 }
