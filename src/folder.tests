@@ -60,3 +60,22 @@ test "decisions whose comments have gone are counted" {
   Fs.files["sale/comments.csv"] = copy "name,comment\nDipa,nibo\n".bytes
   expect load("sale").1 == 2 and line().is_empty()
 }
+
+test "a saved decision counts as it was made, even by the seller or on a mobile number" {
+  Fs.files["sale/words.txt"] = copy "claim: nibo\nseller: 900\n".bytes
+  Fs.files["sale/comments.csv"] = copy """
+    time,buyer_id,name,comment
+    23:58,900,Mita,sold
+    23:59,7,Mita,01712345678
+    00:01,8,Rina,1 nibo 01812345678
+    """.bytes
+  decided = [
+    `{"buyer": "900", "time": "23:58", "text": "sold", "repeat": 0}, "meant": {"claims": [1]}`,
+    `{"buyer": "7", "time": "23:59", "text": "01712345678", "repeat": 0}, "meant": {"claims": [1]}`,
+    `{"buyer": "8", "time": "00:01", "text": "1 nibo 01812345678", "repeat": 0}, "meant": {}`,
+  ].map(entry => `{"comment": ` + entry + "}")
+  Fs.files["sale/decisions.json"] = concat([`{"decided": [`, decided.join(", "), "]}"])
+
+  // Rina's comment is the earliest, and was decided to be neither a claim nor a cancel.
+  expect load("sale").1 == 0 and line() == [1, 2]
+}

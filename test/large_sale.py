@@ -33,12 +33,14 @@ while len(comments) < COMMENTS:
     written = rng.choice([str(number), str(number).translate(BENGALI)])
     line, kind = lines[number], rng.random()
     if kind < 0.5:
-        text = rng.choice(["{} nibo", "আপু {} নং নিব 😍"])
+        text = rng.choice(["{} nibo", "আপু {} নং নিব 😍", "{} nibo +8801712-345678"])
         if buyer not in line:
             line.append(buyer)
     elif kind < 0.65 and line[1:]:
         buyer, text = rng.choice(line[1:] if number == 1 else line), "{} nibo na"
         line.remove(buyer)
+    elif kind > 0.98:
+        buyer, text = "Sari Ghor 24", "{} nibo"
     else:
         text = rng.choice(["khub sundor"] * 6 + ["{} nibo?", "{}", "nibo", "cancel"])
     comments.append((buyer, text.format(written)))
@@ -56,7 +58,7 @@ write_csv("stock.csv", ["number", "name", "pieces", "price"],
 write_csv("comments.csv", ["time", "name", "comment"],
           reversed([(f"{at // 600}:{at // 10 % 60:02}", *row) for at, row in enumerate(comments)]))
 with open("sale/words.txt", "w", encoding="utf-8") as file:
-    file.write("claim: nibo, নিব\ncancel: cancel, nibo na\n")
+    file.write("claim: nibo, নিব\ncancel: cancel, nibo na\nseller: Sari Ghor 24\n")
 
 keyboard, terminal = pty.openpty()
 fcntl.ioctl(terminal, termios.TIOCSWINSZ, struct.pack("4H", 24, 100, 0, 0))
