@@ -1,15 +1,7 @@
 # Notes
 
 ## Open questions
-- SPEC.md speaks of "the browser", and asks for a terminal program. The browser is taken to be that program.
-- What is unclear? A comment counts only if every word in it is known, since one unknown word can reverse it: "12 nibo na" means "I won't take 12". So the seller reads more comments than she would if the program guessed.
-- Is a number alone a claim? Here it's set aside, since it has none of her claim words.
-- Should a number that isn't in the stock flag every sari, even with no claim word? Here it does, since "21" may be a slip for 12.
-- Should an unknown word flag every sari when there's no claim word? It does beside one, as in "12 ar eta nibo" ("I'll take 12 and this one"). But "12 ar eta" flags only 12, and "don't cancel" only the queues that its author is in. Otherwise nearly every unclear comment would flag every sari.
-- Should more chat be set aside? "baro number" spells out 12, and "21 sundor, rakhen" has a chat word and no sari's number. Neither has a claim word, so both are chat. Setting aside every comment with an unknown word would catch them, along with most greetings.
-- Can a buyer have two pieces of one sari? Not here, since a repeated claim adds nothing. A comment that asks for two is set aside, and can be settled for one.
-- What does she do after reading an unclear comment? SPEC.md doesn't say. Here she says what it meant, and that's saved beside the comments, which are never changed.
-- What does printing mean? Here it writes a text file, to send to the buyer or to a printer.
+None.
 
 ## Rules that must always hold
 1. I never promise more pieces of a sari than I have.
@@ -25,6 +17,7 @@
 
 ## Other rules
 Reading a comment:
+- A comment counts only if every word in it is known, since one unknown word can reverse it: "12 nibo na" means "I won't take 12". A number alone is set aside.
 - The longest listed phrase wins, so "nibo na" beats "nibo". Case, apostrophes and invisible characters don't matter.
 - Polite words such as "apu", "please" and "নম্বর" are ignored without being listed (src/words.stet). The seller's own lists override that, so if "amar" is a claim, "amar jonno" is one too.
 - A mobile number is ignored as a polite word is, so it still parts a phrase such as "nibo na". It's read as any other number if its digits, with any 88, are a number in the stock.
@@ -33,12 +26,12 @@ Reading a comment:
 - Several numbers count only as one list, as in "4, 7 book". "4-7 book" and "12 nibo 2" are set aside.
 - A number that's written as a count, a price or a face makes a request unclear, unless the seller has made its sign a claim or a cancel: "2 ta", "+1", "×2", "৳500", "500/-", "1,250", "<3" (src/figures.stet).
 - A comment is chat if it has no number and no claim or cancel phrase, even with other spacing or a longer ending, as in "lagbena" or "canceled". So a number that's spelled out, with no claim word, is missed, though the seller can decide on any comment.
-- A comment with a number is chat only if it has a chat word, and either names no sari in the stock or has no unknown word.
+- A comment with a number is chat only if it has a chat word, and either names no sari in the stock or has no unknown word. So "21 sundor, rakhen" is chat.
 
 What an unclear comment flags:
 - Each sari that it names, including those inside a range, such as "3-7", "3...7", "#7 - #3" or "৩ নং থেকে ৭ নং". It's a range even if the seller has its sign on her ignore or chat list.
 - Every sari, if it may be a claim and its number is missing, isn't in the stock, or may be a count, a price or a face. It may be a claim if it has a claim word, or has no sign of a cancel. So "21 nibo" and "21" flag every sari, and "21 cancel" doesn't. If it also cancels, a number is missing unless each claim or cancel word has its own, as in "12 cancel 15 nibo".
-- Every sari, if it has a claim word and an unknown word, which may point at any of them. Words such as "na", "kina" and "theke" can't (src/reading.stet).
+- Every sari, if it has a claim word and an unknown word, which may point at any of them. Words such as "na", "kina" and "theke" can't (src/reading.stet). With no claim word, an unknown word flags nothing more, so "don't cancel" flags only its author's queues.
 - Each queue that its author was in at the time, if it may be a cancel.
 - A bundle and its order say "Not final" while the buyer has an unclear comment or is in a flagged queue.
 
@@ -54,11 +47,12 @@ Order and buyers:
 
 Decisions and orders:
 - `c` and `x` suggest the saris that a comment names. But both lines start empty if it's set aside and names more than one, if it was decided to claim one and cancel another, or if it's read as chat or "seller".
+- A buyer can't have two pieces of one sari. A comment that asks for two is set aside, and can be decided for one.
 - A decided comment takes effect at the time when it was written.
 - A decision belongs to a comment's buyer, time and text, so it survives a new export. If its comment has gone, it's kept, with a warning at the start. If its sari has left the stock, the comment is set aside again.
 - orders/all.txt leaves out buyers who get nothing. Prices have no currency sign.
 
-The screen:
+The screen, which is what SPEC.md calls "the browser":
 - A column of numbers grows to fit them, and names and comments are cut off instead. A long list of saris ends in "…", and Enter shows all of it.
 - Where a list has no room for a namesake's id, it shows the last four characters, as in "Nusrat Ja…8901". If those don't tell the namesakes apart, it numbers them in the order of their first comments, as in "Nusrat Jahan…#2". A bundle's title cuts off her name to keep the whole id.
 - The box for a decision shows only the start of a very long comment. Its own page shows all of it.

@@ -368,3 +368,13 @@ test "a number in the stock is a sari's, even if it looks like a mobile number" 
   expect read("{written} nibo 01812345678", words.parse("claim: nibo"), Set.of([number]))
     == :request(Request { claims: [number] })
 }
+
+// These are the limits that README.md gives.
+test verdict {
+  "12 ar eta"   => "no claim or cancel word: [12]"
+  "baro number" => "chat"
+  "eta rakhen"  => "chat"
+  "12 nibo 🙈"  => "claims [12]"
+}
+
+expect meaning_of(each("baro number", "eta rakhen"), "claim: baro, rakhen") is :unclear(_)
