@@ -54,5 +54,5 @@ Decisions and orders:
 
 The screen, which is what SPEC.md calls "the browser":
 - A column of numbers grows to fit them, and names and comments are cut off instead. A long list of saris ends in "…", and Enter shows all of it.
-- Where a list has no room for a namesake's id, it shows the last four characters, as in "Nusrat Ja…8901". If those don't tell the namesakes apart, it numbers them in the order of their first comments, as in "Nusrat Jahan…#2". A bundle's title cuts off her name to keep the whole id.
+- Where a list has no room for a namesake's id, it shows the last four characters, as in "Nusrat Ja…8901". If those don't tell the namesakes apart, it numbers them in the order of their first comments, as in "Nusrat Jahan…#2". A bundle's title cuts off her name to keep the whole id, if that can fit.
 - The box for a decision shows only the start of a very long comment. Its own page shows all of it.

@@ -10,8 +10,11 @@ pub fn in_list(buyer: Buyer, columns: Int) -> Text {
   shortened(buyer.name, "…{tag}", columns, ellipsis: "")
 }
 
+// A namesake's name gives way to her id, unless that can't be shown whole anyway.
 pub fn in_title(buyer: Buyer, columns: Int) -> Text {
-  if buyer.tag is none { buyer.name } else { shortened(buyer.name, " ({buyer.key})", columns) }
+  id = " ({buyer.key})"
+  if buyer.tag is none or unicode.display_width(id) >= columns { return buyer.full_name() }
+  shortened(buyer.name, id, columns)
 }
 
 fn shortened(name: Str, ending: Str, columns: Int, ellipsis: Str = "…") -> Text {

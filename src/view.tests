@@ -373,6 +373,12 @@ test "a namesake has the end of her id where it doesn't fit, or a number if the 
   expect lines_after(current, [right])[3] == "1 4,500 Mita Roy (100012345678901) 1"
 }
 
+test "an id that's too long for a bundle's title doesn't push out the name" {
+  id = "pfbid".repeat(14)
+  current = with_comments("buyer_id,name,comment\n{id}1,Mita,1 nibo\n{id}2,Mita,hi")
+  expect lines_after(current, [right, enter])[1].contains("total 4,500 · Mita (pfbid")
+}
+
 type IdLength = Int where 1 <= it <= 24
 type NameLength = Int where 1 <= it <= 12
 
