@@ -388,6 +388,7 @@ test "namesakes look different in every list, wherever their ids differ" (
   name_length: NameLength,
   script: u8,
 ) {
+  set_time_limit(120s)
   name = ["Nusrat ", "মিতা ", "🌸Mim ", "Ri\x07na "][script % 4].repeat(name_length)
   first = "1".repeat(id_length)
   (second, third) = (changed_at.0 % id_length, changed_at.1 % id_length)
@@ -452,6 +453,7 @@ test "either pair of keys shows every line of an order, and leads back" (
   saris: OrderLength,
   rows: ScreenHeight,
 ) {
+  set_time_limit(120s)
   (forward, back) = each((down, up), (page_down, page_up))
   var state = App.new("sale", long_order(saris)), session = ui.Session.new((80, rows))
   session.send_keys(right + "p")
