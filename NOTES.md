@@ -14,12 +14,15 @@ None.
 8. My own comments never take a piece or flag a queue, unless I decide one myself.
 9. Every decision that I've already saved still counts as I made it.
 10. A mobile number at the start or end of a comment, with a space between, never changes how that comment counts.
+11. Unless I decide it, a comment with no number only ever claims the one sari that was in view, and never cancels.
+12. Adding shown.csv never changes the meaning of a clear claim or cancel, chat, my own comment or one that I've decided.
 
 ## Other rules
 Reading a comment:
-- A comment counts only if every word in it is known, since one unknown word can reverse it: "12 nibo na" means "I won't take 12". A number alone is set aside.
+- A comment counts only if every word in it is known, since one unknown word can reverse it: "12 nibo na" means "I won't take 12". A number alone is set aside, unless its sari is in view.
 - The longest listed phrase wins, so "nibo na" beats "nibo". Case, apostrophes and invisible characters don't matter.
 - Polite words such as "apu", "please" and "নম্বর" are ignored without being listed (src/words.stet). The seller's own lists override that, so if "amar" is a claim, "amar jonno" is one too.
+- A phrase under `this:` is a polite word in a comment with no number, and unknown in one with a number, even if it's a usual polite word such as "শাড়িটা". It can't be on another list too.
 - A mobile number is ignored as a polite word is, so it still parts a phrase such as "nibo na". It's read as any other number if its digits, with any 88, are a number in the stock.
 - Emoji and punctuation are ignored unless they're listed. But a question mark makes a request unclear, and so does a refusal such as ❌ beside a claim.
 - Two different cancel phrases in a row are set aside, as in "don't want cancel 12". "12 cancel, lagbe na" is a cancel.
@@ -28,10 +31,18 @@ Reading a comment:
 - A comment is chat if it has no number and no claim or cancel phrase, even with other spacing or a longer ending, as in "lagbena" or "canceled". So a number that's spelled out, with no claim word, is missed, though the seller can decide on any comment.
 - A comment with a number is chat only if it has a chat word, and either names no sari in the stock or has no unknown word. So "21 sundor, rakhen" is chat.
 
+What was on show:
+- A sari is in view from its row's time in shown.csv until just before 15 seconds after the next row's. One that's in view by two rows counts once.
+- A comment that lacks only a number to be a clear claim claims the sari in view, if there's exactly one.
+- A number alone claims its sari if that's in view. It's written once, with only polite or ignored words and the marks # . , ! and । (or ৷, which looks the same). The ignore list can't allow another mark, or the sign of a count or a price.
+- shown.csv crosses midnight by its own times, by the rule for comments below. If both files have only times of day, a comment is matched by its time of day. shown.csv never changes the comments' order.
+- If there are no comments, shown.csv's times only have to be written like each other.
+
 What an unclear comment flags:
 - Each sari that it names, including those inside a range, such as "3-7", "3...7", "#7 - #3" or "৩ নং থেকে ৭ নং". It's a range even if the seller has its sign on her ignore or chat list.
 - Every sari, if it may be a claim and its number is missing, isn't in the stock, or may be a count, a price or a face. It may be a claim if it has a claim word, or has no sign of a cancel. So "21 nibo" and "21" flag every sari, and "21 cancel" doesn't. If it also cancels, a number is missing unless each claim or cancel word has its own, as in "12 cancel 15 nibo".
 - Every sari, if it has a claim word and an unknown word, which may point at any of them. Words such as "na", "kina" and "theke" can't (src/reading.stet). With no claim word, an unknown word flags nothing more, so "don't cancel" flags only its author's queues.
+- With anything in view, a comment that would flag every sari only because its number is missing, or may be a count, a price or a face, names the saris in view instead. It still flags every sari if it has any other number that isn't in the stock, or an unknown word that may point at a sari, even with no claim word, as in "2 ta lal". "ta" or "tk" is only a sign beside its number.
 - Each queue that its author was in at the time, if it may be a cancel.
 - A bundle and its order say "Not final" while the buyer has an unclear comment or is in a flagged queue.
 
@@ -46,7 +57,7 @@ Order and buyers:
 - A mistake in a file, such as a missing name or a time that can't be read, stops the program with its line. No row is skipped unless it's empty.
 
 Decisions and orders:
-- `c` and `x` suggest the saris that a comment names. But both lines start empty if it's set aside and names more than one, if it was decided to claim one and cancel another, or if it's read as chat or "seller".
+- `c` and `x` suggest the saris that a comment names, or that it claims from shown.csv. But both lines start empty if it's set aside and names more than one, if it was decided to claim one and cancel another, or if it's read as chat or "seller".
 - A buyer can't have two pieces of one sari. A comment that asks for two is set aside, and can be decided for one.
 - A decided comment takes effect at the time when it was written.
 - A decision belongs to a comment's buyer, time and text, so it survives a new export. If its comment has gone, it's kept, with a warning at the start. If its sari has left the stock, the comment is set aside again.
