@@ -15,7 +15,10 @@ pub fn find(text: Str, all: [Token], vocabulary: Words) -> Text? {
     is_suffix = suffixes.has(right.text) or counting_words.has(right.text)
     if (left.kind is :number and is_suffix) or (right.kind is :number and prefixes.has(left.text)) {
       sign = if left.kind is :number { at } else { at - 1 }
-      if vocabulary.phrase_at(all[sign..]) is some((:claiming | :canceling, _)) { continue }
+      if vocabulary.phrase_at(all[sign..], has_number: true) is some((:claiming | :canceling, _)) {
+        continue
+      }
+
       return left.text + right.text
     }
   }

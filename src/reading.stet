@@ -80,9 +80,10 @@ pub fn read(text: Str, vocabulary: Words, listed: Set<SariNumber>) -> Meaning {
 }
 
 fn parts_of(all: [Token], vocabulary: Words) -> List<Part> {
+  has_number = all.any(token => token.kind is :number)
   var parts = List<Part>(), at = 0
   while at < all.size {
-    if vocabulary.phrase_at(all[at..]) is some((role, length)) {
+    if vocabulary.phrase_at(all[at..], has_number) is some((role, length)) {
       parts.push(:phrase(role, all[at..at + length].map(token => token.text).join(" ")))
       at += length
     } else {

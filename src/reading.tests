@@ -369,6 +369,17 @@ test "a number in the stock is a sari's, even if it looks like a mobile number" 
     == :request(Request { claims: [number] })
 }
 
+test "a word for this one is as if ignored with no number, and as if unlisted with one" (
+  mobile: Mobile,
+  picks: List<(u8, Bool)>,
+) {
+  text = "{each("eta", "nibo eta", "15 ar eta nibo")} {comment_of(picks)}"
+  has_number = tokens.split(text).any(token => token.kind is :number)
+  expected = meaning_of(text, if has_number { "" } else { "ignore: eta" })
+  expect meaning_of(text, "this: eta") == expected
+  expect meaning_of("{text} {mobile.text()}", "this: eta") == expected
+}
+
 // These are the limits that README.md gives.
 test verdict {
   "12 ar eta"   => "no claim or cancel word: [12]"

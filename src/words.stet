@@ -9,6 +9,7 @@ pub table Role | label: Str {
   canceling    | "cancel"
   chatting     | "chat"
   filler       | "ignore"
+  pointing     | "this"
 }
 
 pub type Words {
@@ -94,14 +95,20 @@ fn add_list(edit roles: Map<List<Token>, Role>, label: Str, phrases: Str, line: 
 }
 
 fn unknown_list(line: Int) -> Mistake {
-  Mistake { line, message: "a line should start with claim:, cancel:, chat:, ignore: or seller:" }
+  Mistake {
+    line,
+    message: "a line should start with claim:, cancel:, chat:, ignore:, this: or seller:",
+  }
 }
 
 // Returns the role and the length of the longest phrase that `rest` starts with, so that "nibo na"
-// wins over "nibo".
-pub fn Words.phrase_at(self, rest: [Token]) -> (Role, Size)? {
+// wins over "nibo". A word such as "eta" is polite, unless the comment has a number: "15 ar eta"
+// may be two saris.
+pub fn Words.phrase_at(self, rest: [Token], has_number: Bool) -> (Role, Size)? {
   for length in reverse 1..min(@longest_phrase, rest.size) + 1 {
-    if @roles.get(rest[..length]) is some(role) { return (role, length) }
+    role = @roles.get(rest[..length]) else continue
+    if role is not :pointing { return (role, length) }
+    if not has_number { return (:filler, length) }
   }
 
   none

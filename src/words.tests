@@ -1,4 +1,6 @@
-fn first_phrase(list: Str, text: Str) -> (Role, Size)? { parse(list).phrase_at(tokens.split(text)) }
+fn first_phrase(list: Str, text: Str) -> (Role, Size)? {
+  parse(list).phrase_at(tokens.split(text), has_number: false)
+}
 
 test "the longest phrase wins, whatever its case" {
   list = "\u{feff}# Mine\nClaim: Nibo, ✅,\n\ncancel: nibo na\nclaim: নিব\n"
@@ -20,6 +22,14 @@ test "a word can't both claim and cancel" {
   }
 }
 
+test "a word for this one is polite, unless the comment has a number" {
+  vocabulary = parse("claim: nibo\nThis: eta, ei ta, sari")
+  (text, length) = each(("ETA nibo", 1), ("ei ta", 2), ("sari", 1))
+  expect vocabulary.phrase_at(tokens.split(text), has_number: false) == (:filler, length)
+  expect vocabulary.phrase_at(tokens.split(text), has_number: true) is none
+}
+
+expect parse("claim: nibo\nignore: eta\nthis: eta") fails Mistake { line: 3, .. }
 expect parse("claim: nibo\nbook, sold") fails Mistake { line: 2, .. }
 expect parse("claim: nibo\nbuy: sold") fails Mistake { line: 2, .. }
 expect parse("claim: +1") fails Mistake { line: 1, .. }
