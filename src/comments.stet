@@ -28,6 +28,8 @@ pub data Thread {
   buyers: List<Buyer>,
   // The earliest is first.
   comments: List<Comment>,
+  // The time of each comment. It's empty if the file has no such column.
+  times: List<Time> = [],
   // The first line whose time has no date and steps against the file's direction.
   line_out_of_order: Int? = none,
 }
@@ -45,6 +47,7 @@ pub fn parse(text: Str) -> Thread {
   var thread = Thread { buyers: [], comments: [], line_out_of_order }, ids = Map<Text, BuyerId>()
   for at in order {
     row = rows[at]
+    if not stamps.is_empty() { thread.times.push(stamps[at]) }
     author = author_of(row)
     identity = if row.original("buyer_id") is none { appearance(author.name) } else { author.key }
     buyer = ids.get_or_insert(identity, thread.buyers.size)
@@ -64,7 +67,7 @@ pub fn parse(text: Str) -> Thread {
 }
 
 // Returns an empty list if the file has no such column.
-fn times_of(rows: [Row]) -> List<Time> {
+pub fn times_of(rows: [Row]) -> List<Time> {
   var stamps = List<Time>()
   for row in rows {
     written = row.original("time") else return []

@@ -9,6 +9,8 @@ const sample_stock: [u8] = embed "../sample/stock.csv"
 const sample_words: [u8] = embed "../sample/words.txt"
 const sample_comments: [u8] = embed "../sample/comments.csv"
 
+pub const usual_shown = "time,number\n1:00,12\n2:00,১৫\n3:00,\n5:00,12\n6:00,"
+
 // A sale with the sample's words. `more_words` is another line for them.
 pub fn sale_from(stock_file: Str, comments_file: Str, more_words: Str = "") -> Sale {
   Sale.new(

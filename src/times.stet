@@ -1,4 +1,4 @@
-// The times of comments, which only serve to put them in order.
+// The times of comments, which put them in order and say what was in view.
 import time
 import ./digits
 
@@ -51,6 +51,11 @@ fn with_seconds(stamp: Str) -> Text {
   if offset.get(0) is some(':' | '.') { stamp } else { "{minute}:00{offset}" }
 }
 
+// Returns when the clock first shows this time of day, at `start` or after it.
+pub fn Time.next_from(self, start: Int) -> Int {
+  if @micros < start { @micros + 2 * half_day } else { @micros }
+}
+
 pub spec fn may_cross_midnight(times: [Time]) -> Bool {
   times.all(each => each.may_be_time_of_day) and any early in times {
     any late in times { late.micros - early.micros > half_day }
@@ -99,7 +104,7 @@ fn runs_backward(instants: [Int]) -> Bool {
 
 // A sale doesn't pause for half a day. So in times of day, those below such a gap came after
 // midnight.
-fn across_midnight(times: [Time]) -> List<Int> {
+pub fn across_midnight(times: [Time]) -> List<Int> {
   claim result.size == times.size
   claim if not may_cross_midnight(times) {
     every at, each in times { result[at] == each.micros }

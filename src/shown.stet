@@ -1,0 +1,68 @@
+// Which sari the seller was holding up, and when.
+import ./comments { Thread }
+import ./digits
+import ./sheet { Row }
+import ./stock { Sari, SariNumber }
+import ./times { Time }
+
+// The video reaches buyers this much late, in microseconds.
+const lag = 15_000_000
+
+// A row of shown.csv, which lasts until the next one starts. It has no sari if nothing is on show.
+data Turn { start: Int, sari: SariNumber? }
+
+pub type Showings {
+  turns: List<Turn>,
+  // Whether these times and the comments' are all times of day.
+  by_time_of_day: Bool,
+}
+
+// This is for a sale with no shown.csv.
+pub fn Showings.new() -> Showings { Showings { turns: [], by_time_of_day: false } }
+
+pub fn parse(text: Str, saris: [Sari], thread: Thread) -> Showings {
+  rows = sheet.rows(text, ["time", "number"])
+  stamps = comments.times_of(rows)
+  if rows.first() is some(row) and not thread.comments.is_empty() {
+    other = thread.times.first() else fail row.mistake("comments.csv has no times to compare with")
+    if other.form != stamps[0].form {
+      fail row.mistake("the time isn't written like the comments', so they can't be compared")
+    }
+  }
+
+  starts = times.across_midnight(stamps)
+  var turns = List<Turn>()
+  for at, row in rows {
+    if turns.last() is some(previous) and starts[at] <= previous.start {
+      fail row.mistake("the time should be later than the one before")
+    }
+
+    turns.push(Turn { start: starts[at], sari: sari_of(row, saris) })
+  }
+
+  if turns.last() is some(last) and last.sari is not none {
+    fail rows[rows.size - 1].mistake(
+      "the last row should have no number, or people who watch the replay would claim that sari"
+    )
+  }
+
+  Showings { turns, by_time_of_day: (stamps + thread.times).all(each => each.may_be_time_of_day) }
+}
+
+fn sari_of(row: Row, saris: [Sari]) -> SariNumber? {
+  written = row.cell("number")
+  if written.is_empty() { return none }
+  number = digits.whole_number(written)
+  sari = saris.first_where(each => number == each.number)
+    else fail row.mistake("\"{written}\" isn't a number in the stock")
+  sari.number
+}
+
+// Returns the saris that a buyer could see as she wrote at that time, in order of their numbers.
+pub fn Showings.in_view(self, written: Time) -> List<SariNumber> {
+  first = @turns.first() else return []
+  now = if @by_time_of_day { written.next_from(first.start) } else { written.micros }
+  started = @turns.partition_point(turn => turn.start <= now)
+  long_started = @turns.partition_point(turn => turn.start <= now - lag)
+  Set.of(@turns[max(long_started - 1, 0)..started].filter_map(turn => turn.sari)).keys().sorted()
+}
