@@ -53,6 +53,12 @@ pub fn App.warn_about_files(edit self, unmatched_decisions: Int) {
     )
   }
 
+  if @sale.showings.misses(@sale.thread.times) {
+    warnings.push(
+      "No comment was written with a sari in view. The times in shown.csv and comments.csv may be counted differently."
+    )
+  }
+
   if not @sale.sellers.unmatched.is_empty() {
     entries = @sale.sellers.unmatched.map(entry => "\"{entry}\"")
     verb = if entries.size == 1 { "matches" } else { "match" }

@@ -1,4 +1,4 @@
-import ./samples { with_comments }
+import ./samples { on_show, usual_shown, with_comments }
 
 fn warnings(take current: Sale) -> Text {
   var state = App.new("sale", current)
@@ -74,4 +74,10 @@ test seller_warning {
   "900, moni,"      => ""
   "Mony, 900, Mony" => "In words.txt, seller \"Mony\" matches nobody."
   "৯০০, Moni, Shop" => "In words.txt, seller \"৯০০\", \"Shop\" match nobody."
+}
+
+test "it warns just when shown.csv lists a sari, and no comment had one in view" {
+  expect warnings(on_show(["0:59,Rina,sold", "21:01:30,Rina,sold"])).contains("counted differently")
+  expect warnings(on_show(["0:59,Rina,sold", "1:00,Rina,hello"])) == ""
+  expect warnings(on_show(["0:59,Rina,sold"], each("time,number", "time,number\n0:30,"))) == ""
 }

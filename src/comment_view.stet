@@ -16,6 +16,12 @@ pub fn show(current: Sale, id: CommentId, width: Int) {
       ui.text(current.comment(id).text)
     })
 
+    match current.in_view(id) {
+      [] => {}
+      [only] => ui.text("Sari {only} was in view.")
+      several => ui.text("Saris {number_list(several)} were in view.")
+    }
+
     ui.column(() => {
       heading = if current.decided.has(id) {
         "How it counts, as you decided"

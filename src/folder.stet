@@ -6,6 +6,7 @@ import ./decisions { Decisions, Source }
 import ./meaning { Request }
 import ./sale { Sale }
 import ./sheet { Mistake }
+import ./shown { Showings }
 import ./stock
 import ./words
 
@@ -20,10 +21,20 @@ pub fn load(folder: Path) -> (Sale, Int) {
   saris = read(folder, "stock.csv", stock.parse)
   vocabulary = read(folder, "words.txt", words.parse)
   thread = read(folder, "comments.csv", comments.parse)
+  showings = if has_file(folder, "shown.csv") {
+    read(folder, "shown.csv", text => shown.parse(text, saris, thread))
+  } else {
+    Showings.new()
+  }
+
   saved = load_decisions(folder)
-  current = Sale.new(saris, thread, vocabulary, saved)
+  current = Sale.new(saris, thread, vocabulary, showings, saved)
   unmatched = saved.decided.size - current.decided.size
   (current, unmatched)
+}
+
+fn has_file(folder: Path, name: Str) -> Bool {
+  io.exists("{folder}/{name}") catch e { fail Failure { message: "{e.unquoted()}" } }
 }
 
 fn read<T: Owned>(folder: Path, name: Str, parse: fn(Str) -> T fails Mistake) -> T {

@@ -79,3 +79,8 @@ test "a saved decision counts as it was made, even by the seller or on a mobile 
   // Rina's comment is the earliest, and was decided to be neither a claim nor a cancel.
   expect load("sale").1 == 0 and line() == [1, 2]
 }
+
+test "a shown.csv that can't be read isn't taken for a missing one" {
+  io.make_folders("sale/shown.csv")
+  expect load("sale") fails Failure { .. }
+}

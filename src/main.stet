@@ -11,7 +11,8 @@ import ./app { App }
 import ./folder
 import ./view
 
-// Shows who claimed each sari in a live sale. FOLDER holds comments.csv, stock.csv and words.txt.
+// Shows who claimed each sari in a live sale. FOLDER holds comments.csv, stock.csv and words.txt,
+// and perhaps shown.csv.
 data Options { folder: cli.File }
 
 Options is cli.Cli { folder as "FOLDER" }

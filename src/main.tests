@@ -3,6 +3,7 @@ import extra/tui
 import server/scenarios {
   CommandResult, HostProcess, becomes_true, read_file, run_command, start_command, write_file,
 }
+import ./samples { usual_shown }
 
 const sample = embed "../sample/"
 
@@ -110,5 +111,34 @@ test "the seller doesn't win her own sari" with scenarios {
     expect not screen(program).lower_ascii().contains("ghor")
     expect read_file("sale/orders/all.txt")
       == "Order for Mita\n\nNo. 12  6,500  Maroon Mirpur katan\nTotal   6,500  1 piece\n"
+  })
+}
+
+test "a mistake in shown.csv stops the program with its line" with scenarios {
+  timed = "time,name,comment\n1:30,Rina,sold"
+  (shown_file, comments_file, line) = each(
+    (usual_shown.replace("2:00,১৫", "2:00,99"), timed, 3),
+    (usual_shown.replace("2:00,১৫", "1:00,15"), timed, 3),
+    (usual_shown.replace("6:00,", "6:00,15"), timed, 6),
+    (usual_shown, "time,name,comment\n2027-01-08 21:01:30,Rina,sold", 2),
+    (usual_shown, "name,comment\nRina,sold", 2),
+  )
+
+  scenarios.run(main, autostart: false, () => {
+    write_sample()
+    write_file("sale/shown.csv", shown_file)
+    write_file("sale/comments.csv", comments_file)
+    ended = run_command("sale")
+    expect ended.exit_code == 1 and ended.stderr.starts_with("live-sale: shown.csv, line {line}: ")
+  })
+}
+
+test "it starts, with a warning, if the times may be counted differently" with scenarios {
+  scenarios.run(main, autostart: false, () => {
+    write_sample()
+    write_file("sale/shown.csv", usual_shown)
+    write_file("sale/comments.csv", "time,name,comment\n21:01:30,Rina,sold")
+    first = screen(open_sale()).words().list().join(" ")
+    expect first.contains("Set aside (1)") and first.contains("may be counted differently.")
   })
 }

@@ -6,6 +6,7 @@ import ./meaning { BuyerId, CommentId, Doubt, Meaning, Message, Request }
 import ./queue { Queue, are_doubts_for, is_line_for }
 import ./reading
 import ./sellers { Sellers }
+import ./shown { Showings }
 import ./stock { Sari, SariNumber }
 import ./words { Words }
 
@@ -15,6 +16,7 @@ pub type QueueId = Size
 pub type Sale {
   pub readonly thread: Thread,
   pub readonly sellers: Sellers,
+  pub readonly showings: Showings,
   // How each comment is read. A decision of the seller's overrides that.
   readings: List<Meaning>,
   pub readonly decided: Map<CommentId, Request>,
@@ -85,9 +87,15 @@ pub fn Outcome.place(self) -> Size? {
   if self is :holds(place) | :next(place) | :waits(place) { place } else { none }
 }
 
-pub fn Sale.new(saris: [Sari], take thread: Thread, vocabulary: Words, saved: Decisions) -> Sale {
+pub fn Sale.new(
+  saris: [Sari],
+  take thread: Thread,
+  vocabulary: Words,
+  take showings: Showings,
+  saved: Decisions,
+) -> Sale {
   proved require saris.all_distinct(sari => sari.number)
-  claim result.thread == thread
+  claim result.thread == thread and result.showings == showings
   claim result.sellers == Sellers.new(vocabulary.sellers, result.thread.buyers)
   claim result.decided == saved.by_comment(result.thread)
   claim result.queues.map(queue => queue.sari) == saris
@@ -100,22 +108,25 @@ pub fn Sale.new(saris: [Sari], take thread: Thread, vocabulary: Words, saved: De
     reading.read(comment.text, vocabulary, listed)
   })
 
-  assemble(saris, thread, sellers, readings, saved)
+  assemble(saris, thread, sellers, showings, readings, saved)
 }
 
 // Works out every queue again, so that a comment which is decided late still has its own place.
 pub fn Sale.with_decisions(self, saved: Decisions) -> Sale {
   claim result.thread == @thread and result.sellers == @sellers and result.readings == @readings
+  claim result.showings == @showings
   claim result.decided == saved.by_comment(@thread)
   claim result.queues.map(queue => queue.sari) == @queues.map(queue => queue.sari)
 
-  assemble(@queues.map(queue => queue.sari), copy @thread, copy @sellers, copy @readings, saved)
+  saris = @queues.map(queue => queue.sari)
+  assemble(saris, copy @thread, copy @sellers, copy @showings, copy @readings, saved)
 }
 
 fn assemble(
   saris: [Sari],
   take thread: Thread,
   take sellers: Sellers,
+  take showings: Showings,
   take readings: List<Meaning>,
   saved: Decisions,
 ) -> Sale {
@@ -134,7 +145,7 @@ fn assemble(
   })
 
   queues = saris.map(sari => Queue.new(sari, messages))
-  Sale { thread, sellers, readings, decided, messages, queues }
+  Sale { thread, sellers, showings, readings, decided, messages, queues }
 }
 
 // A decision is set aside if one of its saris has since left the stock list, and may have been
@@ -160,6 +171,10 @@ pub fn Sale.buyer(self, id: BuyerId) -> read Buyer { @thread.buyers[id] }
 pub fn Sale.comment(self, id: CommentId) -> read Comment { @thread.comments[id] }
 
 pub fn Sale.author(self, comment: CommentId) -> Text { @buyer(@comment(comment).buyer).full_name() }
+
+pub fn Sale.in_view(self, comment: CommentId) -> List<SariNumber> {
+  @showings.in_view(@thread.times.get(comment))
+}
 
 // Leaves out the viewers who only chatted, and the seller unless a decision makes her a buyer.
 pub fn Sale.buyers_by_name(self) -> List<BuyerId> {

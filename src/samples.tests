@@ -2,6 +2,7 @@
 import ./comments
 import ./decisions { Decisions }
 import ./sale { Sale }
+import ./shown
 import ./stock
 import ./words
 
@@ -12,13 +13,16 @@ const sample_comments: [u8] = embed "../sample/comments.csv"
 pub const usual_shown = "time,number\n1:00,12\n2:00,১৫\n3:00,\n5:00,12\n6:00,"
 
 // A sale with the sample's words. `more_words` is another line for them.
-pub fn sale_from(stock_file: Str, comments_file: Str, more_words: Str = "") -> Sale {
-  Sale.new(
-    stock.parse(stock_file),
-    comments.parse(comments_file),
-    words.parse(sample_words.utf8_lossy() + more_words),
-    Decisions {},
-  )
+pub fn sale_from(
+  stock_file: Str,
+  comments_file: Str,
+  more_words: Str = "",
+  shown_file: Str = "time,number",
+) -> Sale {
+  (saris, thread) = (stock.parse(stock_file), comments.parse(comments_file))
+  showings = shown.parse(shown_file, saris, thread)
+  vocabulary = words.parse(sample_words.utf8_lossy() + more_words)
+  Sale.new(saris, thread, vocabulary, showings, Decisions {})
 }
 
 pub fn with_comments(file: Str, more_words: Str = "") -> Sale {
@@ -29,3 +33,10 @@ pub fn sample_sale() -> Sale { with_comments(sample_comments.utf8_lossy()) }
 
 // A sale of the sample's stock. Each line is a name and a comment, as in "Rina,1 nibo".
 pub fn sale_of(lines: [Str]) -> Sale { with_comments("name,comment\n" + lines.join("\n")) }
+
+// Each line has a time too, as in "1:05,Rina,eta nibo". Moni is the seller.
+pub fn on_show(lines: [Str], shown_file: Str = usual_shown) -> Sale {
+  file = "time,name,comment\n" + lines.join("\n")
+  sellers = if file.contains(",Moni,") { "seller: Moni" } else { "" }
+  sale_from(sample_stock.utf8_lossy(), file, "this: eta, এটা\n{sellers}", shown_file)
+}

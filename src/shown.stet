@@ -58,8 +58,14 @@ fn sari_of(row: Row, saris: [Sari]) -> SariNumber? {
   sari.number
 }
 
+// Whether a sari is listed, but none was in view at any of the comments' times.
+pub fn Showings.misses(self, written: [Time]) -> Bool {
+  @turns.any(turn => turn.sari is not none) and written.all(each => @in_view(each).is_empty())
+}
+
 // Returns the saris that a buyer could see as she wrote at that time, in order of their numbers.
-pub fn Showings.in_view(self, written: Time) -> List<SariNumber> {
+pub fn Showings.in_view(self, time: Time?) -> List<SariNumber> {
+  written = time else return []
   first = @turns.first() else return []
   now = if @by_time_of_day { written.next_from(first.start) } else { written.micros }
   started = @turns.partition_point(turn => turn.start <= now)

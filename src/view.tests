@@ -3,7 +3,7 @@ import io
 import system { FakeDisk }
 import extra/tui { Frame }
 import ./sale { Sale }
-import ./samples { sale_from, sale_of, sample_sale, with_comments }
+import ./samples { on_show, sale_from, sale_of, sample_sale, with_comments }
 
 fn disk_with_folder() -> FakeDisk {
   var disk = FakeDisk.new()
@@ -471,4 +471,15 @@ test "either pair of keys shows every line of an order, and leads back" (
   session.send_keys(if saris % 2 == 0 { enter } else { escape })
   _ = render(edit session, edit state)
   expect state.printed is none and state.here.page is :buyers
+}
+
+test "every comment's page names the saris that were in view" {
+  comment = each("Rina,hello", "Rina,4 nibo", "Rina,nibo?", "Moni,sold")
+  (time, expected) = each(
+    ("0:59", "How it counts"),
+    ("1:30", "Sari 12 was in view."),
+    ("2:10", "Saris 12, 15 were in view."),
+  )
+
+  expect lines_after(on_show(["{time},{comment}"]), [right, right, right, enter])[5] == expected
 }
