@@ -55,7 +55,7 @@ fn consequences(current: Sale, id: CommentId) {
   match current.messages[id].meaning {
     :chat => ui.text("It neither claims nor cancels.")
     :seller => ui.text("It's the seller's, so it neither claims nor cancels.")
-    :request(_) => outcomes(current, id)
+    :request(_) | :claims_on_show(_) => outcomes(current, id)
     :unclear(doubt) => {
       ui.text("Set aside: {doubt.reason.explanation()}", style: tables.flagged)
       ui.text("Might affect: {flagged_saris(current, id)}", style: tables.flagged)

@@ -17,7 +17,7 @@ pub fn Draft.new(current: Sale, comment: CommentId, choice: Choice) -> Draft {
     :chat | :seller => []
     :request(Request { claims: saris, cancels: [] } | Request { claims: [], cancels: saris }) =>
       saris
-    :unclear(Doubt { named: [only], .. }) => [only]
+    :claims_on_show(only) | :unclear(Doubt { named: [only], .. }) => [only]
     :request(_) | :unclear(_) => []
   })
 

@@ -142,3 +142,22 @@ test "it starts, with a warning, if the times may be counted differently" with s
     expect first.contains("Set aside (1)") and first.contains("may be counted differently.")
   })
 }
+
+test "a decision outranks a shown.csv that's added later, until it's undone" with scenarios {
+  scenarios.run(main, autostart: false, () => {
+    write_sample()
+    write_file("sale/comments.csv", "time,name,comment\n1:30,Rina,sold")
+    first = open_sale()
+    press(first, "\x1b[C\x1b[Cc4\r", "Set aside (0)")
+    first.signal(:kill)
+
+    write_file("sale/shown.csv", usual_shown)
+    program = open_sale()
+    press(program, "\x1b[C", "1,850")
+    expect screen(program).words().list().join(" ").contains(" 1 1,850 Rina 4 │")
+
+    press(program, "\x1b[C\x1b[Cu", "claims 12 (on show)")
+    press(program, "\x1b[D\x1b[D", "6,500")
+    expect screen(program).words().list().join(" ").contains(" 1 6,500 Rina 12 │")
+  })
+}

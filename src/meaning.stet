@@ -7,8 +7,9 @@ pub type BuyerId = Size
 // A position in the sale's list of comments, which has the earliest first.
 pub type CommentId = Size
 
-// `seller` is a comment by the seller or a helper, whatever its words are.
-pub type Meaning = chat | seller | request(Request) | unclear(Doubt)
+// `seller` is a comment by the seller or a helper, whatever its words are. `claims_on_show` is a
+// claim that rests on shown.csv.
+pub type Meaning = chat | seller | request(Request) | claims_on_show(SariNumber) | unclear(Doubt)
 
 pub data Request { claims: List<SariNumber> = [], cancels: List<SariNumber> = [] }
 
@@ -48,7 +49,7 @@ pub data Message { buyer: BuyerId, meaning: Meaning }
 pub fn Meaning.cancels(self, sari: SariNumber) -> Bool {
   // The queue's claims rely on this, and on `claims` below.
   claim match self {
-    :chat | :seller | :unclear(_) => not result
+    :chat | :seller | :claims_on_show(_) | :unclear(_) => not result
     :request(request) => result == any number in request.cancels { number == sari }
   }
 
@@ -59,9 +60,11 @@ pub fn Meaning.cancels(self, sari: SariNumber) -> Bool {
 pub fn Meaning.claims(self, sari: SariNumber) -> Bool {
   claim match self {
     :chat | :seller | :unclear(_) => not result
+    :claims_on_show(number) => result == (number == sari)
     :request(request) =>
       result == (not @cancels(sari) and any number in request.claims { number == sari })
   }
 
+  if self is :claims_on_show(number) { return number == sari }
   self is :request(request) and request.claims.has(sari) and not request.cancels.has(sari)
 }

@@ -109,9 +109,11 @@ pub fn Queue.new(sari: Sari, messages: [Message]) -> Queue {
 
   // Nobody is put in line by chat, by an unclear comment or by somebody else's claim.
   claim every place in result.line {
-    messages[place.comment].buyer == place.buyer
-      and messages[place.comment].meaning is :request(request)
-      and request.claims.has(sari.number)
+    messages[place.comment].buyer == place.buyer and match messages[place.comment].meaning {
+      :request(request) => request.claims.has(sari.number)
+      :claims_on_show(number) => number == sari.number
+      :chat | :seller | :unclear(_) => false
+    }
   }
 
   var line = List<Claim>(), doubts = List<CommentId>()

@@ -15,6 +15,9 @@ const refusal_marks: List<Text> = [
 
 const list_marks: List<Text> = [",", "&", "#"]
 
+// Only these may go with a number alone. The last is typed for a Bengali full stop.
+const plain_marks: List<Text> = ["#", ".", ",", "!", "।", "\u{9f7}"]
+
 const range_signs: List<Text> = [
   "-", "‐", "–", "—", "―", "−", "➖", "~", "…", "→", "to", "theke", "থেকে",
 ]
@@ -79,6 +82,43 @@ pub fn read(text: Str, vocabulary: Words, listed: Set<SariNumber>) -> Meaning {
   })
 }
 
+// Reads a comment that was written with these saris in view. They only matter if its words leave it
+// unclear.
+pub fn read_in_view(
+  text: Str,
+  vocabulary: Words,
+  listed: Set<SariNumber>,
+  in_view: [SariNumber],
+) -> Meaning {
+  by_words = read(text, vocabulary, listed)
+  if in_view.is_empty() or by_words is not :unclear(_) { return by_words }
+
+  all = mobiles.split(text, listed)
+  parts = parts_of(all, vocabulary)
+  if in_view is [only] and lacks_only_a_number(parts) { return :claims_on_show(only) }
+  if number_alone(all, parts) is some(number)
+      and in_view.has(number)
+      and figures.find(text, all, vocabulary) is none {
+    return :claims_on_show(number)
+  }
+
+  by_words
+}
+
+fn lacks_only_a_number(parts: [Part]) -> Bool {
+  not parts.any(part => part is :number(_))
+    and has_role(parts, :claiming)
+    and objection_to_words(parts) is none
+}
+
+// The marks are checked in `all`, since the seller may have others on her ignore list.
+fn number_alone(all: [Token], parts: [Part]) -> Int? {
+  if all.any(token => token.kind is :mark and not plain_marks.has(token.text)) { return none }
+  [:number(digits)] =
+    parts.filter(part => part is not :phrase(:filler, _) | :mark(_)) else return none
+  digits.to_int()
+}
+
 fn parts_of(all: [Token], vocabulary: Words) -> List<Part> {
   has_number = all.any(token => token.kind is :number)
   var parts = List<Part>(), at = 0
@@ -139,10 +179,17 @@ fn is_chat(parts: [Part], named: [SariNumber]) -> Bool {
 
 // Returns none only for a plain claim or a plain cancel.
 fn objection(parts: [Part], figure: Text?, listed: Set<SariNumber>) -> Reason? {
-  claims = has_role(parts, :claiming)
-  cancels = has_role(parts, :canceling)
   if not parts.any(part => part is :number(_)) { return :no_number }
   if first_unlisted(parts, listed) is some(number) { return :unlisted(number) }
+  if objection_to_words(parts) is some(reason) { return reason }
+  if not is_one_list(parts) { return :scattered_numbers }
+  :unexpected(try figure)
+}
+
+// Returns none if all but the numbers make a plain claim or a plain cancel.
+fn objection_to_words(parts: [Part]) -> Reason? {
+  claims = has_role(parts, :claiming)
+  cancels = has_role(parts, :canceling)
   if claims and cancels { return :claims_and_cancels }
   if not claims and not cancels { return :no_request_word }
 
@@ -155,9 +202,7 @@ fn objection(parts: [Part], figure: Text?, listed: Set<SariNumber>) -> Reason? {
     }
   }
 
-  if double_cancel(parts) is some(pair) { return :unexpected(pair) }
-  if not is_one_list(parts) { return :scattered_numbers }
-  :unexpected(try figure)
+  :unexpected(try double_cancel(parts))
 }
 
 // Returns two cancel phrases in a row, since one may reverse the other, as in "don't want cancel".

@@ -7,13 +7,16 @@ fn meaning_of(text: Str, more_words: Str = "") -> Meaning {
 }
 
 // Says in a few words how a comment is read.
-fn verdict(text: Str) -> Text {
-  match meaning_of(text) {
+fn verdict(text: Str) -> Text { in_short(meaning_of(text)) }
+
+fn in_short(meaning: Meaning) -> Text {
+  match meaning {
     :chat => "chat"
     :seller => "seller"
     :request(Request { claims, cancels: [] }) => "claims {claims}"
     :request(Request { claims: [], cancels }) => "cancels {cancels}"
     :request(_) => "both"
+    :claims_on_show(number) => "claims {number} on show"
     :unclear(doubt) => {
       any_sari = if doubt.may_claim_any { " or any sari" } else { "" }
       own = if doubt.may_cancel_any { " or own claims" } else { "" }
@@ -168,6 +171,7 @@ test "no comment that might be a request is lost, or counted on a guess" (pieces
   match meaning_of(few.map(piece => piece.text).join(" ")) {
     :chat => expect not few.has(:claim_word) and not few.has(:cancel_word)
     :seller => panic("no words make a comment the seller's")
+    :claims_on_show(_) => panic("nothing is in view")
     :request(request) => {
       expect not few.any(piece => piece is :unknown | :question | :unlisted | :chat_word)
       expect request.claims.has(12) == (few.has(:twelve) and few.has(:claim_word))
@@ -378,6 +382,69 @@ test "a word for this one is as if ignored with no number, and as if unlisted wi
   expected = meaning_of(text, if has_number { "" } else { "ignore: eta" })
   expect meaning_of(text, "this: eta") == expected
   expect meaning_of("{text} {mobile.text()}", "this: eta") == expected
+}
+
+fn seeing(in_view: [Int], text: Str, more_words: Str = "") -> Meaning {
+  vocabulary = words.parse("{sample_words.utf8_lossy()}this: eta, এটা\n{more_words}")
+  read_in_view(text, vocabulary, Set.of(numbers), in_view)
+}
+
+fn seeing_15(text: Str) -> Text { in_short(seeing([15], text)) }
+
+test seeing_15 {
+  "sold"             => "claims 15 on show"
+  "এটা নিবো 😍"      => "claims 15 on show"
+  "nibo 01712345678" => "claims 15 on show"
+  "✅"               => "claims 15 on show"
+  "আপু ১৫ নং"         => "claims 15 on show"
+  "12 nibo"          => "claims [12]"
+  "15 nibo"          => "claims [15]"
+  "eta"              => "chat"
+  "dam koto"         => "chat"
+  "15 dam koto"      => "chat"
+  "eta cancel"       => "no sari number: [] or own claims"
+  "nibo na"          => "no sari number: [] or own claims"
+  "12"               => "no claim or cancel word: [12]"
+  "15?"              => "no claim or cancel word: [15]"
+  "15 😍"            => "no claim or cancel word: [15]"
+  "15 eta"           => "no claim or cancel word: [15]"
+  "15 15"            => "no claim or cancel word: [15]"
+  "15, 12"           => "no claim or cancel word: [12, 15]"
+}
+
+test "a number alone claims its sari among others in view, with only the plainest marks" {
+  (pattern, number) =
+    (each("N", "#N", "N.", "apu, N!!", "N।", "N\u{9f7}", "khub N", "N 01712-345678"), each(12, 15))
+  expect seeing([12, 15], pattern.replace("N", "{number}")) == :claims_on_show(number)
+}
+
+test "the ignore list doesn't make a number stand alone with another mark, or as a count" {
+  extra = each("?", "😍", "-", "&", "❌", "ta", "tk")
+  expect seeing([15], "15 {extra}", each("", "ignore: {extra}")) is :unclear(_)
+}
+
+test "a comment with no number claims the one sari in view just when a number would make it clear" (
+  pieces: List<Piece>,
+) {
+  said = pieces
+    .filter(piece => piece is not :twelve | :seven | :unlisted)
+    .first_items(3)
+    .map(piece => piece.text)
+  text = "{each("", "nibo")} {said.join(" ")}"
+  is_clear = meaning_of("4 {text}") == :request(Request { claims: [4] })
+  one = seeing([15], each(text, "eta {text}"))
+  expect if is_clear { one == :claims_on_show(15) } else { one is :chat | :unclear(_) }
+  expect seeing([12, 15], text) is :chat | :unclear(_) and seeing([], text) == meaning_of(text)
+}
+
+test "a mobile number at either end never changes how a comment counts with saris in view" (
+  mobile: Mobile,
+  picks: List<(u8, Bool)>,
+) {
+  text = "{each("", "12", "eta nibo")} {comment_of(picks.first_items(3))}"
+  plain = seeing([12], text)
+  expect seeing([12], "{mobile.text()} {text}") == plain
+  expect seeing([12], "{text} {mobile.text()}") == plain
 }
 
 // These are the limits that README.md gives.

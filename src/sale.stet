@@ -64,7 +64,7 @@ pub type Sale {
 spec fn follows_decision(meaning: Meaning, meant: Request) -> Bool {
   match meaning {
     :chat => meant.claims.is_empty() and meant.cancels.is_empty()
-    :seller => false
+    :seller | :claims_on_show(_) => false
     :request(request) => request == meant
     :unclear(doubt) => doubt.named == meant.claims + meant.cancels
       and doubt.may_claim_any == (meant.claims.size > 0)
@@ -102,10 +102,10 @@ pub fn Sale.new(
 
   listed = Set.of(saris.map(sari => sari.number))
   sellers = Sellers.new(vocabulary.sellers, thread.buyers)
-  readings = thread.comments.map(comment => if sellers.accounts.has(comment.buyer) {
-    Meaning.seller
-  } else {
-    reading.read(comment.text, vocabulary, listed)
+  readings = List.filled_by(thread.comments.size, at => {
+    comment = thread.comments[at]
+    if sellers.accounts.has(comment.buyer) { return Meaning.seller }
+    reading.read_in_view(comment.text, vocabulary, listed, showings.in_view(thread.times.get(at)))
   })
 
   assemble(saris, thread, sellers, showings, readings, saved)

@@ -1,4 +1,4 @@
-import ./samples { sale_of, sample_sale, with_comments }
+import ./samples { on_show, sale_of, sample_sale, with_comments }
 
 fn holders(current: Sale, number: Int) -> List<Text> {
   queue = current.queues.first_where(each => each.sari.number == number) else panic("it's listed")
@@ -30,9 +30,11 @@ test "a sari's history starts with its line, and says what became of each commen
   expect current.outcome(0, 3) is none
 }
 
-fn flagged(lines: [Str]) -> List<Int> {
-  sale_of(lines).queues.filter(queue => queue.is_flagged()).map(queue => queue.sari.number)
+fn flags(current: Sale) -> List<Int> {
+  current.queues.filter(queue => queue.is_flagged()).map(queue => queue.sari.number)
 }
+
+fn flagged(lines: [Str]) -> List<Int> { flags(sale_of(lines)) }
 
 test flagged {
   ["Rina,1 nibo", "Mita,hello"]                     => []
@@ -110,4 +112,21 @@ test "a seller's name isn't a word in other people's comments" {
   current =
     with_comments("name,comment\nRina,12 nibo Moni\nBook,5 nibo\nMita,5 book", "seller: Moni, Book")
   expect current.unclear_comments() == [0] and holders(current, 5) == ["Mita"]
+}
+
+test "a cancel needs its number, and the seller doesn't claim what she shows" {
+  current = on_show(["0:30,Rina,15 nibo", "1:30,Rina,eta cancel", "1:40,Moni,sold"])
+  expect holders(current, 15) == ["Rina"] and holders(current, 12).is_empty()
+  expect current.unclear_comments() == [1] and flags(current) == [15]
+}
+
+test "a sale on show may cross midnight" {
+  file = "time,number\n23:59:00,12\n0:01:00,15\n0:03:00,"
+  all = on_show(["23:59:30,Rina,sold", "0:00:30,Mita,sold", "0:02:00,Dipa,sold"], file)
+  expect holders(all, 12) == ["Rina"] and all.outcome(6, 1) == :next(1)
+  for current in [all, on_show(["0:02:00,Dipa,sold"], file)] {
+    expect holders(current, 15) == ["Dipa"]
+    expect not current.showings.misses(current.thread.times)
+      and current.thread.line_out_of_order is none
+  }
 }

@@ -82,6 +82,7 @@ fn read_as(meaning: Meaning) -> (Text, Style) {
     :chat => ("chat", Style { dim: true })
     :seller => ("seller", Style { dim: true })
     :unclear(doubt) => (doubt.reason.explanation(), flagged)
+    :claims_on_show(number) => ("claims {number} (on show)", Style {})
     :request(request) => {
       var parts = List<Text>()
       if not request.claims.is_empty() { parts.push("claims {number_list(request.claims)}") }

@@ -483,3 +483,36 @@ test "every comment's page names the saris that were in view" {
 
   expect lines_after(on_show(["{time},{comment}"]), [right, right, right, enter])[5] == expected
 }
+
+const four_claims: List<Str> = [
+  "1:05,Rina,eta nibo", "1:06,Mita,12 nibo", "1:07,Dipa,আপু ১২ নং", "5:10,Rina,sold",
+]
+
+test "claims on the sari on show take their places, and say what they rest on" {
+  current = on_show(four_claims)
+  expect lines_after(current, ["12", enter])[3..7] == [
+    "1 gets a piece Rina eta nibo",
+    "2 next in line Mita 12 nibo",
+    "3 waiting Dipa আপু ১২ নং",
+    "repeat Rina sold",
+  ]
+
+  comments: List<Str> = [right, right, right]
+  lines = lines_after(current, comments)
+  expect lines[0].contains("Set aside (0)")
+  expect lines[3..5] == ["claims 12 (on show) Rina eta nibo", "claims 12 Mita 12 nibo"]
+  expect lines_after(current, comments + [each("", down), enter]).has("Sari 12 was in view.")
+  expect lines_after(current, comments + ["x"]).has("Cancels: 12")
+
+  _ = lines_after(current, [right, "P"])
+  expect io.read_text("sale/orders/all.txt")
+    == "Order for Rina\n\nNo. 12  6,500  Maroon Mirpur katan\nTotal   6,500  1 piece\n"
+}
+
+test "a claim on the sari on show can be canceled, and doesn't count without shown.csv" {
+  canceled = on_show(four_claims + ["5:20,Rina,12 cancel"])
+  expect lines_after(canceled, []).has("12 1 of 1 1 Maroon Mirpur katan Mita Dipa")
+
+  lines = lines_after(on_show(four_claims, "time,number"), [])
+  expect lines.has("12 ! 1 of 1 Maroon Mirpur katan Mita") and lines[0].contains("Set aside (3)")
+}
