@@ -91,7 +91,8 @@ pub fn read_in_view(
   in_view: [SariNumber],
 ) -> Meaning {
   by_words = read(text, vocabulary, listed)
-  if in_view.is_empty() or by_words is not :unclear(_) { return by_words }
+  if in_view.is_empty() { return by_words }
+  :unclear(doubt) = by_words else return by_words
 
   all = mobiles.split(text, listed)
   parts = parts_of(all, vocabulary)
@@ -102,7 +103,19 @@ pub fn read_in_view(
     return :claims_on_show(number)
   }
 
-  by_words
+  // A count or a price leaves only the saris in view in doubt. Anything else that's unknown may
+  // point at any sari, as in "ager ta nibo".
+  if not doubt.may_claim_any { return by_words }
+  rest = parts_of(all, vocabulary, skipped: figures.positions(text, all, vocabulary, listed))
+  if first_unlisted(rest, listed) is not none or rest.any(part => may_point_at_a_sari(part)) {
+    return by_words
+  }
+
+  :unclear(Doubt {
+    ..doubt,
+    named: Set.of(doubt.named + in_view).keys().sorted(),
+    may_claim_any: false,
+  })
 }
 
 fn lacks_only_a_number(parts: [Part]) -> Bool {
@@ -119,13 +132,16 @@ fn number_alone(all: [Token], parts: [Part]) -> Int? {
   digits.to_int()
 }
 
-fn parts_of(all: [Token], vocabulary: Words) -> List<Part> {
+// Leaves out the tokens at the `skipped` positions, unless they're in a phrase.
+fn parts_of(all: [Token], vocabulary: Words, skipped: Set<Size> = Set()) -> List<Part> {
   has_number = all.any(token => token.kind is :number)
   var parts = List<Part>(), at = 0
   while at < all.size {
     if vocabulary.phrase_at(all[at..], has_number) is some((role, length)) {
       parts.push(:phrase(role, all[at..at + length].map(token => token.text).join(" ")))
       at += length
+    } else if skipped.has(at) {
+      at += 1
     } else {
       text = all[at].text
       parts.push(match all[at].kind {

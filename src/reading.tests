@@ -447,6 +447,51 @@ test "a mobile number at either end never changes how a comment counts with sari
   expect seeing([12], "{text} {mobile.text()}") == plain
 }
 
+fn seeing_12(text: Str) -> Text { in_short(seeing([12], text)) }
+
+// These would flag every sari only for want of a number.
+test seeing_12 {
+  "nibo?"          => "no sari number: [12]"
+  "eta nibo kina"  => "no sari number: [12]"
+  "nibo dam koto"  => "no sari number: [12]"
+  "nibo ❌"        => "no sari number: [12] or own claims"
+  "4 cancel, nibo" => "both claims and cancels: [4, 12] or own claims"
+  "12 ta nibo"     => "unsure of \"ta\": [12]"
+  "2 ta nibo"      => "unsure of \"ta\": [2, 12]"
+  "2500 taka?"     => "2500 isn't in the stock: [12]"
+  "×2"             => "no claim or cancel word: [2, 12] or own claims"
+  "mine :3"        => "unsure of \":3\": [3, 12]"
+}
+
+// What's in view makes no difference to these.
+test seeing_12 {
+  "21 nibo"           => "21 isn't in the stock: [] or any sari"
+  "ager ta nibo"      => "no sari number: [] or any sari"
+  "15 ar eta nibo"    => "unsure of \"eta\": [15] or any sari"
+  "nibo 017123456782" => "017123456782 isn't in the stock: [] or any sari"
+  "eta 2 ta nibo"     => "unsure of \"eta\": [2] or any sari"
+  "2 ta lal"          => "no claim or cancel word: [2] or any sari"
+  "15 nibo?"          => "may be a question: [15]"
+  "15 rakhen"         => "no claim or cancel word: [15]"
+  "cancel 2 ta"       => "unsure of \"ta\": [2] or own claims"
+}
+
+const amounts: List<Text> = [
+  "9 ta", "৯টা", "9x", "+9", "<9", "৳2500", "tk 2500", "2500/-", "6,500", "6,500 taka", "6,25,000",
+]
+
+test "counts and prices flag only what's in view, and hide no other number or word" (
+  picks: List<u8>,
+) {
+  var said = picks.first_items(3).map(pick => amounts[pick % amounts.size])
+  said.push(each("9 pcs", "nibo 9 pcs", "01712-345678 6,500"))
+  expect seeing([12, 15], said.join(" apu "))
+    is :unclear(Doubt { named: [12, 15], may_claim_any: false, .. })
+
+  said.insert(each(0..=said.size), each("9", "lal", "ta", "6, 500", "6,500,21", "lal-6,500"))
+  expect seeing([12, 15], said.join(" apu ")) is :unclear(Doubt { may_claim_any: true, .. })
+}
+
 // These are the limits that README.md gives.
 test verdict {
   "12 ar eta"   => "no claim or cancel word: [12]"

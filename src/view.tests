@@ -516,3 +516,37 @@ test "a claim on the sari on show can be canceled, and doesn't count without sho
   lines = lines_after(on_show(four_claims, "time,number"), [])
   expect lines.has("12 ! 1 of 1 Maroon Mirpur katan Mita") and lines[0].contains("Set aside (3)")
 }
+
+// Returns the saris' flags after Rina's comment, and what `c` suggests for it.
+fn flags_and_suggestion(time: Str, text: Str) -> (Text, Text) {
+  current = on_show(["{time},Rina,{text}"])
+  flags = lines_after(current, [])[3..11]
+    .map(line => line.words().list())
+    .filter(row => row[1] is "!" | "?")
+  box = lines_after(current, [right, right, right, "c"])
+  suggestion = box.first_where(line => line.starts_with("Claims:")) else panic("the box is open")
+  (flags.map(row => "{row[0]}{row[1]}").join(" "), suggestion.trim_prefix("Claims: "))
+}
+
+const every_sari = "1? 2? 3? 4? 5? 7? 12? 15?"
+
+test flags_and_suggestion {
+  "0:59", "sold"           => (every_sari, "nothing")
+  "1:00", "sold"           => ("", "12")
+  "1:59", "sold"           => ("", "12")
+  "2:00", "sold"           => ("12! 15!", "nothing")
+  "2:14", "sold"           => ("12! 15!", "nothing")
+  "2:15", "sold"           => ("", "15")
+  "3:14", "sold"           => ("", "15")
+  "3:15", "sold"           => (every_sari, "nothing")
+  "5:00", "sold"           => ("", "12")
+  "6:15", "sold"           => (every_sari, "nothing")
+  "2:10", "12"             => ("", "12")
+  "2:10", "#15"            => ("", "15")
+  "2:10", "15 01712345678" => ("", "15")
+  "2:30", "12"             => ("12!", "12")
+  "1:30", "nibo?"          => ("12!", "12")
+  "1:30", "2500 taka?"     => ("12!", "12")
+  "1:30", "2 ta nibo"      => ("2! 12!", "nothing")
+  "1:30", "21 nibo"        => (every_sari, "nothing")
+}
