@@ -18,19 +18,23 @@ pub type Remark =
   | cancels(Item)
   | asks_about(Item)
   | decided_claim(Item)
+  | bare_number(Item)
   | vague_claim
+  | vague_question
   | vague_cancel
   | unlisted_number
   | chat
 
 pub type Pieces = Int where 0 <= it <= 3
 
-// With a rush, everybody first claims everything, so that the waiting lists are long.
+// With a rush, everybody first claims everything, so that the waiting lists are long. Remarks are
+// 5 seconds apart, and the seller holds up each of `shown` for 20.
 pub data Script {
   pieces: [Pieces; 3],
   has_rush: Bool,
   later: List<(Person, Remark)>,
   seller: Person?,
+  shown: List<Item?>,
 }
 
 pub data Entry { item: Item, pieces: Pieces, line: List<Person> = [], is_flagged: Bool = false }
@@ -53,12 +57,16 @@ fn Remark.wording(self) -> Text {
     :claims(item) => "apu {item.written} nibo"
     :cancels(item) => "{item.written} nibo na"
     :asks_about(item) => "{item.written} nibo?"
+    :bare_number(item) => "#{item.written}"
     :decided_claim(_) | :vague_claim => "eta nibo"
+    :vague_question => "eta nibo?"
     :vague_cancel => "cancel"
     :unlisted_number => "21"
     :chat => "khub sundor"
   }
 }
+
+fn clock(second: Int) -> Text { "{second / 60}:{(second % 60).zero_pad(2)}" }
 
 // What the program makes of the script, from files that have the newest comment first.
 pub fn Script.sale(self) -> Sale {
@@ -68,11 +76,16 @@ pub fn Script.sale(self) -> Sale {
   }
 
   for at, (who, remark) in @remarks() {
-    rows.push("{at / 60}:{(at % 60).zero_pad(2)},{who.name},{remark.wording()}\n")
+    rows.push("{clock(5 * at)},{who.name},{remark.wording()}\n")
   }
 
+  var shown_file = "time,number\n"
+  for at, item in @shown { shown_file.add("{clock(20 * at)},{item?.written else ""}\n") }
+  shown_file.add("{clock(20 * @shown.size)},")
+
   sellers = if @seller is some(who) { "seller: {who.name}" } else { "" }
-  current = sale_from(stock_file, "time,name,comment\n" + rows.reversed().join(""), sellers)
+  comments_file = "time,name,comment\n" + rows.reversed().join("")
+  current = sale_from(stock_file, comments_file, "this: eta\n{sellers}", shown_file)
   sources = decisions.sources(current.thread)
   var saved = Decisions {}
   for at, (_, remark) in @remarks() {
@@ -82,15 +95,32 @@ pub fn Script.sale(self) -> Sale {
   current.with_decisions(saved)
 }
 
+fn Script.seen_at(self, second: Int) -> List<Item> {
+  var seen = List<Item>()
+  for at, held in @shown {
+    if held is some(item) and 20 * at <= second < 20 * (at + 1) + 15 { seen.push_unique(item) }
+  }
+
+  seen
+}
+
+fn Remark.seeing(self, seen: [Item]) -> Remark {
+  match self {
+    :vague_claim if seen.size == 1 => :claims(seen[0])
+    :bare_number(item) if seen.has(item) => :claims(item)
+    else => self
+  }
+}
+
 pub fn Script.notebook(self) -> Notebook {
   var entries = Item.all.map(item => Entry { item, pieces: @pieces[Int(item)] })
   var asking = Set<Person>(), unclear = Set<Person>()
-  for (who, remark) in @remarks() {
+  for at, (who, written) in @remarks() {
+    seen = @seen_at(5 * at)
+    remark = written.seeing(seen)
     if @seller == who and remark is not :decided_claim(_) { continue }
     if remark is not :chat { asking.add(who) }
-    if remark is :asks_about(_) | :vague_claim | :vague_cancel | :unlisted_number {
-      unclear.add(who)
-    }
+    if remark is not :claims(_) | :cancels(_) | :decided_claim(_) | :chat { unclear.add(who) }
 
     for edit entry in entries {
       match remark {
@@ -98,8 +128,11 @@ pub fn Script.notebook(self) -> Notebook {
           entry.line.push_unique(who)
         }
         :cancels(item) => if item == entry.item { entry.line.retain(other => other != who) }
-        :asks_about(item) => if item == entry.item { entry.is_flagged = true }
-        :vague_claim | :unlisted_number => entry.is_flagged = true
+        :asks_about(item) | :bare_number(item) => if item == entry.item { entry.is_flagged = true }
+        :vague_claim | :vague_question => if seen.is_empty() or seen.has(entry.item) {
+          entry.is_flagged = true
+        }
+        :unlisted_number => entry.is_flagged = true
         :vague_cancel => if entry.line.has(who) { entry.is_flagged = true }
         :chat => {}
       }

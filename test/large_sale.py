@@ -24,16 +24,27 @@ rng = random.Random(1)
 pieces = {number: rng.randrange(6) for number in range(1, SARIS + 1)} | {1: 1}
 prices = {number: rng.randrange(500, 9000) for number in pieces}
 
+# Ten comments share each second. From the first minute on, a sari is held up every 20 seconds.
+shown = {second: rng.randint(2, SARIS) for second in range(60, COMMENTS // 10, 20)}
+in_view = [set() for _ in range(COMMENTS // 10 + 35)]
+for start, number in shown.items():
+    for second in range(start, start + 20 + 15):
+        in_view[second].add(number)
+
 # The first comment is unclear, and is decided below to be a claim on sari 1.
 comments = [("Early Bird", "eta nibo")]
 lines = {number: [] for number in pieces} | {1: ["Early Bird"]}
 while len(comments) < COMMENTS:
     buyer = f"Buyer {rng.randrange(BUYERS)}"
     number = 1 if rng.random() < 0.2 else rng.randint(1, SARIS)
+    seen = in_view[len(comments) // 10]
+    if seen and rng.random() < 0.3:
+        number = rng.choice(sorted(seen))
     written = rng.choice([str(number), str(number).translate(BENGALI)])
     line, kind = lines[number], rng.random()
     if kind < 0.5:
-        text = rng.choice(["{} nibo", "আপু {} নং নিব 😍", "{} nibo +8801712-345678"])
+        text = rng.choice(["{} nibo", "আপু {} নং নিব 😍", "{} nibo +8801712-345678"]
+                          + ["#{}"] * (number in seen) + ["eta nibo"] * (seen == {number}))
         if buyer not in line:
             line.append(buyer)
     elif kind < 0.65 and line[1:]:
@@ -42,7 +53,8 @@ while len(comments) < COMMENTS:
     elif kind > 0.98:
         buyer, text = "Sari Ghor 24", "{} nibo"
     else:
-        text = rng.choice(["khub sundor"] * 6 + ["{} nibo?", "{}", "nibo", "cancel"])
+        text = rng.choice(["khub sundor"] * 6 + ["{} nibo?", "2 ta nibo", "cancel"]
+                          + ["{}"] * (number not in seen) + ["nibo"] * (len(seen) != 1))
     comments.append((buyer, text.format(written)))
 
 
@@ -54,11 +66,14 @@ def write_csv(name, heading, rows):
 os.mkdir("sale")
 write_csv("stock.csv", ["number", "name", "pieces", "price"],
           [(number, f"Silk {number}", pieces[number], prices[number]) for number in pieces])
-# Ten comments share each second, and the newest comes first, as in many exports.
+# The newest comes first, as in many exports.
 write_csv("comments.csv", ["time", "name", "comment"],
           reversed([(f"{at // 600}:{at // 10 % 60:02}", *row) for at, row in enumerate(comments)]))
+write_csv("shown.csv", ["time", "number"],
+          [(f"{second // 60}:{second % 60:02}", number)
+           for second, number in [*shown.items(), (max(shown) + 20, "")]])
 with open("sale/words.txt", "w", encoding="utf-8") as file:
-    file.write("claim: nibo, নিব\ncancel: cancel, nibo na\nseller: Sari Ghor 24\n")
+    file.write("claim: nibo, নিব\ncancel: cancel, nibo na\nthis: eta\nseller: Sari Ghor 24\n")
 
 keyboard, terminal = pty.openpty()
 fcntl.ioctl(terminal, termios.TIOCSWINSZ, struct.pack("4H", 24, 100, 0, 0))
