@@ -28,6 +28,11 @@ const doubting_words: List<Text> = ["na", "no", "not", "dont", "kina", "naki", "
 // A part of a comment. A known phrase is one part, however many words it has.
 type Part = number(Text) | phrase(Role, Text) | word(Text) | mark(Text)
 
+// A mobile number doesn't count.
+pub spec fn has_a_number(text: Str, listed: Set<SariNumber>) -> Bool {
+  any token in mobiles.split(text, listed) { token.kind is :number }
+}
+
 // `listed` has the numbers in the stock list.
 pub fn read(text: Str, vocabulary: Words, listed: Set<SariNumber>) -> Meaning {
   // No comment is set aside as if it couldn't matter. If its number isn't in the stock, it may be a
@@ -36,8 +41,9 @@ pub fn read(text: Str, vocabulary: Words, listed: Set<SariNumber>) -> Meaning {
     doubt.may_claim_any or doubt.may_cancel_any
   }
 
-  // That depends on who wrote it, and never on its words.
-  claim result is not :seller
+  // Those depend on who wrote it and when, and never on its words alone.
+  claim result is not :seller | :claims_on_show(_)
+  claim if result is :request(_) { has_a_number(text, listed) }
 
   // A comment only counts for saris that are in the stock.
   claim if result is :request(request) {
@@ -90,6 +96,24 @@ pub fn read_in_view(
   listed: Set<SariNumber>,
   in_view: [SariNumber],
 ) -> Meaning {
+  claim result is not :seller
+  claim if in_view.is_empty() or read(text, vocabulary, listed) is not :unclear(_) {
+    result == read(text, vocabulary, listed)
+  } else {
+    result is :unclear(_) | :claims_on_show(_)
+  }
+
+  claim if result is :claims_on_show(number) {
+    in_view.has(number) and (in_view.size == 1 or has_a_number(text, listed))
+  }
+
+  // A comment that stays set aside loses no flag but "any sari", and then names all that's in view.
+  claim if result is :unclear(doubt) and read(text, vocabulary, listed) is :unclear(before) {
+    doubt.may_cancel_any == before.may_cancel_any
+      and before.named.all(number => doubt.named.has(number))
+      and (doubt == before or in_view.all(number => doubt.named.has(number)))
+  }
+
   by_words = read(text, vocabulary, listed)
   if in_view.is_empty() { return by_words }
   :unclear(doubt) = by_words else return by_words
@@ -134,6 +158,8 @@ fn number_alone(all: [Token], parts: [Part]) -> Int? {
 
 // Leaves out the tokens at the `skipped` positions, unless they're in a phrase.
 fn parts_of(all: [Token], vocabulary: Words, skipped: Set<Size> = Set()) -> List<Part> {
+  claim if result.any(part => part is :number(_)) { all.any(token => token.kind is :number) }
+
   has_number = all.any(token => token.kind is :number)
   var parts = List<Part>(), at = 0
   while at < all.size {

@@ -95,12 +95,35 @@ pub fn Sale.new(
   saved: Decisions,
 ) -> Sale {
   proved require saris.all_distinct(sari => sari.number)
-  claim result.thread == thread and result.showings == showings
-  claim result.sellers == Sellers.new(vocabulary.sellers, result.thread.buyers)
-  claim result.decided == saved.by_comment(result.thread)
+  claim identical(result.thread, thread) and identical(result.showings, showings)
+  claim result.sellers == Sellers.new(vocabulary.sellers, thread.buyers)
+  claim result.decided == saved.by_comment(thread)
   claim result.queues.map(queue => queue.sari) == saris
+  claim every at, comment in thread.comments {
+    if not result.sellers.accounts.has(comment.buyer) {
+      result.readings[at]
+        == reading.read_in_view(comment.text, vocabulary, numbers_of(saris), result.in_view(at))
+    }
+  }
 
-  listed = Set.of(saris.map(sari => sari.number))
+  claim every at, message in result.messages {
+    if result.decided.get(at) is some(meant) {
+      message.meaning == as_decided(meant, numbers_of(saris))
+    }
+  }
+
+  // Unless it's decided, a comment with no number only claims the one sari in view, and never
+  // cancels.
+  claim every at, comment in thread.comments {
+    if not result.decided.has(at) and not reading.has_a_number(comment.text, numbers_of(saris)) {
+      every sari: SariNumber {
+        not result.messages[at].meaning.cancels(sari)
+          and if result.messages[at].meaning.claims(sari) { result.in_view(at) == [sari] }
+      }
+    }
+  }
+
+  listed = numbers_of(saris)
   sellers = Sellers.new(vocabulary.sellers, thread.buyers)
   readings = List.filled_by(thread.comments.size, at => {
     comment = thread.comments[at]
@@ -109,6 +132,36 @@ pub fn Sale.new(
   })
 
   assemble(saris, thread, sellers, showings, readings, saved)
+}
+
+fn numbers_of(saris: [Sari]) -> Set<SariNumber> { Set.of(saris.map(sari => sari.number)) }
+
+// Adding shown.csv only changes the meaning of comments that were set aside, and not decided.
+pub proof fn showing_changes_only_unclear_comments(
+  saris: [Sari],
+  thread: Thread,
+  vocabulary: Words,
+  showings: Showings,
+  saved: Decisions,
+  without: Sale,
+  added: Sale,
+  at: CommentId,
+) {
+  require saris.all_distinct(sari => sari.number) and at < thread.comments.size
+  require identical(without, Sale.new(saris, thread, vocabulary, Showings.new(), saved))
+  require identical(added, Sale.new(saris, thread, vocabulary, showings, saved))
+  claim if without.decided.has(at) or without.messages[at].meaning is not :unclear(_) {
+    added.messages[at] == without.messages[at]
+  }
+
+  prove identical(added.thread, without.thread)
+  prove added.decided == saved.by_comment(thread)
+  prove added.decided.get(at) == without.decided.get(at)
+  prove added.sellers.accounts.has(thread.comments[at].buyer)
+    == without.sellers.accounts.has(thread.comments[at].buyer)
+  prove without.in_view(at).is_empty()
+  prove if without.readings[at] is not :unclear(_) { added.readings[at] == without.readings[at] }
+  prove if without.decided.has(at) { added.messages[at].meaning == without.messages[at].meaning }
 }
 
 // Works out every queue again, so that a comment which is decided late still has its own place.
@@ -137,7 +190,7 @@ fn assemble(
 
   proved require saris.all_distinct(sari => sari.number)
 
-  listed = Set.of(saris.map(sari => sari.number))
+  listed = numbers_of(saris)
   decided = saved.by_comment(thread)
   messages = List.filled_by(readings.size, at => Message {
     buyer: thread.comments[at].buyer,

@@ -16,6 +16,11 @@ pub type Showings {
   // Whether these times and the comments' are all times of day.
   by_time_of_day: Bool,
 }
+  claim every i in 0..@turns.size {
+    every j in i + 1..@turns.size { @turns[i].start < @turns[j].start }
+  }
+  // No sari stays on show for those who watch the replay.
+  claim if @turns.last() is some(last) { last.sari is none }
 
 // This is for a sale with no shown.csv.
 pub fn Showings.new() -> Showings { Showings { turns: [], by_time_of_day: false } }
@@ -65,9 +70,22 @@ pub fn Showings.misses(self, written: [Time]) -> Bool {
 
 // Returns the saris that a buyer could see as she wrote at that time, in order of their numbers.
 pub fn Showings.in_view(self, time: Time?) -> List<SariNumber> {
+  claim if time is none or @turns.is_empty() { result.is_empty() }
+
   written = time else return []
   first = @turns.first() else return []
-  now = if @by_time_of_day { written.next_from(first.start) } else { written.micros }
+  @in_view_at(if @by_time_of_day { written.next_from(first.start) } else { written.micros })
+}
+
+fn Showings.in_view_at(self, now: Int) -> List<SariNumber> {
+  claim result.all_distinct(number => number)
+  claim every number: SariNumber {
+    result.has(number) == any next in 1..@turns.size {
+      @turns[next - 1].sari == number
+        and @turns[next - 1].start <= now < @turns[next].start + 15 * 1_000_000
+    }
+  }
+
   started = @turns.partition_point(turn => turn.start <= now)
   long_started = @turns.partition_point(turn => turn.start <= now - lag)
   Set.of(@turns[max(long_started - 1, 0)..started].filter_map(turn => turn.sari)).keys().sorted()
