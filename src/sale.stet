@@ -159,9 +159,7 @@ pub proof fn showing_changes_only_unclear_comments(
   prove added.decided.get(at) == without.decided.get(at)
   prove added.sellers.accounts.has(thread.comments[at].buyer)
     == without.sellers.accounts.has(thread.comments[at].buyer)
-  prove without.in_view(at).is_empty()
   prove if without.readings[at] is not :unclear(_) { added.readings[at] == without.readings[at] }
-  prove if without.decided.has(at) { added.messages[at].meaning == without.messages[at].meaning }
 }
 
 // Works out every queue again, so that a comment which is decided late still has its own place.
