@@ -39,7 +39,7 @@ What was on show:
 - If there are no comments, shown.csv's times only have to be written like each other.
 
 What an unclear comment flags:
-- Each sari that it names, including those inside a range, such as "3-7", "3...7", "#7 - #3" or "৩ নং থেকে ৭ নং". It's a range even if the seller has its sign on her ignore or chat list.
+- Each sari that it names, including those inside a range, such as "3-7", "3...7", "#7 - #3" or "৩ নং থেকে ৭ নং". It's a range even if the seller has its sign on her ignore or chat list, or if the dash ends a price, as in "2500/- 12 nibo".
 - Every sari, if it may be a claim and its number is missing, isn't in the stock, or may be a count, a price or a face. It may be a claim if it has a claim word, or has no sign of a cancel. So "21 nibo" and "21" flag every sari, and "21 cancel" doesn't. If it also cancels, a number is missing unless each claim or cancel word has its own, as in "12 cancel 15 nibo".
 - Every sari, if it has a claim word and an unknown word, which may point at any of them. Words such as "na", "kina" and "theke" can't (src/reading.stet). With no claim word, an unknown word flags nothing more, so "don't cancel" flags only its author's queues.
 - With anything in view, a comment that would flag every sari only because its number is missing, or may be a count, a price or a face, names the saris in view instead. It still flags every sari if it has any other number that isn't in the stock, or an unknown word that may point at a sari, even with no claim word, as in "2 ta lal". "ta" or "tk" is only a sign beside its number. In "2500.50 tk", only 50 is taken for a price.

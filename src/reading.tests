@@ -485,8 +485,11 @@ test "counts and prices flag only what's in view, and hide no other number or wo
 ) {
   var said = picks.first_items(3).map(pick => amounts[pick % amounts.size])
   said.push(each("9 pcs", "nibo 9 pcs", "01712-345678 6,500"))
-  expect seeing([12, 15], said.join(" apu "))
-    is :unclear(Doubt { named: [12, 15], may_claim_any: false, .. })
+
+  // A dash between two numbers names a range, even if it ends a price.
+  has_range = said.join(" ").replace("01712-345678 ", "").contains("2500/- 6,")
+  expect seeing([12, 15], said.join(" apu ")) is :unclear(Doubt { named, may_claim_any: false, .. })
+    and named == if has_range { [7, 12, 15] } else { [12, 15] }
 
   said.insert(each(0..=said.size), each("9", "lal", "ta", "6, 500", "6,500,21", "lal-6,500"))
   expect seeing([12, 15], said.join(" apu ")) is :unclear(Doubt { may_claim_any: true, .. })
