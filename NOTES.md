@@ -1,7 +1,11 @@
 # Notes
 
 ## Open questions
-None.
+**Should a comment that came after a sari sold out show `+` even if it could still change who gets a piece?** The ticket on latecomers calls every such comment late, but a cancel can make one matter:
+- Rina writes "12 nibo", Dipa "12 nibo?", Rina "12 cancel" and Mita "12 nibo". If Dipa meant a claim, the piece is hers and not Mita's.
+- Rina writes "12 nibo", Mita "12 nibo" and Rina "12 cancel?". If Rina meant a cancel, the piece is Mita's.
+
+With a `+`, one final order would promise the only piece, and after the decision a second would promise it to somebody else. That breaks rule 1, so for now these comments aren't late, and the sari keeps its `!` or `?`. See "Late comments" below.
 
 ## Rules that must always hold
 1. I never promise more pieces of a sari than I have.
@@ -16,6 +20,8 @@ None.
 10. A mobile number at the start or end of a comment, with a space between, never changes how that comment counts.
 11. Unless I decide it, a comment with no number only ever claims the one sari that was in view, and never cancels.
 12. Adding shown.csv never changes the meaning of a clear claim or cancel, chat, my own comment or one that I've decided.
+13. Whether a comment is late changes nobody's place, pieces or total, and every set-aside comment stays in Set aside until I decide it.
+14. An order is always final if its buyer has no set-aside comment and is in no flagged queue.
 
 ## Other rules
 Reading a comment:
@@ -44,7 +50,14 @@ What an unclear comment flags:
 - Every sari, if it has a claim word and an unknown word, which may point at any of them. Words such as "na", "kina" and "theke" can't (src/reading.stet). With no claim word, an unknown word flags nothing more, so "don't cancel" flags only its author's queues.
 - With anything in view, a comment that would flag every sari only because its number is missing, or may be a count, a price or a face, names the saris in view instead. It still flags every sari if it has any other number that isn't in the stock, or an unknown word that may point at a sari, even with no claim word, as in "2 ta lal". "ta" or "tk" is only a sign beside its number. In "2500.50 tk", only 50 is taken for a price.
 - Each queue that its author was in at the time, if it may be a cancel.
-- A bundle and its order say "Not final" while the buyer has an unclear comment or is in a flagged queue.
+
+Late comments:
+- A set-aside comment is late for a sari that it flags if all of that sari's pieces were taken when it was written. Comments with the same time go in their usual order. For a sari with no pieces, every comment is late.
+- But it isn't late if its author gets no piece, and cancels have since left fewer claims ahead of it than there are pieces.
+- Nor is it late if its author gets a piece by an earlier claim, and it may cancel that. Any comment that names the sari may, even "12 nibo?", since the program can't tell that from "12 chai na".
+- Neither exception applies if its author has since canceled that sari, since the comment then changes nothing.
+- A sari that's flagged only by late comments shows `+`, and its queue's notice says that they might change the waiting list. Otherwise it shows `!` or `?`, going by the comments that aren't late, and its notice counts the late ones too.
+- A bundle and its order say "Not final" just while a sari shows `!` or `?`, and the buyer is in its queue or has a set-aside comment that flags it, even a late one.
 
 Order and buyers:
 - Comments with the same time keep the file's order, or reverse it if the file runs from newest to oldest. It does if its times fall from one row to the next more often than they rise.
