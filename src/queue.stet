@@ -9,6 +9,8 @@ pub type Queue {
   pub readonly line: List<Claim>,
   // The unclear comments that might change the line.
   pub readonly doubts: List<CommentId>,
+  // Those of them that aren't late. A late one can only change the waiting list.
+  pub readonly urgent: List<CommentId>,
 }
   // The earliest claim is first, and nobody has two places.
   claim every i in 0..@line.size {
@@ -117,6 +119,8 @@ pub fn Queue.new(sari: Sari, messages: [Message]) -> Queue {
   }
 
   var line = List<Claim>(), doubts = List<CommentId>()
+  var before_sold_out = List<CommentId>(), after_sold_out = List<CommentId>()
+  var last_cancels = Map<BuyerId, CommentId>()
   for at, message in messages {
     invariant is_line_for(line, messages, sari.number, at)
     invariant every i in 0..line.size {
@@ -137,13 +141,34 @@ pub fn Queue.new(sari: Sari, messages: [Message]) -> Queue {
           or doubt.may_claim_any
           or (doubt.may_cancel_any and place_in(line, message.buyer) is not none) {
         doubts.push(at)
+        if line.size < sari.pieces { before_sold_out.push(at) } else { after_sold_out.push(at) }
       }
+    } else if message.meaning.cancels(sari.number) {
+      last_cancels[message.buyer] = at
     }
 
     update(edit line, sari.number, at, message)
   }
 
-  Queue { sari, line, doubts }
+  still_open = after_sold_out.filter(at => {
+    is_withdrawn = last_cancels.get(messages[at].buyer) is some(cancel) and cancel > at
+    not is_withdrawn and might_move_a_piece(sari, line, at, messages[at])
+  })
+
+  Queue { sari, line, doubts, urgent: before_sold_out + still_open }
+}
+
+// Even after a sari has sold out, an unclear comment may give back its author's piece, or claim one
+// that a later cancel has freed. `line` is the line after all the comments.
+fn might_move_a_piece(sari: Sari, line: [Claim], at: CommentId, message: Message) -> Bool {
+  holders = line.first_items(sari.pieces)
+  if place_in(holders, message.buyer) is some(place) {
+    holders[place].comment < at
+      and message.meaning is :unclear(doubt)
+      and (doubt.may_cancel_any or doubt.named.has(sari.number))
+  } else {
+    holders.size < sari.pieces or holders.any(place => place.comment > at)
+  }
 }
 
 fn update(edit line: List<Claim>, sari: SariNumber, at: CommentId, message: Message) {
@@ -169,6 +194,8 @@ fn place_in(line: [Claim], buyer: BuyerId) -> Size? {
 pub fn Queue.place_of(self, buyer: BuyerId) -> Size? { place_in(@line, buyer) }
 
 pub fn Queue.is_flagged(self) -> Bool { not @doubts.is_empty() }
+
+pub fn Queue.holds_up_orders(self) -> Bool { not @urgent.is_empty() }
 
 // The claims that get a piece each.
 pub fn Queue.holders(self) -> [Claim] {
