@@ -104,7 +104,7 @@ test "the seller doesn't win her own sari" with scenarios {
     program = open_sale()
     first = screen(program).words().list().join(" ")
     expect first.contains(" 12 1 of 1 Maroon Mirpur katan Mita │")
-    expect first.contains("Set aside (0)") and not first.contains("Unclear comments")
+    expect first.contains("Set aside (0)") and not first.contains("Unclear")
     expect first.contains("In words.txt, seller \"Moni\" matches nobody.")
 
     press(program, "\x1b[CP", "Printed to orders/all.txt")

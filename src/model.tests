@@ -37,7 +37,17 @@ pub data Script {
   shown: List<Item?>,
 }
 
-pub data Entry { item: Item, pieces: Pieces, line: List<Person> = [], is_flagged: Bool = false }
+// An unclear remark, as it's noted under one sari. `ahead` has those who were in line when it was
+// written, and haven't canceled since.
+pub data Query {
+  who: Person,
+  was_sold_out: Bool,
+  ahead: List<Person>,
+  is_vague: Bool,
+  is_withdrawn: Bool = false,
+}
+
+pub data Entry { item: Item, pieces: Pieces, line: List<Person> = [], queries: List<Query> = [] }
 
 pub data Notebook { entries: List<Entry>, asking: Set<Person>, unclear: Set<Person> }
 
@@ -127,19 +137,47 @@ pub fn Script.notebook(self) -> Notebook {
         :claims(item) | :decided_claim(item) => if item == entry.item {
           entry.line.push_unique(who)
         }
-        :cancels(item) => if item == entry.item { entry.line.retain(other => other != who) }
-        :asks_about(item) | :bare_number(item) => if item == entry.item { entry.is_flagged = true }
+        :cancels(item) => if item == entry.item { entry.cancel(who) }
+        :asks_about(item) | :bare_number(item) => if item == entry.item { entry.query(who) }
         :vague_claim | :vague_question => if seen.is_empty() or seen.has(entry.item) {
-          entry.is_flagged = true
+          entry.query(who, is_vague: seen.is_empty())
         }
-        :unlisted_number => entry.is_flagged = true
-        :vague_cancel => if entry.line.has(who) { entry.is_flagged = true }
+        :unlisted_number => entry.query(who, is_vague: true)
+        :vague_cancel => if entry.line.has(who) { entry.query(who) }
         :chat => {}
       }
     }
   }
 
   Notebook { entries, asking, unclear }
+}
+
+fn Entry.cancel(edit self, who: Person) {
+  @line.retain(other => other != who)
+  for edit query in @queries {
+    query.ahead.retain(other => other != who)
+    if query.who == who { query.is_withdrawn = true }
+  }
+}
+
+// A vague remark may be a claim on any sari. Any other may be a cancel too.
+fn Entry.query(edit self, who: Person, is_vague: Bool = false) {
+  @queries.push(Query { who, was_sold_out: @line.size >= @pieces, ahead: @line, is_vague })
+}
+
+fn Entry.is_late(self, query: Query) -> Bool {
+  if not query.was_sold_out { return false }
+  if query.is_withdrawn { return true }
+  if @served().has(query.who) { return query.is_vague or not query.ahead.has(query.who) }
+  query.ahead.size >= @pieces
+}
+
+pub fn Entry.is_flagged(self) -> Bool { not @queries.is_empty() }
+
+pub fn Entry.mark(self) -> Text {
+  if not @is_flagged() { return "" }
+  in_time = @queries.filter(query => not @is_late(query))
+  if in_time.is_empty() { "+" } else if in_time.all(query => query.is_vague) { "?" } else { "!" }
 }
 
 pub fn Entry.served(self) -> [Person] { @line.first_items(@pieces) }
@@ -151,5 +189,5 @@ pub fn Notebook.bought(self, who: Person) -> List<Item> {
 }
 
 pub fn Notebook.is_final(self, who: Person) -> Bool {
-  not @unclear.has(who) and not @entries.any(entry => entry.is_flagged and entry.line.has(who))
+  not @unclear.has(who) and not @entries.any(entry => entry.is_flagged() and entry.line.has(who))
 }

@@ -137,7 +137,8 @@ fn sari_row(current: Sale, queue: Queue, room: Int) -> Row {
 // doubt of their own still stand out.
 fn flag(current: Sale, queue: Queue) -> Text {
   if not queue.is_flagged() { return "" }
-  are_all_vague = queue.doubts.all(comment => {
+  if not queue.holds_up_orders() { return "+" }
+  are_all_vague = queue.urgent.all(comment => {
     current.messages[comment].meaning is :unclear(doubt)
       and doubt.may_claim_any
       and not doubt.named.has(queue.sari.number)
@@ -150,11 +151,12 @@ fn flag(current: Sale, queue: Queue) -> Text {
 pub fn warning(current: Sale, page: Page) -> Text? {
   match page {
     :saris if current.queues.any(queue => queue.is_flagged()) => {
-      "Unclear comments:  ! about this sari   ? might be about any sari"
+      "Unclear:  ! about this sari   ? might be about any sari   + waiting list only"
     }
     :queue(queue) if current.queues[queue].is_flagged() => {
       count = current.queues[queue].doubts.size.with_noun("unclear comment", "unclear comments")
-      "Flagged: {count} might change this queue."
+      part = if current.queues[queue].holds_up_orders() { "this queue" } else { "the waiting list" }
+      "Flagged: {count} might change {part}."
     }
     :bundle(buyer) if is_provisional(current, buyer) => {
       "Not final: an unclear comment might change this bundle."

@@ -22,12 +22,12 @@ test "the saris and their queues agree with a notebook" (script: Script) {
   entries = script.notebook().entries
   taken = entries.sum(entry => entry.served().size)
   expect title(current, :saris, room: 80) == "3 saris · {taken.with_noun("piece", "pieces")} taken"
-  expect (warning(current, :saris) is not none) == entries.any(entry => entry.is_flagged)
+  expect (warning(current, :saris) is not none) == entries.any(entry => entry.is_flagged())
 
   rows = cells(current, :saris)
   expect rows.size == entries.size
   for id, entry in entries {
-    expect rows[id][0] == "{entry.item.number}" and rows[id][1].is_empty() != entry.is_flagged
+    expect rows[id][0] == "{entry.item.number}" and rows[id][1] == entry.mark()
     expect rows[id][2..] == [
       "{entry.served().size} of {entry.pieces}",
       count_text(entry.unserved().size),
@@ -39,7 +39,13 @@ test "the saris and their queues agree with a notebook" (script: Script) {
     pieces = entry.pieces.with_noun("piece", "pieces")
     expect title(current, :queue(id), room: 80)
       == "Sari {entry.item.number} · {pieces} at {entry.item.price.with_commas()} · {entry.item.name}"
-    expect (warning(current, :queue(id)) is not none) == entry.is_flagged
+
+    count = entry.queries.size.with_noun("unclear comment", "unclear comments")
+    expect warning(current, :queue(id)) == match entry.mark() {
+      "" => none
+      "+" => "Flagged: {count} might change the waiting list."
+      else => "Flagged: {count} might change this queue."
+    }
 
     queue = cells(current, :queue(id))
     for place, who in entry.line {
@@ -93,10 +99,14 @@ fn flags(lines: [Str]) -> Text {
 
 // The marks beside saris 1, 2 and 3
 test flags {
-  ["Rina,1 nibo"]                => "---"
-  ["Rina,21"]                    => "???"
-  ["Rina,2 ta nibo"]             => "?!?"
-  ["Rina,1 nibo", "Rina,cancel"] => "!--"
+  ["Rina,1 nibo"]                       => "---"
+  ["Rina,21"]                           => "???"
+  ["Rina,2 ta nibo"]                    => "?!?"
+  ["Rina,1 nibo", "Rina,cancel"]        => "!--"
+  ["Rina,1 nibo", "Mita,1?"]            => "+--"
+  ["Rina,1 nibo", "Mita,21"]            => "+??"
+  ["Mita,21", "Rina,1 nibo", "Mita,1?"] => "???"
+  ["Mita,1?", "Rina,1 nibo", "Mita,21"] => "!??"
 }
 
 test "a repeat is labeled as one" {

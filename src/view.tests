@@ -157,6 +157,11 @@ test "a flagged queue lists the unclear comment, and its bundles aren't final" {
   expect lines_after(current, [enter, down, "b"])[3] == "unclear may be a question 1 nibo?"
 }
 
+test "the legend explains all three marks at 80 columns" {
+  expect lines_after(sale_of(["Rina,12 nibo", "Mita,15 nibo", "Dipa,21 nibo"]), [])
+    .has("Unclear: ! about this sari ? might be about any sari + waiting list only")
+}
+
 test "unclear comments are set aside, with the reason and what they might affect" {
   lines = sample_after([right, right])
   expect lines[0].contains("Set aside (3)")
@@ -514,7 +519,7 @@ test "a claim on the sari on show can be canceled, and doesn't count without sho
   expect lines_after(canceled, []).has("12 1 of 1 1 Maroon Mirpur katan Mita Dipa")
 
   lines = lines_after(on_show(four_claims, "time,number"), [])
-  expect lines.has("12 ! 1 of 1 Maroon Mirpur katan Mita") and lines[0].contains("Set aside (3)")
+  expect lines.has("12 ? 1 of 1 Maroon Mirpur katan Mita") and lines[0].contains("Set aside (3)")
 }
 
 // Returns the saris' flags after Rina's comment, and what `c` suggests for it.
@@ -522,7 +527,7 @@ fn flags_and_suggestion(time: Str, text: Str) -> (Text, Text) {
   current = on_show(["{time},Rina,{text}"])
   flags = lines_after(current, [])[3..11]
     .map(line => line.words().list())
-    .filter(row => row[1] is "!" | "?")
+    .filter(row => row[1] is "!" | "?" | "+")
   box = lines_after(current, [right, right, right, "c"])
   suggestion = box.first_where(line => line.starts_with("Claims:")) else panic("the box is open")
   (flags.map(row => "{row[0]}{row[1]}").join(" "), suggestion.trim_prefix("Claims: "))
