@@ -63,6 +63,9 @@ pub spec fn is_in_doubt(current: Sale, buyer: BuyerId) -> Bool {
 pub fn is_provisional(current: Sale, buyer: BuyerId) -> Bool {
   claim result == is_in_doubt(current, buyer)
 
-  current.messages.any(message => message.buyer == buyer and message.meaning is :unclear(_))
-    or current.queues.any(queue => queue.is_flagged() and queue.place_of(buyer) is not none)
+  current.queues.any(
+    queue => queue.holds_up_orders()
+      and (queue.place_of(buyer) is not none
+        or queue.doubts.any(comment => current.messages[comment].buyer == buyer))
+  )
 }

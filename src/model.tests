@@ -49,7 +49,7 @@ pub data Query {
 
 pub data Entry { item: Item, pieces: Pieces, line: List<Person> = [], queries: List<Query> = [] }
 
-pub data Notebook { entries: List<Entry>, asking: Set<Person>, unclear: Set<Person> }
+pub data Notebook { entries: List<Entry>, asking: Set<Person> }
 
 fn Script.remarks(self) -> List<(Person, Remark)> {
   var all = List<(Person, Remark)>()
@@ -124,13 +124,12 @@ fn Remark.seeing(self, seen: [Item]) -> Remark {
 
 pub fn Script.notebook(self) -> Notebook {
   var entries = Item.all.map(item => Entry { item, pieces: @pieces[Int(item)] })
-  var asking = Set<Person>(), unclear = Set<Person>()
+  var asking = Set<Person>()
   for at, (who, written) in @remarks() {
     seen = @seen_at(5 * at)
     remark = written.seeing(seen)
     if @seller == who and remark is not :decided_claim(_) { continue }
     if remark is not :chat { asking.add(who) }
-    if remark is not :claims(_) | :cancels(_) | :decided_claim(_) | :chat { unclear.add(who) }
 
     for edit entry in entries {
       match remark {
@@ -149,7 +148,7 @@ pub fn Script.notebook(self) -> Notebook {
     }
   }
 
-  Notebook { entries, asking, unclear }
+  Notebook { entries, asking }
 }
 
 fn Entry.cancel(edit self, who: Person) {
@@ -189,5 +188,7 @@ pub fn Notebook.bought(self, who: Person) -> List<Item> {
 }
 
 pub fn Notebook.is_final(self, who: Person) -> Bool {
-  not @unclear.has(who) and not @entries.any(entry => entry.is_flagged() and entry.line.has(who))
+  @entries
+    .filter(entry => entry.line.has(who) or entry.queries.any(query => query.who == who))
+    .all(entry => entry.mark() is "" | "+")
 }

@@ -6,7 +6,7 @@ import ./shown
 import ./stock
 import ./words
 
-const sample_stock: [u8] = embed "../sample/stock.csv"
+pub const sample_stock: [u8] = embed "../sample/stock.csv"
 const sample_words: [u8] = embed "../sample/words.txt"
 const sample_comments: [u8] = embed "../sample/comments.csv"
 

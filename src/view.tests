@@ -2,8 +2,9 @@
 import io
 import system { FakeDisk }
 import extra/tui { Frame }
+import ./order
 import ./sale { Sale }
-import ./samples { on_show, sale_from, sale_of, sample_sale, with_comments }
+import ./samples { on_show, sale_from, sale_of, sample_sale, sample_stock, with_comments }
 
 fn disk_with_folder() -> FakeDisk {
   var disk = FakeDisk.new()
@@ -522,15 +523,21 @@ test "a claim on the sari on show can be canceled, and doesn't count without sho
   expect lines.has("12 ? 1 of 1 Maroon Mirpur katan Mita") and lines[0].contains("Set aside (3)")
 }
 
+// The flagged saris on the first page, as in "12+ 15!".
+fn marks(current: Sale) -> Text {
+  lines_after(current, [])[3..3 + current.queues.size]
+    .map(line => line.words().list())
+    .filter(row => row[1] is "!" | "?" | "+")
+    .map(row => "{row[0]}{row[1]}")
+    .join(" ")
+}
+
 // Returns the saris' flags after Rina's comment, and what `c` suggests for it.
 fn flags_and_suggestion(time: Str, text: Str) -> (Text, Text) {
   current = on_show(["{time},Rina,{text}"])
-  flags = lines_after(current, [])[3..11]
-    .map(line => line.words().list())
-    .filter(row => row[1] is "!" | "?" | "+")
   box = lines_after(current, [right, right, right, "c"])
   suggestion = box.first_where(line => line.starts_with("Claims:")) else panic("the box is open")
-  (flags.map(row => "{row[0]}{row[1]}").join(" "), suggestion.trim_prefix("Claims: "))
+  (marks(current), suggestion.trim_prefix("Claims: "))
 }
 
 const every_sari = "1? 2? 3? 4? 5? 7? 12? 15?"
@@ -554,4 +561,94 @@ test flags_and_suggestion {
   "1:30", "2500 taka?"     => ("12!", "12")
   "1:30", "2 ta nibo"      => ("2! 12!", "nothing")
   "1:30", "21 nibo"        => (every_sari, "nothing")
+}
+
+// Each buyer whose order is final, with its total. Her bundle has to agree.
+fn final_orders(current: Sale) -> List<Text> {
+  var found = List<Text>()
+  for at, buyer in current.buyers_by_name() {
+    summary = order.summary(current, buyer)
+    is_final = not summary.contains("Not final")
+    bundle = lines_after(current, [right, down.repeat(at), enter])
+    expect is_final == not bundle.any(line => line.contains("Not final"))
+
+    total = summary.lines().first_where(line => line.starts_with("Total")) else panic("it has one")
+    if is_final {
+      found.push("{current.buyer(buyer).name} {total.words().list()[1]}")
+    }
+  }
+
+  found
+}
+
+// The sale as the program holds it after these keys.
+fn sale_after(current: Sale, keys: [Str]) -> Sale {
+  var state = App.new("sale", current), session = ui.Session.new((80, 24))
+  for group in keys {
+    session.send_keys(group)
+    _ = render(edit session, edit state)
+  }
+
+  state.sale.value
+}
+
+test "a latecomer holds up no order, and can still join the waiting list" {
+  current = sale_of(["Rina,12 nibo", "Mita,\"12, 15 nibo\"", "Dipa,12 nibo?", "Dipa,15 nibo"])
+  expect marks(current) == "12+"
+  expect final_orders(current) == ["Dipa 950", "Mita 950", "Rina 6,500"]
+  expect order.summary(current, 1).ends_with("No. 12  Maroon Mirpur katan: next in line\n")
+
+  queue = lines_after(current, ["12", enter])
+  expect queue[0].contains("Set aside (1)") and queue[5] == "unclear Dipa 12 nibo?"
+  expect queue.has("Flagged: 1 unclear comment might change the waiting list.")
+
+  decided = sale_after(current, [right, right, "c", enter])
+  expect marks(decided) == ""
+  expect order.summary(decided, 2).ends_with("Maroon Mirpur katan: number 2 on the waiting list\n")
+}
+
+test "what's late follows each decision and undo" {
+  current = with_comments("time,name,comment\n1:00,Dipa,12 nibo?\n1:00,Rina,12 nibo\n1:02,Mita,12?")
+  expect marks(current) == "12!" and final_orders(current).is_empty()
+  expect lines_after(current, ["12", enter])
+    .has("Flagged: 2 unclear comments might change this queue.")
+
+  comments: List<Str> = [right, right, right]
+  neither = sale_after(current, comments + ["n", enter])
+  expect marks(neither) == "12+" and final_orders(neither) == ["Mita 0", "Rina 6,500"]
+
+  undone = sale_after(neither, comments + ["u"])
+  expect marks(undone) == "12!" and final_orders(undone).is_empty()
+
+  claimed = sale_after(undone, comments + ["c", enter])
+  expect marks(claimed) == "12+" and final_orders(claimed) == ["Dipa 6,500", "Mita 0", "Rina 0"]
+}
+
+fn marks_and_orders(lines: [Str]) -> (Text, List<Text>) {
+  current = sale_of(lines)
+  (marks(current), final_orders(current))
+}
+
+test marks_and_orders {
+  ["Rina,4 nibo", "Dipa,4?", "Mita,4 nibo"]                           => ("4!", [])
+  ["Rina,4 nibo", "Mita,4 nibo", "Dipa,4?"]                           => ("4+", ["Dipa 0", "Mita 1,850", "Rina 1,850"])
+  ["Rina,12 nibo", "Mita,15 nibo", "Dipa,21 nibo"]                    => ("1? 2? 3? 4? 5? 7? 12+ 15?", ["Rina 6,500"])
+  ["Dipa,21 nibo", "Rina,12 nibo", "Mita,12?"]                        => (every_sari, [])
+  ["Rina,12 nibo", "Dipa,12 nibo?", "Rina,12 cancel", "Mita,12 nibo"] => ("12!", ["Rina 0"])
+  ["Rina,12 nibo", "Mita,12 nibo", "Rina,12 cancel?"]                 => ("12!", [])
+}
+
+test "a comment may be late for one of the saris in view, and not for the other" {
+  current = on_show(["1:05,Rina,sold", "2:05,Dipa,sold"], "time,number\n1:00,12\n2:00,15\n3:00,")
+  expect marks(current) == "12+ 15!" and final_orders(current) == ["Rina 6,500"]
+}
+
+test "a comment about a sari with no pieces, or about none, holds up no order" {
+  current = sale_from(
+    sample_stock.utf8_lossy() + "9,Green muslin,0,5000\n",
+    "name,comment\nMita,lagbena\nMita,15 nibo\nRina,15 nibo\nRina,9?",
+  )
+
+  expect marks(current) == "9+" and lines_after(current, [])[0].contains("Set aside (2)")
+  expect final_orders(current) == ["Mita 950", "Rina 950"]
 }
