@@ -63,9 +63,16 @@ pub spec fn is_in_doubt(current: Sale, buyer: BuyerId) -> Bool {
 pub fn is_provisional(current: Sale, buyer: BuyerId) -> Bool {
   claim result == is_in_doubt(current, buyer)
 
-  current.queues.any(
-    queue => queue.holds_up_orders()
-      and (queue.place_of(buyer) is not none
-        or queue.doubts.any(comment => current.messages[comment].buyer == buyer))
-  )
+  if current.queues.any(queue => queue.holds_up_orders() and queue.place_of(buyer) is not none) {
+    return true
+  }
+
+  for at, message in current.messages {
+    if message.buyer != buyer or message.meaning is not :unclear(_) { continue }
+    if current.queues.any(queue => queue.holds_up_orders() and queue.is_flagged_by(at)) {
+      return true
+    }
+  }
+
+  false
 }

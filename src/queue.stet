@@ -18,6 +18,7 @@ pub type Queue {
       @line[i].comment < @line[j].comment and @line[i].buyer != @line[j].buyer
     }
   }
+  claim @doubts.is_sorted()
 
 // Whether the author of `messages[at]` cancels the sari after it, and before `end`.
 pub spec fn is_canceled(messages: [Message], sari: SariNumber, at: Int, end: Int) -> Bool {
@@ -194,6 +195,12 @@ fn place_in(line: [Claim], buyer: BuyerId) -> Size? {
 pub fn Queue.place_of(self, buyer: BuyerId) -> Size? { place_in(@line, buyer) }
 
 pub fn Queue.is_flagged(self) -> Bool { not @doubts.is_empty() }
+
+pub fn Queue.is_flagged_by(self, comment: CommentId) -> Bool {
+  claim result == @doubts.has(comment)
+
+  @doubts.get(@doubts.partition_point(at => at < comment)) == comment
+}
 
 pub fn Queue.holds_up_orders(self) -> Bool { not @urgent.is_empty() }
 
