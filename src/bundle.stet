@@ -1,6 +1,6 @@
 // What one buyer gets, and what she's waiting for.
 import ./meaning { BuyerId }
-import ./queue { Queue, might_affect, stands }
+import ./queue { Queue, is_urgent, might_affect, stands }
 import ./sale { QueueId, Sale }
 import ./stock { Money }
 
@@ -47,21 +47,28 @@ pub fn Bundle.total(self, queues: [Queue]) -> Money {
   @pieces.sum(id => queues[id].sari.price)
 }
 
-// Whether an unclear comment might change what the buyer gets. It may be her own, or one that might
-// affect a sari on which she has a standing claim.
+// Whether an unclear comment might change what the buyer gets. It does if a sari has one that isn't
+// late, and she has a standing claim on that sari or a comment that flags it.
 pub spec fn is_in_doubt(current: Sale, buyer: BuyerId) -> Bool {
   messages = current.messages
-  (any message in messages { message.buyer == buyer and message.meaning is :unclear(_) })
-    or any queue in current.queues {
-      (any at in 0..messages.size { might_affect(messages, queue.sari.number, at) })
-        and any at, message in messages {
-          message.buyer == buyer and stands(messages, queue.sari.number, at, messages.size)
-        }
-    }
+  any queue in current.queues {
+    (any at in 0..messages.size { is_urgent(queue.line, messages, queue.sari, at) })
+      and any at, message in messages {
+        message.buyer == buyer
+          and (stands(messages, queue.sari.number, at, messages.size)
+            or might_affect(messages, queue.sari.number, at))
+      }
+  }
 }
 
 pub fn is_provisional(current: Sale, buyer: BuyerId) -> Bool {
   claim result == is_in_doubt(current, buyer)
+
+  // She's never held up unless she has an unclear comment, or is in a flagged queue.
+  claim if result {
+    (any message in current.messages { message.buyer == buyer and message.meaning is :unclear(_) })
+      or any queue in current.queues { queue.is_flagged() and queue.place_of(buyer) is not none }
+  }
 
   if current.queues.any(queue => queue.holds_up_orders() and queue.place_of(buyer) is not none) {
     return true

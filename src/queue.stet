@@ -74,6 +74,73 @@ pub spec fn are_doubts_for(
   }
 }
 
+// Whether there was a standing claim for every piece when `messages[at]` was written.
+pub spec fn was_sold_out(messages: [Message], sari: Sari, at: Int) -> Bool {
+  range_list(0, at).count(earlier => stands(messages, sari.number, earlier, at)) >= sari.pieces
+}
+
+// Whether `messages[at]` might give back a piece that its author gets, or win her one that she
+// doesn't. `line` has the claims that stand in the end.
+pub spec fn is_piece_at_stake(line: [Claim], messages: [Message], sari: Sari, at: Int) -> Bool {
+  holders = line[..min(sari.pieces, line.size)]
+  0 <= at < messages.size
+    and messages[at].meaning is :unclear(doubt)
+    and not is_canceled(messages, sari.number, at, messages.size)
+    and if any place in holders { place.buyer == messages[at].buyer } {
+      (doubt.may_cancel_any or doubt.named.has(sari.number))
+        and any place in holders { place.buyer == messages[at].buyer and place.comment < at }
+    } else {
+      holders.size < sari.pieces or any place in holders { place.comment > at }
+    }
+}
+
+// Whether `messages[at]` flags the sari, and isn't late for it.
+pub spec fn is_urgent(line: [Claim], messages: [Message], sari: Sari, at: Int) -> Bool {
+  might_affect(messages, sari.number, at)
+    and (not was_sold_out(messages, sari, at) or is_piece_at_stake(line, messages, sari, at))
+}
+
+pub spec fn has_urgent_doubts_of(queue: Queue, messages: [Message]) -> Bool {
+  (every at in queue.urgent { is_urgent(queue.line, messages, queue.sari, at) })
+    and every at in 0..messages.size {
+      if is_urgent(queue.line, messages, queue.sari, at) { queue.urgent.has(at) }
+    }
+}
+
+// A line has one place for each claim before `limit` that stands at `end`.
+proof fn line_counts_claims(
+  line: [Claim],
+  messages: [Message],
+  sari: SariNumber,
+  limit: Int,
+  end: Int,
+) {
+  require limit >= 0
+  require every i in 0..line.size {
+    every j in i + 1..line.size { line[i].comment < line[j].comment }
+  }
+
+  require every place in line {
+    place.comment < limit and stands(messages, sari, place.comment, end)
+  }
+
+  require every at in 0..limit {
+    if stands(messages, sari, at, end) {
+      any place in line { place.comment == at }
+    }
+  }
+
+  claim line.size == range_list(0, limit).count(at => stands(messages, sari, at, end))
+
+  if limit == 0 { return }
+  if stands(messages, sari, limit - 1, end) {
+    prove line.size > 0 and line[line.size - 1].comment == limit - 1
+    line_counts_claims(line[..line.size - 1], messages, sari, limit - 1, end)
+  } else {
+    line_counts_claims(line, messages, sari, limit - 1, end)
+  }
+}
+
 // Whether `meant` is the message itself, or something that its doubt allows it to mean for the
 // sari.
 pub spec fn could_mean(message: Message, meant: Message, sari: SariNumber) -> Bool {
@@ -109,6 +176,7 @@ pub fn Queue.new(sari: Sari, messages: [Message]) -> Queue {
   claim result.sari == sari
   claim is_line_for(result.line, messages, sari.number, messages.size)
   claim are_doubts_for(result.doubts, messages, sari.number, messages.size)
+  claim has_urgent_doubts_of(result, messages)
 
   // Nobody is put in line by chat, by an unclear comment or by somebody else's claim.
   claim every place in result.line {
@@ -137,6 +205,25 @@ pub fn Queue.new(sari: Sari, messages: [Message]) -> Queue {
       }
     }
 
+    invariant are_doubts_for(doubts, messages, sari.number, at) and doubts.is_sorted()
+    invariant every each: CommentId {
+      before_sold_out.has(each) == (doubts.has(each) and not was_sold_out(messages, sari, each))
+        and after_sold_out.has(each) == (doubts.has(each) and was_sold_out(messages, sari, each))
+    }
+
+    invariant every buyer, cancel in last_cancels {
+      cancel < at
+        and messages[cancel].buyer == buyer
+        and messages[cancel].meaning.cancels(sari.number)
+    }
+
+    invariant every earlier in 0..at {
+      if messages[earlier].meaning.cancels(sari.number) {
+        last_cancels.get(messages[earlier].buyer) is some(cancel) and cancel >= earlier
+      }
+    }
+
+    proof line_counts_claims(line, messages, sari.number, at, at)
     if message.meaning is :unclear(doubt) {
       if doubt.named.has(sari.number)
           or doubt.may_claim_any
