@@ -134,7 +134,6 @@ proof fn line_counts_claims(
 
   if limit == 0 { return }
   if stands(messages, sari, limit - 1, end) {
-    prove line.size > 0 and line[line.size - 1].comment == limit - 1
     line_counts_claims(line[..line.size - 1], messages, sari, limit - 1, end)
   } else {
     line_counts_claims(line, messages, sari, limit - 1, end)

@@ -52,7 +52,6 @@ pub proof fn late_comments_move_no_piece(
 
   sari = queue.sari
   holders = queue.holders()
-  prove every at in 0..messages.size { not is_urgent(queue.line, messages, sari, at) }
 
   // Each buyer with a piece is still in line, by a claim that's no later.
   prove every i in 0..holders.size {
@@ -60,14 +59,6 @@ pub proof fn late_comments_move_no_piece(
       place.buyer == holders[i].buyer and place.comment <= holders[i].comment
     }
   } by {
-    prove stands(messages, sari.number, holders[i].comment, messages.size)
-    prove every at in holders[i].comment + 1..messages.size {
-      if meant[at].buyer == holders[i].buyer { not meant[at].meaning.cancels(sari.number) }
-    } by {
-      prove stands(messages, sari.number, holders[i].comment, at)
-      prove not is_urgent(queue.line, messages, sari, at)
-    }
-
     has_a_standing_claim(meant, sari.number, holders[i].comment)
   }
 
@@ -79,14 +70,7 @@ pub proof fn late_comments_move_no_piece(
     }
   } by {
     at = after.line[j].comment
-    prove stands(meant, sari.number, at, meant.size)
-    prove not is_canceled(messages, sari.number, at, messages.size)
-    if messages[at].meaning.claims(sari.number) {
-      has_a_standing_claim(messages, sari.number, at)
-    } else {
-      prove might_affect(messages, sari.number, at)
-        and not is_urgent(queue.line, messages, sari, at)
-    }
+    if messages[at].meaning.claims(sari.number) { has_a_standing_claim(messages, sari.number, at) }
   }
 
   if after.place_of(buyer) is some(j) {
@@ -108,12 +92,8 @@ proof fn no_stranger_joins(queue: Queue, messages: [Message], after: Queue, mean
           or might_affect(messages, queue.sari.number, at))
     }
   } by {
-    prove stands(meant, queue.sari.number, place.comment, meant.size)
-    prove not is_canceled(messages, queue.sari.number, place.comment, messages.size)
     if messages[place.comment].meaning.claims(queue.sari.number) {
       has_a_standing_claim(messages, queue.sari.number, place.comment)
-    } else {
-      prove might_affect(messages, queue.sari.number, place.comment)
     }
   }
 }
