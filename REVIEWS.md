@@ -35,3 +35,35 @@ Each of these follows README.md or NOTES.md, but could hurt a buyer.
 - **Should old orders be removed or marked?** After Rina's claim is decided as neither and Mita's order is printed, orders/ has a final order of sari 12 for each. A second copy of the program also prints from the old queues, until it saves a decision of its own.
 - **Should a decision be dropped if its comment has a twin?** With no `time` column, Rina writes `nibo` twice, decided as 12 and then 4. If a new export lacks the first, the second claims 12. The first screen says only that one decision matches no comment.
 - **Should times with no date cross midnight if they start at 00:00?** If they count from the video's start, as in `00:01:00`, a replay viewer's claim at `14:00:00` takes the piece. The first screen does warn of that line.
+
+## 2027-01-08, at 45c7aae
+I ran the built program on a terminal, looking where the review above didn't, and found three more bugs. The code hasn't changed since that review, so its bugs are still open. The cases are set up as above.
+
+I tried deciding and undoing from inside a queue, keys typed in a burst, pastes, and 2,000 random keys with resizes and control characters in the names and comments. I tried slips in words.txt, files that a spreadsheet has changed, last week's folder used again, odd folder names, two copies saving 80 decisions at once, and about 140 more comments. Nothing panicked. Sales of 100,000 comments that were all about one sari, or all by one buyer, took at most about 5 s to start or decide. Printing 20,000 orders took 12 s.
+
+### Bugs, worst first
+**1. In a queue, `u` straight after a decision can erase another buyer's decision.**
+- Input: Rina writes `12?` and Dipa `12 nibo?`. Type `12` and Enter to open the queue. Press `c` and Enter, which gives Rina the piece. Then press ↓, `n` and Enter to decide Dipa's comment as neither, and `u` to take that back.
+- Right: Dipa's comment is set aside again, as in case 2 of TICKET.md, or else nothing happens. Either way Rina keeps her piece, since the seller never moved back to her comment. See rule 9 in NOTES.md.
+- Seen: after the save, Rina's row is the highlighted one. `u` deletes her decision from decisions.json, and keeps Dipa's. Nobody gets 12, and Rina has no order in orders/all.txt. The notice, "That comment is read by its words again", doesn't say whose it was.
+- It also happens if Dipa's comment is decided on its own page, and `u` follows Esc. And it happens if Dipa wrote first and is decided second, as a claim, so that both rows stay in the queue.
+
+**2. If two lists share a line of words.txt, cancels become claims, with no warning.**
+- Input: words.txt is the one line `claim: nibo, book, cancel: cancel, nibo na`. Rina writes `12 nibo`, Mita `12 nibo` and Rina `12 nibo na`.
+- Right: the program stops and names the line, as NOTES.md says of a mistake in a file, or else it reads both lists. The seller put `nibo na` after `cancel:`, so it can't be a claim.
+- Seen: `12 nibo na` is read as "claims 12". Nothing is set aside or flagged, Rina has a final order for 6,500, and Mita waits.
+- The same happens if the lists are on two lines that are parted by a lone CR, or by U+2028. A comments.csv with lone CRs is refused.
+
+**3. A new export can drop a decision whose comment is still there.**
+- Input: there's no `buyer_id`. `Rina Das` writes `hello` at 0:10, with an invisible U+200E after her name. At 1:00 she writes `12 nibo` without it, and at 1:01 Mita writes `12 nibo`. Rina's claim is decided as neither. A new export lacks only the `hello`.
+- Right: the decision still counts, and Mita gets 12. NOTES.md says that such names are one buyer, and that a decision survives a new export. Its own row hasn't changed at all.
+- Seen: Rina has a final order for 12, and Mita waits. The first screen does say "1 saved decision doesn't match any comment", but not which.
+
+### For the owner to decide
+Each of these follows README.md or NOTES.md, but could hurt a buyer.
+- **Should ids such as `1.00012E+14` be refused?** A spreadsheet may save long ids like that, so that strangers share one. Rina's `12 nibo` and Mita's `4 nibo` then make one final order for Rina, at 8,350, and another buyer's `12 cancel` is read as Rina's. There's no warning, and Mita's comment is shown under Rina's name, even on its own page.
+- **Should decisions survive a change in how the times are written?** The first screen may say "Give dates, to be sure who was first". Once the seller does, none of her decisions matches, and a claim that she had decided as neither gets a final order. The first screen only counts them.
+- **Should decisions be tied to one sale?** With no `time` column, Rina's `nibo` is decided as a claim on 12. If the folder is used again with next week's comments.csv, her new `nibo` claims 12 and isn't set aside.
+- **Should the program warn if decisions.json goes missing while it runs?** If the file is moved, the next decision starts a new one. The earlier decisions stop counting, and the notice says only "Saved".
+- **Should a number before "saree" be taken for a count?** `I want 2 saree` and `২ শাড়ি নিব` (I'll take two saris) claim sari 2, with no flag, though `2 ta nibo` is set aside.
+- **Should `c` suggest a number that was read as a count?** For `nibo +1`, the box starts with 1. Enter claims sari 1, and typing `2` first claims 12, not 2.
