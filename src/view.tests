@@ -652,3 +652,43 @@ test "a comment about a sari with no pieces, or about none, holds up no order" {
   expect marks(current) == "9+" and lines_after(current, [])[0].contains("Set aside (2)")
   expect final_orders(current) == ["Mita 950", "Rina 950"]
 }
+
+const refusals: List<Str> = ["chai na", "চাইনা", "do not want", "21 chai na", "ager ta chai na"]
+
+// Rina and Mita claim the only sari, and then somebody writes the refusal.
+fn sale_refused_by(name: Str, refusal: Str) -> Sale {
+  sale_from(
+    "number,name,pieces,price\n12,Katan,1,6500",
+    "name,comment\nRina,12 nibo\nMita,12 nibo\n{name},{refusal}",
+  )
+}
+
+test "a refusal that isn't listed holds up its author's order until it's decided" {
+  current = sale_refused_by("Rina", each(refusals))
+  expect marks(current) == "12?" and final_orders(current).is_empty()
+
+  decided = sale_after(current, [right, right, "x", "12", enter])
+  expect marks(decided) == "" and final_orders(decided) == ["Mita 6,500", "Rina 0"]
+}
+
+test "a refusal by somebody who has no piece holds up nobody" {
+  current = sale_refused_by("Dipa", each(refusals))
+  expect marks(current) == "12+" and final_orders(current) == ["Dipa 0", "Mita 0", "Rina 6,500"]
+}
+
+// Rina has sari 12, and writes this while 5 is on show.
+fn with_5_on_show(text: Str) -> (Text, List<Text>) {
+  current = on_show(
+    ["1:05,Rina,12 nibo", "1:06,Mita,12 nibo", "2:20,Dipa,5 nibo", "2:30,Rina,\"{text}\""],
+    "time,number\n1:00,12\n2:00,5\n3:00,",
+  )
+
+  (marks(current), final_orders(current))
+}
+
+test with_5_on_show {
+  "chai na"                 => ("5+ 12!", ["Dipa 2,100"])
+  "5 ta nibo"               => ("5+", ["Dipa 2,100", "Mita 0", "Rina 6,500"])
+  "5 chai na"               => ("5+", ["Dipa 2,100", "Mita 0", "Rina 6,500"])
+  "ager ta chai na, 5 nibo" => ("1? 2? 3? 4? 5+ 7? 12? 15?", ["Dipa 2,100"])
+}
