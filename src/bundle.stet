@@ -64,6 +64,21 @@ pub spec fn is_in_doubt(current: Sale, buyer: BuyerId) -> Bool {
 pub fn is_provisional(current: Sale, buyer: BuyerId) -> Bool {
   claim result == is_in_doubt(current, buyer)
 
+  // Her order is never final while a set-aside comment might cancel one of her pieces.
+  claim every queue in current.queues {
+    every place in queue.holders() {
+      every at, message in current.messages {
+        if place.buyer == buyer
+            and message.buyer == buyer
+            and at > place.comment
+            and message.meaning is :unclear(doubt)
+            and (doubt.may_cancel_any or doubt.named.has(queue.sari.number)) {
+          result
+        }
+      }
+    }
+  }
+
   // She's never held up unless she has an unclear comment, or is in a flagged queue.
   claim if result {
     (any message in current.messages { message.buyer == buyer and message.meaning is :unclear(_) })

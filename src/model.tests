@@ -22,6 +22,7 @@ pub type Remark =
   | vague_claim
   | vague_question
   | vague_cancel
+  | unlisted_refusal
   | unlisted_number
   | chat
 
@@ -44,6 +45,7 @@ pub data Query {
   was_sold_out: Bool,
   ahead: List<Person>,
   is_vague: Bool,
+  may_cancel: Bool,
   is_withdrawn: Bool = false,
 }
 
@@ -71,6 +73,7 @@ fn Remark.wording(self) -> Text {
     :decided_claim(_) | :vague_claim => "eta nibo"
     :vague_question => "eta nibo?"
     :vague_cancel => "cancel"
+    :unlisted_refusal => "chai na"
     :unlisted_number => "21"
     :chat => "khub sundor"
   }
@@ -139,10 +142,13 @@ pub fn Script.notebook(self) -> Notebook {
         :cancels(item) => if item == entry.item { entry.cancel(who) }
         :asks_about(item) | :bare_number(item) => if item == entry.item { entry.query(who) }
         :vague_claim | :vague_question => if seen.is_empty() or seen.has(entry.item) {
+          entry.query(who, is_vague: seen.is_empty(), may_cancel: not seen.is_empty())
+        }
+        :unlisted_number => entry.query(who, is_vague: true, may_cancel: false)
+        :vague_cancel => if entry.line.has(who) { entry.query(who) }
+        :unlisted_refusal => if seen.is_empty() or seen.has(entry.item) or entry.line.has(who) {
           entry.query(who, is_vague: seen.is_empty())
         }
-        :unlisted_number => entry.query(who, is_vague: true)
-        :vague_cancel => if entry.line.has(who) { entry.query(who) }
         :chat => {}
       }
     }
@@ -159,15 +165,19 @@ fn Entry.cancel(edit self, who: Person) {
   }
 }
 
-// A vague remark may be a claim on any sari. Any other may be a cancel too.
-fn Entry.query(edit self, who: Person, is_vague: Bool = false) {
-  @queries.push(Query { who, was_sold_out: @line.size >= @pieces, ahead: @line, is_vague })
+// A vague remark may be a claim on any sari.
+fn Entry.query(edit self, who: Person, is_vague: Bool = false, may_cancel: Bool = true) {
+  was_sold_out = @line.size >= @pieces
+  @queries.push(Query { who, was_sold_out, ahead: @line, is_vague, may_cancel })
 }
 
 fn Entry.is_late(self, query: Query) -> Bool {
   if not query.was_sold_out { return false }
   if query.is_withdrawn { return true }
-  if @served().has(query.who) { return query.is_vague or not query.ahead.has(query.who) }
+  if @served().has(query.who) {
+    return not query.may_cancel or not query.ahead.has(query.who)
+  }
+
   query.ahead.size >= @pieces
 }
 

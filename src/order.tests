@@ -1,5 +1,5 @@
 import ./model { Notebook, Person, Script }
-import ./samples { sale_from, sale_of }
+import ./samples { on_show, sale_from, sale_of }
 
 test "a summary has her pieces, their total and what she's waiting for" {
   current = sale_of(["Rina,1 12 nibo", "Dipa,12 nibo", "Mita,15 12 7 2 1 nibo", "Mita,2 cancel"])
@@ -28,6 +28,26 @@ test "a turn on the waiting list counts from the last piece, however many there 
 test "a summary says when it might change" {
   expect summary(sale_of(["Rina,5 nibo", "Rina,cancel"]), 0)
     .ends_with("1 piece\n\nNot final: an unclear comment might change this order.\n")
+}
+
+// Nobody can list every refusal, so some of these words are made up.
+test "no order is final after a claim word that an unknown word may reverse" (
+  letters: List<u8>,
+  place: u8,
+  second: u8,
+) {
+  set_time_limit(120s)
+  var made_up = "z"
+  for letter in letters.first_items(6) { made_up.push('a' + letter % 26) }
+
+  var said = each("chai", "21 nibo", "5 ta nibo", "✅ 2500 tk").words().list()
+  said.insert(place % (said.size + 1), each(made_up[..], "না"))
+
+  // She may write it with no sari in view, with her own, with another, or with both.
+  time = "{second / 60}:{(second % 60).zero_pad(2)}"
+  current = on_show(["0:00,Rina,12 nibo", "0:00,Mita,12 nibo", "{time},Rina,{said.join(" ")}"])
+  expect current.queues.any(queue => queue.sari.number == 12 and queue.holds_up_orders())
+  expect summary(current, 0).contains("Not final")
 }
 
 test "a name can't add lines or terminal codes to a summary" {
