@@ -22,6 +22,7 @@ With a `+`, one final order would promise the only piece, and after the decision
 12. Adding shown.csv never changes the meaning of a clear claim or cancel, chat, my own comment or one that I've decided.
 13. Whether a comment is late changes nobody's place, pieces or total, and every set-aside comment stays in Set aside until I decide it.
 14. An order is always final if its buyer has no set-aside comment and is in no flagged queue.
+15. An order is never final while a set-aside comment might cancel one of its pieces.
 
 ## Other rules
 Reading a comment:
@@ -49,7 +50,7 @@ What an unclear comment flags:
 - Every sari, if it may be a claim and its number is missing, isn't in the stock, or may be a count, a price or a face. It may be a claim if it has a claim word, or has no sign of a cancel. So "21 nibo" and "21" flag every sari, and "21 cancel" doesn't. If it also cancels, a number is missing unless each claim or cancel word has its own, as in "12 cancel 15 nibo".
 - Every sari, if it has a claim word and an unknown word, which may point at any of them. Words such as "na", "kina" and "theke" can't (src/reading.stet). With no claim word, an unknown word flags nothing more, so "don't cancel" flags only its author's queues.
 - With anything in view, a comment that would flag every sari only because its number is missing, or may be a count, a price or a face, names the saris in view instead. It still flags every sari if it has any other number that isn't in the stock, or an unknown word that may point at a sari, even with no claim word, as in "2 ta lal". "ta" or "tk" is only a sign beside its number. In "2500.50 tk", only 50 is taken for a price.
-- Each queue that its author was in at the time, if it may be a cancel.
+- Each queue that its author was in at the time, if it may be a cancel. It may if it has a cancel word or a refusal such as ❌. It also may if it has a claim word and an unknown word, and would flag every sari without shown.csv, as "chai na" and "ager ta nibo" would. Here "na" is an unknown word, but the sign of a count or a price isn't, as in "12 ta nibo".
 
 Late comments:
 - A set-aside comment is late for a sari that it flags if all of that sari's pieces were taken when it was written. Comments with the same time go in their usual order. For a sari with no pieces, every comment is late.

@@ -80,11 +80,17 @@ pub fn read(text: Str, vocabulary: Words, listed: Set<SariNumber>) -> Meaning {
   // A number may be a claim without a claim word, unless the comment seems to cancel. The cross in
   // "×2" may do either.
   may_multiply = figure is some(written) and written.contains("×")
+
+  // Nobody can list every refusal, so an unknown word may reverse such a claim, as in "chai na".
+  may_refuse = may_claim
+    and is_unsure_which
+    and has_unknown_word(without_figures(text, all, vocabulary, listed))
+
   :unclear(Doubt {
     reason,
     named,
     may_claim_any: (may_claim or not may_cancel or may_multiply) and is_unsure_which,
-    may_cancel_any: may_cancel,
+    may_cancel_any: may_cancel or may_refuse,
   })
 }
 
@@ -130,7 +136,7 @@ pub fn read_in_view(
   // A count or a price leaves only the saris in view in doubt. Anything else that's unknown may
   // point at any sari, as in "ager ta nibo".
   if not doubt.may_claim_any { return by_words }
-  rest = parts_of(all, vocabulary, skipped: figures.positions(text, all, vocabulary, listed))
+  rest = without_figures(text, all, vocabulary, listed)
   if first_unlisted(rest, listed) is not none or rest.any(part => may_point_at_a_sari(part)) {
     return by_words
   }
@@ -184,6 +190,18 @@ fn parts_of(all: [Token], vocabulary: Words, skipped: Set<Size> = Set()) -> List
   parts
 }
 
+// Leaves out each count, price or face, with its sign. `all` has the text's tokens.
+fn without_figures(
+  text: Str,
+  all: [Token],
+  vocabulary: Words,
+  listed: Set<SariNumber>,
+) -> List<Part> {
+  parts_of(all, vocabulary, skipped: figures.positions(text, all, vocabulary, listed))
+}
+
+fn has_unknown_word(parts: [Part]) -> Bool { parts.any(part => part is :word(_)) }
+
 fn has_role(parts: [Part], role: Role) -> Bool {
   parts.any(part => part is :phrase(found, _) and found == role)
 }
@@ -214,8 +232,7 @@ fn has_variant(parts: [Part], role: Role, vocabulary: Words) -> Bool {
 // This is for a comment with no sign of a claim or a cancel. A number may still be one, unless the
 // rest is known to be chat, as in "price of 12?".
 fn is_chat(parts: [Part], named: [SariNumber]) -> Bool {
-  has_unknown_word = parts.any(part => part is :word(_))
-  if has_role(parts, :chatting) { return named.is_empty() or not has_unknown_word }
+  if has_role(parts, :chatting) { return named.is_empty() or not has_unknown_word(parts) }
   not parts.any(part => part is :number(_))
 }
 

@@ -75,8 +75,8 @@ test verdict {
   "1-3, 12 nibo"              => "numbers aren't one list: [1, 2, 3, 12]"
   "3 cancel - 7 nibo"         => "both claims and cancels: [3, 7] or own claims"
   "২টা নিব"                   => "unsure of \"টা\": [2] or any sari"
-  "eta nibo"                  => "no sari number: [] or any sari"
-  "booking"                   => "no sari number: [] or any sari"
+  "eta nibo"                  => "no sari number: [] or any sari or own claims"
+  "booking"                   => "no sari number: [] or any sari or own claims"
   "canceled"                  => "no sari number: [] or own claims"
   "21 nibo"                   => "21 isn't in the stock: [] or any sari"
   "21"                        => "21 isn't in the stock: [] or any sari"
@@ -89,9 +89,19 @@ test verdict {
 
 // A claim may be for a sari that it gives no number for.
 test verdict {
-  "12 ar eta nibo"             => "unsure of \"eta\": [12] or any sari"
-  "12 er porer ta nibo"        => "unsure of \"porer\": [12] or any sari"
+  "12 ar eta nibo"             => "unsure of \"eta\": [12] or any sari or own claims"
+  "12 er porer ta nibo"        => "unsure of \"porer\": [12] or any sari or own claims"
   "cancel 12, cancel 15, book" => "both claims and cancels: [12, 15] or any sari or own claims"
+}
+
+// An unknown word may turn a claim on any sari into a cancel, but the sign of a count or a price
+// can't.
+test verdict {
+  "nibo না"       => "no sari number: [] or any sari or own claims"
+  "12 ta chai na" => "unsure of \"ta\": [12] or any sari or own claims"
+  "12 ta nibo"    => "unsure of \"ta\": [12] or any sari"
+  "nibo tk 2500"  => "2500 isn't in the stock: [] or any sari"
+  "nibo dam koto" => "no sari number: [] or any sari"
 }
 
 // A number that's written as something else is no sari's.
@@ -452,7 +462,7 @@ fn seeing_12(text: Str) -> Text { in_short(seeing([12], text)) }
 // These would flag every sari only for want of a number.
 test seeing_12 {
   "nibo?"          => "no sari number: [12]"
-  "eta nibo kina"  => "no sari number: [12]"
+  "eta nibo kina"  => "no sari number: [12] or own claims"
   "nibo dam koto"  => "no sari number: [12]"
   "nibo ❌"        => "no sari number: [12] or own claims"
   "4 cancel, nibo" => "both claims and cancels: [4, 12] or own claims"
@@ -466,10 +476,10 @@ test seeing_12 {
 // What's in view makes no difference to these.
 test seeing_12 {
   "21 nibo"           => "21 isn't in the stock: [] or any sari"
-  "ager ta nibo"      => "no sari number: [] or any sari"
-  "15 ar eta nibo"    => "unsure of \"eta\": [15] or any sari"
+  "ager ta nibo"      => "no sari number: [] or any sari or own claims"
+  "15 ar eta nibo"    => "unsure of \"eta\": [15] or any sari or own claims"
   "nibo 017123456782" => "017123456782 isn't in the stock: [] or any sari"
-  "eta 2 ta nibo"     => "unsure of \"eta\": [2] or any sari"
+  "eta 2 ta nibo"     => "unsure of \"eta\": [2] or any sari or own claims"
   "2 ta lal"          => "no claim or cancel word: [2] or any sari"
   "15 nibo?"          => "may be a question: [15]"
   "15 rakhen"         => "no claim or cancel word: [15]"
