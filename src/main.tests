@@ -161,3 +161,23 @@ test "a decision outranks a shown.csv that's added later, until it's undone" wit
     expect screen(program).words().list().join(" ").contains(" 1 6,500 Rina 12 │")
   })
 }
+
+test "an undo in a queue leaves another buyer's decision saved" with scenarios {
+  scenarios.run(main, autostart: false, () => {
+    write_sample()
+    write_file("sale/comments.csv", "time,name,comment\n0:01,Rina,12?\n0:02,Dipa,12 nibo?")
+    first = open_sale()
+    press(first, "12\rc\r\x1b[Bn\r", "Set aside (0)")
+    press(first, "u", "Dipa's comment")
+    first.signal(:kill)
+
+    program = open_sale()
+    expect screen(program)
+      .words()
+      .list()
+      .join(" ")
+      .contains(" 12 + 1 of 1 Maroon Mirpur katan Rina │")
+    press(program, "\x1b[C\x1b[C", "12 nibo?")
+    expect screen(program).contains("Set aside (1)")
+  })
+}

@@ -20,6 +20,7 @@ const down = "\x1b[B"
 const right = "\x1b[C"
 const page_up = "\x1b[5~"
 const page_down = "\x1b[6~"
+const home = "\x1b[H"
 const end = "\x1b[F"
 const enter = "\r"
 const escape = "\x1b"
@@ -691,4 +692,55 @@ test with_5_on_show {
   "5 ta nibo"               => ("5+", ["Dipa 2,100", "Mita 0", "Rina 6,500"])
   "5 chai na"               => ("5+", ["Dipa 2,100", "Mita 0", "Rina 6,500"])
   "ager ta chai na, 5 nibo" => ("1? 2? 3? 4? 5+ 7? 12? 15?", ["Dipa 2,100"])
+}
+
+// The comments that have a decision after these keys, and any notice of an undo.
+fn decided_after(lines: [Str], keys: [Str]) -> (List<Text>, Text) {
+  io.remove("sale/decisions.json")
+  current = sale_after(sale_of(lines), keys)
+  decided = current.decided.keys().sorted().map(comment => current.comment(comment).text)
+
+  io.remove("sale/decisions.json")
+  notice = lines_after(sale_of(lines), keys).first_where(line => line.contains("by its words"))
+  (decided, notice else "")
+}
+
+fn undone_for(name: Str) -> Text { "{name}'s comment is read by its words again." }
+
+const two_questions: List<Str> = ["Rina,12?", "Dipa,12 nibo?"]
+const claim_and_go_down: List<Str> = ["12", enter, "c", enter, down]
+
+test "u takes back the last decision, though another buyer's row is now highlighted" {
+  neither: List<Str> =
+    each(["n", enter], [enter, "n", enter, escape], [enter, "n", enter, escape, escape])
+
+  keys = claim_and_go_down + neither
+  expect decided_after(two_questions, keys + ["u"]) == (["12?"], undone_for("Dipa"))
+  expect decided_after(two_questions, keys + ["u", "u"]) == (["12?"], "")
+}
+
+test "u is about the highlighted row again after a key that moves, finds or opens" {
+  pick: List<Str> =
+    each([home], [up], ["/rina", down], ["/", escape], [enter], [enter, escape], ["b"], [left])
+  expect decided_after(two_questions, claim_and_go_down + ["n", enter] + pick + ["u"])
+    == (["12 nibo?"], undone_for("Rina"))
+}
+
+test "u does nothing to a row that only a decision has put under the highlight" {
+  away: List<Str> = each(["b", escape, escape], [down, escape])
+  expect decided_after(two_questions, claim_and_go_down + [enter, "n", enter] + away + ["u"])
+    == (["12?", "12 nibo?"], "")
+}
+
+test "u takes back the last decision in a bundle, and in a list that's now empty" {
+  lines: List<Str> = ["Rina,12?", "Rina,4 nibo?"]
+  keys: List<Str> = each(
+    [right, enter, "c", enter, down, "n", enter, "u"],
+    [right, right, "c", enter, down, "n", enter, "u"],
+  )
+
+  undone = sale_after(sale_of(lines), keys)
+  expect undone.unclear_comments() == [1]
+  expect order.summary(undone, 0).contains("No. 12  6,500")
+  expect decided_after(lines, keys) == (["12?"], undone_for("Rina"))
 }
