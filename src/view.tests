@@ -744,3 +744,73 @@ test "u takes back the last decision in a bundle, and in a list that's now empty
   expect order.summary(undone, 0).contains("No. 12  6,500")
   expect decided_after(lines, keys) == (["12?"], undone_for("Rina"))
 }
+
+table Step  | keys: List<Str> {
+  go_up     | [up]
+  go_down   | [down]
+  go_to_end | [end]
+  next_tab  | [right]
+  search    | ["/dipa", page_down]
+  open      | [enter]
+  buyer     | ["b"]
+  back      | [escape]
+  claims    | ["n", "12", enter]
+  neither   | ["n", enter]
+  hesitate  | ["n", "12", home, escape]
+  undo      | ["u"]
+}
+
+fn press(edit session: ui.Session, edit state: App, keys: [Str]) {
+  for group in keys {
+    session.send_keys(group)
+    _ = render(edit session, edit state)
+  }
+}
+
+test "u only undoes the decision on a comment that was picked or just decided" (steps: List<Step>) {
+  set_time_limit(120s)
+  current = sale_of(["Rina,12?", "Dipa,12 nibo?", "Rina,4 nibo?", "Dipa,12 nibo", "Mita,nibo"])
+  var state = App.new("sale", current), session = ui.Session.new((80, 12))
+  press(edit session, edit state, claim_and_go_down)
+
+  // `opened_from` has the comment that she picked on each page that Esc leads back to.
+  var meant = state.selected_comment(), opened_from: List<CommentId?> = [none]
+  var is_just_decided = false, has_gone_back = false
+  for step in steps.first_items(20) + [Step.undo] {
+    before = copy state
+    highlighted = before.selected_comment()
+    if step is :claims | :neither | :hesitate and highlighted is none { continue }
+    if step is :search and not before.can_search() { continue }
+    press(edit session, edit state, step.keys)
+
+    match step {
+      :claims | :neither => (meant, is_just_decided) = (highlighted, true)
+      :hesitate => {}
+      :open | :buyer if state.trail.size == before.trail.size => {}
+      :go_up | :go_down | :go_to_end | :next_tab | :search | :open | :buyer => {
+        if step is :open | :buyer { opened_from.push(highlighted) }
+        (meant, is_just_decided, has_gone_back) = (state.selected_comment(), false, false)
+      }
+      :back if state.trail.size < before.trail.size => {
+        earlier = opened_from.pop() else panic("she opened this page")
+        if not is_just_decided { (meant, has_gone_back) = (earlier, true) }
+      }
+      // Clearing a search goes to the first row, as opening a page does.
+      :back => if not is_just_decided and not before.here.search.is_empty() {
+        meant = state.selected_comment()
+      }
+      :undo => {
+        undone = before.sale.decided.keys().filter(comment => not state.sale.decided.has(comment))
+        expect undone.all(comment => meant == comment)
+        if meant is some(comment) and (is_just_decided or not has_gone_back) {
+          expect not state.sale.decided.has(comment)
+        }
+
+        if undone is [comment] {
+          expect state.notice is some(notice) and notice.text.contains(current.author(comment))
+          is_just_decided = true
+        }
+      }
+    }
+  }
+}
