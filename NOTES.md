@@ -23,6 +23,7 @@ With a `+`, one final order would promise the only piece, and after the decision
 13. Whether a comment is late changes nobody's place, pieces or total, and every set-aside comment stays in Set aside until I decide it.
 14. An order is always final if its buyer has no set-aside comment and is in no flagged queue.
 15. An order is never final while a set-aside comment might cancel one of its pieces.
+16. `u` only ever undoes the decision on a comment that I picked or have just decided.
 
 ## Other rules
 Reading a comment:
@@ -73,6 +74,8 @@ Order and buyers:
 Decisions and orders:
 - `c` and `x` suggest the saris that a comment names, or that it claims from shown.csv. But both lines start empty if it's set aside and names more than one, if it was decided to claim one and cancel another, or if it's read as chat or "seller".
 - A buyer can't have two pieces of one sari. A comment that asks for two is set aside, and can be decided for one.
+- After a save or an undo, `u` is about that comment until a key moves, finds or opens, or the mouse selects another row or page. ↑ ↓ Home End and the page keys count even if the highlight stays put, and ← → count if they switch the page. Esc, `c`, `x`, `n`, `p`, `P` and the keys inside a box don't count.
+- Otherwise `u` is about the open comment or the highlighted row. The first row counts as picked when a page is opened or a search is changed. But if Esc goes back to a list where a decision has put another comment under the highlight, `u` does nothing until a row is picked.
 - A decided comment takes effect at the time when it was written.
 - A decision belongs to a comment's buyer, time and text, so it survives a new export. If its comment has gone, it's kept, with a warning at the start. If its sari has left the stock, the comment is set aside again.
 - orders/all.txt leaves out buyers who get nothing. Prices have no currency sign.

@@ -12,6 +12,10 @@ pub data Visit { page: Page, items: Frozen<List<Item>>, selected: Size = 0, sear
 // Says how the last action went.
 pub data Notice { text: Text, is_error: Bool = false }
 
+// Which comment an undo is about. A decision can put any row under the highlight, so the selected
+// one only counts if the seller has picked it.
+pub type UndoTarget = selected | just_decided(CommentId) | nothing
+
 // The screen library copies this at each key, so the large parts are Frozen.
 pub data App {
   path: Path,
@@ -26,13 +30,17 @@ pub data App {
   // The order summary that has just been printed.
   printed: Text? = none,
   draft: Draft? = none,
+  undo_target: UndoTarget = :selected,
 }
 
 fn visit(page: Page, current: Sale) -> Visit {
   Visit { page, items: Frozen.of(page.items(current)) }
 }
 
-fn Visit.refresh(edit self, current: Sale) { @items = Frozen.of(@page.find(current, @search)) }
+fn Visit.refresh(edit self, current: Sale) {
+  @items = Frozen.of(@page.find(current, @search))
+  @selected = min(@selected, max(@items.value.size - 1, 0))
+}
 
 pub fn App.new(path: Path, take current: Sale) -> App {
   here = visit(:saris, current)
@@ -82,6 +90,20 @@ pub fn App.selected_comment(self) -> CommentId? {
   if @here.page is :comment(comment) { comment } else { (try @selected_item()).comment_id() }
 }
 
+// The seller has moved, searched or opened something, so an undo is about what's selected.
+pub fn App.pick_selected(edit self) { @undo_target = :selected }
+
+// Returns none if there's no decision to undo.
+pub fn App.comment_to_undo(self) -> CommentId? {
+  comment = match @undo_target {
+    :selected => try @selected_comment()
+    :just_decided(decided) => decided
+    :nothing => return none
+  }
+
+  if @sale.decided.has(comment) { comment } else { none }
+}
+
 // The buyer whose bundle is open, or the one in the selected row.
 pub fn App.selected_buyer(self) -> BuyerId? {
   if @here.page is :bundle(buyer) { return buyer }
@@ -92,15 +114,21 @@ pub fn App.switch_to(edit self, tab: Tab) {
   @tab = tab
   @here = visit(tab.page, @sale.value)
   @trail.clear()
+  @pick_selected()
 }
 
 pub fn App.open(edit self, page: Page) {
   @trail.push(replace(edit @here, visit(page, @sale.value)))
+  @pick_selected()
 }
 
 pub fn App.go_back(edit self) {
   @here = @trail.pop() else return
+  picked = @selected_comment()
   @here.refresh(@sale.value)  // A decision may have changed it.
+  if @undo_target is not :just_decided(_) {
+    @undo_target = if @selected_comment() == picked { :selected } else { :nothing }
+  }
 }
 
 pub fn App.can_search(self) -> Bool {
@@ -111,6 +139,12 @@ pub fn App.search_for(edit self, take text: Text) {
   @here.search = text
   @here.selected = 0
   @here.refresh(@sale.value)
+}
+
+pub fn App.type_search(edit self, take text: Text) {
+  @search_for(text)
+  @is_typing_search = true
+  @pick_selected()
 }
 
 pub fn App.print_order(edit self, buyer: BuyerId) {
@@ -163,12 +197,17 @@ pub fn App.save_draft(edit self) {
 }
 
 pub fn App.undo_decision(edit self, comment: CommentId) {
+  whose = "{@sale.author(comment)}'s comment"
   @decide(comment, none) catch failure {
-    @notice = Notice { text: "Not undone: {failure.message}", is_error: true }
+    @notice = Notice {
+      text: "Not undone: {whose} is still decided. {failure.message}",
+      is_error: true,
+    }
+
     return
   }
 
-  @notice = Notice { text: "That comment is read by its words again." }
+  @notice = Notice { text: "{whose} is read by its words again." }
 }
 
 // The queues change only after the save, so the screen never shows what a restart would lose.
@@ -178,5 +217,6 @@ fn App.decide(edit self, comment: CommentId, meant: Request?) {
   saved = folder.save_decision(@path, decisions.sources(@sale.thread)[comment], meant)
   @sale = Frozen.of(@sale.with_decisions(saved))
   @unclear_count = @sale.unclear_comments().size
+  @undo_target = :just_decided(comment)
   @here.refresh(@sale.value)
 }

@@ -40,8 +40,17 @@ pub fn show(edit state: App) {
 
   ui.intercept_keys(event => {
     state.notice = none  // A notice lasts until the next key.
+    if is_move(state, event) { state.pick_selected() }
     type_search(edit state, event)
   })
+}
+
+// Such a key picks a row even if the highlight is already there. In a box, it only moves the cursor
+// or the text.
+fn is_move(state: App, event: Event) -> Bool {
+  event is :key(:up | :down | :home | :end | :page_up | :page_down, :plain)
+    and state.draft is none
+    and state.printed is none
 }
 
 // Returns true if the event went into the search. A digit starts one, so a sari's number and Enter
@@ -66,8 +75,7 @@ fn type_search(edit state: App, event: Event) -> Bool {
     }
   }
 
-  state.search_for(text)
-  state.is_typing_search = true
+  state.type_search(text)
   true
 }
 
@@ -124,7 +132,7 @@ fn listing(edit state: App) {
   }
 
   columns = tables.columns(state.here.page)
-  state.here.selected = ui.table_list(
+  selected = ui.table_list(
     "items",
     columns,
     items.value.size,
@@ -140,6 +148,10 @@ fn listing(edit state: App) {
       }
     },
   )
+
+  // The mouse can pick a row too.
+  if selected != state.here.selected { state.pick_selected() }
+  state.here.selected = selected
 }
 
 fn cell(state: App, item: Item, columns: [ui.TableColumn], column: Size, room: Size) {
@@ -161,6 +173,10 @@ fn page_keys(edit state: App) {
   }
 
   if state.selected_comment() is some(comment) { decision_keys(edit state, comment) }
+  if state.comment_to_undo() is some(comment) and ui.is_pressed(:char('u'), help: "undo") {
+    state.undo_decision(comment)
+  }
+
   if state.selected_buyer() is some(buyer) and ui.is_pressed(:char('p'), help: "print") {
     state.print_order(buyer)
   }
@@ -169,10 +185,7 @@ fn page_keys(edit state: App) {
     state.print_all_orders()
   }
 
-  if state.can_search() and ui.is_pressed(:char('/'), help: "find") {
-    state.search_for("")
-    state.is_typing_search = true
-  }
+  if state.can_search() and ui.is_pressed(:char('/'), help: "find") { state.type_search("") }
 
   if not state.here.search.is_empty() {
     if ui.is_pressed(:escape, help: "clear") { state.search_for("") }
@@ -187,7 +200,4 @@ fn decision_keys(edit state: App, comment: CommentId) {
   if ui.is_pressed(:char('c'), help: "claim") { state.begin_draft(comment, :claiming) }
   if ui.is_pressed(:char('x'), help: "cancel") { state.begin_draft(comment, :canceling) }
   if ui.is_pressed(:char('n'), help: "neither") { state.begin_draft(comment, :neither) }
-  if state.sale.decided.has(comment) and ui.is_pressed(:char('u'), help: "undo") {
-    state.undo_decision(comment)
-  }
 }

@@ -259,7 +259,7 @@ test "an undo that can't be saved changes nothing, and says so" {
   state.undo_decision(0)
   expect state.notice is some(notice)
     and notice.is_error
-    and notice.text.starts_with("Not undone: ")
+    and notice.text.starts_with("Not undone: Rina's comment")
   expect state.sale.decided.has(0)
 }
 
@@ -711,8 +711,12 @@ const two_questions: List<Str> = ["Rina,12?", "Dipa,12 nibo?"]
 const claim_and_go_down: List<Str> = ["12", enter, "c", enter, down]
 
 test "u takes back the last decision, though another buyer's row is now highlighted" {
-  neither: List<Str> =
-    each(["n", enter], [enter, "n", enter, escape], [enter, "n", enter, escape, escape])
+  neither: List<Str> = each(
+    ["n", enter],
+    ["n", enter, left],  // There's no page to the left, so this moves nothing.
+    [enter, "n", enter, escape],
+    [enter, "n", enter, escape, escape],
+  )
 
   keys = claim_and_go_down + neither
   expect decided_after(two_questions, keys + ["u"]) == (["12?"], undone_for("Dipa"))
@@ -720,8 +724,16 @@ test "u takes back the last decision, though another buyer's row is now highligh
 }
 
 test "u is about the highlighted row again after a key that moves, finds or opens" {
-  pick: List<Str> =
-    each([home], [up], ["/rina", down], ["/", escape], [enter], [enter, escape], ["b"], [left])
+  pick: List<Str> = each(
+    [home],
+    [up],
+    ["/rina", down],
+    ["/", escape],
+    [enter],
+    [enter, escape],
+    ["b"],
+    [right, right, right],
+  )
   expect decided_after(two_questions, claim_and_go_down + ["n", enter] + pick + ["u"])
     == (["12 nibo?"], undone_for("Rina"))
 }
@@ -813,4 +825,11 @@ test "u only undoes the decision on a comment that was picked or just decided" (
       }
     }
   }
+}
+
+test "a click on another row picks it for u" {
+  keys: List<Str> = [right, right, right, "c", enter, down, "n", enter]
+  click_on_first_row = "\x1b[<0;10;4M\x1b[<0;10;4m"
+  expect decided_after(two_questions, keys + [click_on_first_row, "u"])
+    == (["12 nibo?"], undone_for("Rina"))
 }
