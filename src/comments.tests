@@ -87,3 +87,19 @@ test "a name is shown with its id just when somebody else has it, however many d
     expect buyer.full_name() == if is_shared { "{written[id]} ({id})" } else { written[id] }
   }
 }
+
+test "an id that only looks a little like a rounded one is accepted" {
+  id = each(
+    "12e34",
+    "E+14",
+    ".E+14",
+    "1E+",
+    "1E-14",
+    "1.5",
+    "a1E+14",
+    "1E+14a",
+    "1.2.3E+4",
+    "1E+1.4",
+  )
+  expect parse("buyer_id,name,comment\n{id},Rina,hi\n").buyers[0].key == id
+}

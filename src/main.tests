@@ -181,3 +181,19 @@ test "an undo in a queue leaves another buyer's decision saved" with scenarios {
     expect screen(program).contains("Set aside (1)")
   })
 }
+
+test "ids that a spreadsheet has rounded stop the program with their line" with scenarios {
+  id = each("1.00012E+14", "1E+14", "\"1,00012e+14\"")
+  scenarios.run(main, autostart: false, () => {
+    write_sample()
+    write_file(
+      "sale/comments.csv",
+      "buyer_id,name,comment\n100012345678901,Dipa,hi\n{id},Rina,12 nibo\n{id},Mita,4 nibo\n",
+    )
+
+    ended = run_command("sale")
+    expect ended.exit_code == 1 and ended.stderr.starts_with("live-sale: comments.csv, line 3: ")
+    expect ended.stderr.contains("a spreadsheet may have rounded the ids")
+      and ended.stderr.contains("export the comments again")
+  })
+}
