@@ -103,3 +103,28 @@ test "an id that only looks a little like a rounded one is accepted" {
   )
   expect parse("buyer_id,name,comment\n{id},Rina,hi\n").buyers[0].key == id
 }
+
+type Decimals = Int where 0 <= it <= 10
+
+// Everybody has a long id of her own. A spreadsheet has cut some of them down to a few digits.
+test "strangers never become one buyer when a spreadsheet rounds their ids" (
+  are_rounded: List<Bool>,
+  decimals: Decimals,
+) {
+  (point, exponent) = (each(".", ","), each("E+14", "e+014", "E+১৪"))
+  is_newest_first = each(false, true)
+  var file = "time,buyer_id,name,comment\n"
+  for at, is_rounded in are_rounded {
+    id = "{100012345670000 + at}"
+    fraction = if decimals == 0 { "" } else { "{point}{id[1..1 + decimals]}" }
+    written = if is_rounded { " {id[..1]}{fraction}{exponent}" } else { id }
+    minute = if is_newest_first { are_rounded.size - at } else { at }
+    file.add("{minute}:00,\"{written}\",Buyer {at},12 nibo\n")
+  }
+
+  if are_rounded.find(true) is some(first) {
+    expect parse(file) fails Mistake { line, .. } and line == first + 2
+  } else {
+    expect parse(file).buyers.size == are_rounded.size
+  }
+}
