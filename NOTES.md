@@ -69,6 +69,7 @@ Order and buyers:
 - Names that differ only in case, spacing or invisible characters are one buyer. Namesakes with different ids are shown with their ids.
 - A `seller:` entry is compared with every name that an account has commented under, as buyers' names are compared. The account is only in Buyers while one of its comments is decided as a claim or a cancel.
 - A price has only digits, commas for thousands or lakhs, and at most two decimals. So "4.500" and "18,50" are mistakes.
+- A `buyer_id` is a mistake if it's digits, perhaps with one decimal point or comma, then `E+` or `e+`, then digits. The first in the file is named, whatever its time.
 - A mistake in a file, such as a missing name or a time that can't be read, stops the program with its line. No row is skipped unless it's empty.
 
 Decisions and orders:

@@ -1,5 +1,6 @@
 // The comments from the sale, and who wrote them.
 import unicode
+import ./digits
 import ./meaning { BuyerId }
 import ./sheet { Row }
 import ./times { Time }
@@ -36,6 +37,10 @@ pub data Thread {
 
 pub fn parse(text: Str) -> Thread {
   rows = sheet.rows(text, ["name", "comment"])
+  if rows.first_where(row => is_rounded(row.original("buyer_id") else "")) is some(row) {
+    fail row.mistake("a spreadsheet may have rounded the ids, so export the comments again")
+  }
+
   stamps = times_of(rows)
   line_out_of_order = times.first_step_back(stamps).map(at => rows[at].line)
   order = if stamps.is_empty() {
@@ -64,6 +69,18 @@ pub fn parse(text: Str) -> Thread {
 
   tell_namesakes_apart(edit thread.buyers)
   thread
+}
+
+// A spreadsheet may save a long id as 1.00012E+14, which strangers then share.
+fn is_rounded(id: Str) -> Bool {
+  written = digits.western(unicode.trim(id)).lower_ascii().replace(",", ".")
+  (mantissa, some(exponent)) = written.cut_text("e+") else return false
+  (whole, fraction) = mantissa.cut('.')
+  is_digits("{whole}{fraction else ""}") and is_digits(exponent)
+}
+
+fn is_digits(text: Str) -> Bool {
+  not text.is_empty() and text.bytes.all(byte => byte.is_digit())
 }
 
 // Returns an empty list if the file has no such column.
