@@ -113,6 +113,25 @@ test verdict {
   "cancel </3" => "unsure of \"/3\": [3] or own claims"
 }
 
+// Two numbers may stand for one sari.
+test verdict {
+  "12 sorry 15 nibo"   => "unsure of \"sorry\": [12, 15]"
+  "12 sorry 15 cancel" => "unsure of \"sorry\": [12, 15] or own claims"
+  "1 2 nibo"           => "may mean 12: [1, 2, 12]"
+  "1 2 chai na"        => "unsure of \"na\": [1, 2, 12]"
+  "1 5"                => "no claim or cancel word: [1, 5, 15]"
+}
+
+// These are still plain.
+test verdict {
+  "sorry apu 12, 15 nibo"     => "claims [12, 15]"
+  "12 nibo sorry 01712345678" => "claims [12]"
+  "1, 2 nibo"                 => "claims [1, 2]"
+  "1 ar 2 nibo"               => "claims [1, 2]"
+  "4 7 book"                  => "claims [4, 7]"
+  "1 2 dam koto"              => "chat"
+}
+
 // In a large stock, both halves of a price are saris' numbers.
 expect read("1,250 nibo", words.parse("claim: nibo"), Set.of([1, 250])) is :unclear(_)
 

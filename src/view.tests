@@ -833,3 +833,22 @@ test "a click on another row picks it for u" {
   expect decided_after(two_questions, keys + [click_on_first_row, "u"])
     == (["12 nibo?"], undone_for("Rina"))
 }
+
+test "a buyer who corrects her number gets neither sari until it's decided" {
+  correction = each("12 sorry 15 nibo", "12, sorry, 15 nibo", "১২ সরি ১৫ নিব")
+  current = with_comments(
+    "name,comment\nRina,\"{correction}\"\nMita,12 nibo",
+    each("", "ignore: sorry, সরি"),
+  )
+
+  expect marks(current) == "12! 15!" and final_orders(current).is_empty()
+  expect lines_after(current, []).has("12 ! 1 of 1 Maroon Mirpur katan Mita")
+
+  decided = sale_after(current, [right, right, "c", "15", enter])
+  expect final_orders(decided) == ["Mita 6,500", "Rina 950"]
+}
+
+test "a number with a space in it flags its halves and the whole" {
+  current = sale_of([each("Rina,1 2 nibo", "Rina,1️⃣ 2️⃣ ✅")])
+  expect marks(current) == "1! 2! 12!" and current.unclear_comments() == [0]
+}
