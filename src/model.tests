@@ -19,6 +19,8 @@ pub type Remark =
   | asks_about(Item)
   | decided_claim(Item)
   | bare_number(Item)
+  | corrects(Item, Item)
+  | spaced_silk
   | vague_claim
   | vague_question
   | vague_cancel
@@ -70,6 +72,8 @@ fn Remark.wording(self) -> Text {
     :cancels(item) => "{item.written} nibo na"
     :asks_about(item) => "{item.written} nibo?"
     :bare_number(item) => "#{item.written}"
+    :corrects(wrong, item) => "{wrong.written} sorry {item.written} nibo"
+    :spaced_silk => "1 2 nibo"
     :decided_claim(_) | :vague_claim => "eta nibo"
     :vague_question => "eta nibo?"
     :vague_cancel => "cancel"
@@ -141,6 +145,12 @@ pub fn Script.notebook(self) -> Notebook {
         }
         :cancels(item) => if item == entry.item { entry.cancel(who) }
         :asks_about(item) | :bare_number(item) => if item == entry.item { entry.query(who) }
+        :corrects(wrong, item) => if wrong == entry.item or item == entry.item { entry.query(who) }
+        // Neither 1 nor 2 is in the stock, so it may also be a slip for any sari.
+        :spaced_silk => {
+          is_named = entry.item is :silk
+          entry.query(who, is_vague: not is_named, may_cancel: is_named)
+        }
         :vague_claim | :vague_question => if seen.is_empty() or seen.has(entry.item) {
           entry.query(who, is_vague: seen.is_empty(), may_cancel: not seen.is_empty())
         }

@@ -132,6 +132,35 @@ test verdict {
   "1 2 dam koto"              => "chat"
 }
 
+type StockNumber = Int where 1 <= it <= 400
+
+// She means one sari, but has spaces among its digits, or has corrected another number to it.
+test "a request for one sari never counts for others, and flags the one that was meant" (
+  meant: StockNumber,
+  other: StockNumber,
+  has_space_after: [Bool; 2],
+  is_stock_full: Bool,
+) {
+  set_time_limit(120s)
+  var spaced = ""
+  for at, digit in "{meant}".char_list() {
+    spaced.add("{digit}{if has_space_after.get(at) == true { " " } else { "" }}")
+  }
+
+  (before, apology) =
+    each(("", ""), ("{other} ", ""), ("{other} ", "Sorry apu, "), ("{other}", "সরি"))
+  text = each("N nibo", "cancel N", "N chai na").replace("N", "{before}{apology}{spaced}")
+  listed =
+    Set.of(if is_stock_full { List.filled_by(401, at => Int(at)) } else { [Int(meant), other] })
+  vocabulary = words.parse(sample_words.utf8_lossy() + each("", "ignore: sorry apu, সরি"))
+  meaning = read(text, vocabulary, listed)
+  if spaced.trim().has(' ') or not apology.is_empty() {
+    expect meaning is :unclear(doubt) and doubt.named.has(meant)
+  } else if before.is_empty() and not text.ends_with("chai na") {
+    expect meaning is :request(request) and request.claims + request.cancels == [meant]
+  }
+}
+
 // In a large stock, both halves of a price are saris' numbers.
 expect read("1,250 nibo", words.parse("claim: nibo"), Set.of([1, 250])) is :unclear(_)
 
