@@ -35,6 +35,7 @@ Reading a comment:
 - Emoji and punctuation are ignored unless they're listed. But a question mark makes a request unclear, and so does a refusal such as ❌ beside a claim.
 - Two different cancel phrases in a row are set aside, as in "don't want cancel 12". "12 cancel, lagbe na" is a cancel.
 - Several numbers count only as one list, as in "4, 7 book". "4-7 book" and "12 nibo 2" are set aside.
+- A claim or a cancel is set aside if "sorry" or "সরি" is between two of its numbers, even if it's on the ignore list. So is one where any two or more numbers in a row, with only spaces or line breaks between them, spell a number in the stock, as 12 in "4 1 2 nibo".
 - A number that's written as a count, a price or a face makes a request unclear, unless the seller has made its sign a claim or a cancel: "2 ta", "+1", "×2", "৳500", "500/-", "1,250", "<3" (src/figures.stet).
 - A comment is chat if it has no number and no claim or cancel phrase, even with other spacing or a longer ending, as in "lagbena" or "canceled". So a number that's spelled out, with no claim word, is missed, though the seller can decide on any comment.
 - A comment with a number is chat only if it has a chat word, and either names no sari in the stock or has no unknown word. So "21 sundor, rakhen" is chat.
@@ -48,6 +49,7 @@ What was on show:
 
 What an unclear comment flags:
 - Each sari that it names, including those inside a range, such as "3-7", "3...7", "#7 - #3" or "৩ নং থেকে ৭ নং". It's a range even if the seller has its sign on her ignore or chat list, or if the dash ends a price, as in "2500/- 12 nibo".
+- Each sari that its numbers spell once they're joined, whatever set it aside. So "1 2 chai na" flags 1, 2 and 12. If 1 or 2 isn't in the stock, the next rule applies too.
 - Every sari, if it may be a claim and its number is missing, isn't in the stock, or may be a count, a price or a face. It may be a claim if it has a claim word, or has no sign of a cancel. So "21 nibo" and "21" flag every sari, and "21 cancel" doesn't. If it also cancels, a number is missing unless each claim or cancel word has its own, as in "12 cancel 15 nibo".
 - Every sari, if it has a claim word and an unknown word, which may point at any of them. Words such as "na", "kina" and "theke" can't (src/reading.stet). With no claim word, an unknown word flags nothing more, so "don't cancel" flags only its author's queues.
 - With anything in view, a comment that would flag every sari only because its number is missing, or may be a count, a price or a face, names the saris in view instead. It still flags every sari if it has any other number that isn't in the stock, or an unknown word that may point at a sari, even with no claim word, as in "2 ta lal". "ta" or "tk" is only a sign beside its number. In "2500.50 tk", only 50 is taken for a price.

@@ -29,6 +29,7 @@ pub type Reason =
   | claims_and_cancels
   | question
   | scattered_numbers
+  | split_number(SariNumber)
   | unexpected(Text)
 
 pub fn Reason.explanation(self) -> Text {
@@ -39,6 +40,7 @@ pub fn Reason.explanation(self) -> Text {
     :claims_and_cancels => "both claims and cancels"
     :question => "may be a question"
     :scattered_numbers => "numbers aren't one list"
+    :split_number(number) => "may mean {number}"
     :unexpected(word) => "unsure of \"{word}\""
   }
 }

@@ -22,6 +22,9 @@ const range_signs: List<Text> = [
   "-", "‐", "–", "—", "―", "−", "➖", "~", "…", "→", "to", "theke", "থেকে",
 ]
 
+// Between two numbers, these may take the first one back.
+const apologies: List<Text> = ["sorry", "সরি"]
+
 // These may reverse a request, but can't stand for a sari.
 const doubting_words: List<Text> = ["na", "no", "not", "dont", "kina", "naki", "না", "কিনা", "নাকি"]
 
@@ -60,9 +63,12 @@ pub fn read(text: Str, vocabulary: Words, listed: Set<SariNumber>) -> Meaning {
 
   // In "2 ta nibo" or "nibo +1", she may want whichever sari the seller was holding.
   figure = figures.find(text, all, vocabulary)
-  reason = objection(parts, figure, listed) else return :request(
-    if may_claim { Request { claims: named } } else { Request { cancels: named } }
-  )
+  joined = joined_numbers(all, listed)
+  reason = objection(parts, figure, listed)
+    else objection_to_list(all, joined)
+    else return :request(
+      if may_claim { Request { claims: named } } else { Request { cancels: named } }
+    )
 
   // A comment that both claims and cancels needs a number for each of its requests.
   lacks_a_number = if may_cancel {
@@ -88,7 +94,7 @@ pub fn read(text: Str, vocabulary: Words, listed: Set<SariNumber>) -> Meaning {
 
   :unclear(Doubt {
     reason,
-    named,
+    named: Set.of(named + joined).keys().sorted(),
     may_claim_any: (may_claim or not may_cancel or may_multiply) and is_unsure_which,
     may_cancel_any: may_cancel or may_refuse,
   })
@@ -236,7 +242,7 @@ fn is_chat(parts: [Part], named: [SariNumber]) -> Bool {
   not parts.any(part => part is :number(_))
 }
 
-// Returns none only for a plain claim or a plain cancel.
+// Returns none if the parts make a plain claim or a plain cancel.
 fn objection(parts: [Part], figure: Text?, listed: Set<SariNumber>) -> Reason? {
   if not parts.any(part => part is :number(_)) { return :no_number }
   if first_unlisted(parts, listed) is some(number) { return :unlisted(number) }
@@ -262,6 +268,36 @@ fn objection_to_words(parts: [Part]) -> Reason? {
   }
 
   :unexpected(try double_cancel(parts))
+}
+
+// What looks like a list may be one sari, as in "12 sorry 15" or "1 2". This goes by the tokens,
+// since the seller may have "sorry" on her ignore list.
+fn objection_to_list(all: [Token], joined: [SariNumber]) -> Reason? {
+  first = try all.find_where(token => token.kind is :number)
+  last = try all.find_last_where(token => token.kind is :number)
+  if all[first..last].first_where(token => apologies.has(token.text)) is some(apology) {
+    return :unexpected(apology.text)
+  }
+
+  :split_number(try joined.first())
+}
+
+// Returns the saris that neighboring numbers spell once they're joined, such as 12 in "4 1 2".
+fn joined_numbers(all: [Token], listed: Set<SariNumber>) -> List<SariNumber> {
+  // `endings` has each number that ends at the last token. One that outgrows an Int is no sari's.
+  var found = List<SariNumber>(), endings = List<Int>()
+  for token in all {
+    if token.kind is not :number {
+      endings.clear()
+      continue
+    }
+
+    endings = endings.filter_map(start => "{start}{token.text}".to_int())
+    found.extend(endings.filter(number => listed.has(number)))
+    if token.text.to_int() is some(number) { endings.push_unique(number) }
+  }
+
+  found
 }
 
 // Returns two cancel phrases in a row, since one may reverse the other, as in "don't want cancel".

@@ -41,7 +41,7 @@ test flagged {
   ["Rina,1 nibo", "Mita,12 nibo?"]                  => [12]
   ["Rina,21"]                                       => [1, 2, 3, 4, 5, 7, 12, 15]
   ["Rina,nibo"]                                     => [1, 2, 3, 4, 5, 7, 12, 15]
-  ["Mita,1 2 nibo", "Rina,1 3 nibo", "Rina,cancel", "Rina,4 nibo"] => [1, 3]
+  ["Mita,1 ar 2 nibo", "Rina,1 3 nibo", "Rina,cancel", "Rina,4 nibo"] => [1, 3]
   ["Rina,1 3 nibo", "Rina,1 cancel", "Rina,cancel"] => [3]
 }
 

@@ -120,7 +120,7 @@ test "a comment leads to its own buyer, and is shown among its neighbors" {
 }
 
 test "buyers are listed by name, without those who only chatted" {
-  lines = lines_after(sale_of(["rina,1 2 nibo", "Dipa,hello", "Mita,1 nibo"]), [right])
+  lines = lines_after(sale_of(["rina,1 ar 2 nibo", "Dipa,hello", "Mita,1 nibo"]), [right])
   expect lines[3..6] == ["0 1 0 Mita", "2 5,750 rina 1, 2", ""]
 }
 
