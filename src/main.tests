@@ -197,3 +197,29 @@ test "ids that a spreadsheet has rounded stop the program with their line" with 
       and ended.stderr.contains("export the comments again")
   })
 }
+
+fn write_cancel_with_words(lists: Str) {
+  write_sample()
+  write_file("sale/words.txt", lists)
+  write_file("sale/comments.csv", "name,comment\nRina,12 nibo\nMita,12 nibo\nRina,12 nibo na")
+}
+
+test "two lists on one line stop the program with that line" with scenarios {
+  lists = each("claim: nibo, book, cancel: cancel, nibo na", "claim: nibo, sold Seller: Moni")
+  scenarios.run(main, autostart: false, () => {
+    write_cancel_with_words(lists)
+    ended = run_command("sale")
+    expect ended.exit_code == 1 and ended.stderr.starts_with("live-sale: words.txt, line 1: ")
+  })
+}
+
+test "a lone CR or U+2028 parts two lists, so a cancel still cancels" with scenarios {
+  lines: List<Str> = ["claim: nibo, book", "cancel: cancel, nibo na"]
+  more: List<Str> = each([], ["# claim: and cancel: are lists", "seller: Sari Ghor: Dhaka"])
+  ending = each("\r", "\u{2028}")
+  scenarios.run(main, autostart: false, () => {
+    write_cancel_with_words((lines + more).join(ending))
+    first = screen(open_sale()).words().list().join(" ")
+    expect first.contains(" 12 1 of 1 Maroon Mirpur katan Mita │")
+  })
+}
