@@ -36,3 +36,48 @@ expect parse("claim: +1") fails Mistake { line: 1, .. }
 expect parse("cancel: bad") fails Mistake { line: 1, .. }
 expect parse("claim: nibo\ncancel: cancel").spelled_size("canceled", :canceling) == 6
 expect parse("claim: nibo\ncancel: cancel").spelled_size("canceled", :claiming) == 0
+
+table Gap   | text: Str  | ends_line: Bool {
+  lf        | "\n"       | true
+  cr_lf     | "\r\n"     | true
+  cr        | "\r"       | true
+  separator | "\u{2028}" | true
+  comma     | ","        | false
+  space     | " "        | false
+  semicolon | ";\t"      | false
+  paragraph | "\u{2029}" | false
+}
+
+// Each list has a word of its own. One with no role is a list of sellers.
+test "a word only ever has the role that it was written under, however the lists are parted" (
+  lists: List<(Gap, Role?)>,
+) {
+  colon = each(":", " : ")
+  is_upper = each(false, true)
+  var text = "# claim: and cancel: are lists{each("\n", "\r", "\u{2028}")}claim: nibo"
+  var line = 2, first_shared: Int? = none
+  for at, (gap, role) in lists.first_items(6) {
+    label = role?.label else "seller"
+    text.add(
+      "{gap.text}{if is_upper { label.upper_ascii() } else { Text(label) }}{colon}z{"z".repeat(at)}"
+    )
+    if gap.ends_line { line += 1 } else { first_shared = first_shared else line }
+  }
+
+  if first_shared is some(shared) {
+    expect parse(text) fails Mistake { line: found, .. } and found == shared
+    return
+  }
+
+  vocabulary = parse(text)
+  for at, (_, role) in lists.first_items(6) {
+    word = "z{"z".repeat(at)}"
+    expect vocabulary.roles.get(tokens.split(word)) == role
+    expect vocabulary.sellers.has(word) == (role is none)
+  }
+}
+
+test "a colon may follow any other word" {
+  name = each("Sari Ghor: Dhaka", "Bestseller: Dhaka", "Seller of saris: Moni")
+  expect parse("claim: nibo\nseller: {name}").sellers == [name]
+}
