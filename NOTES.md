@@ -72,6 +72,7 @@ Order and buyers:
 - A `seller:` entry is compared with every name that an account has commented under, as buyers' names are compared. The account is only in Buyers while one of its comments is decided as a claim or a cancel.
 - A price has only digits, commas for thousands or lakhs, and at most two decimals. So "4.500" and "18,50" are mistakes.
 - A `buyer_id` is a mistake if it's digits, perhaps with one decimal point or comma, then `E+` or `e+`, then digits. The first in the file is named, whatever its time.
+- A line of words.txt ends at LF, CR LF, a lone CR or U+2028. A list's name later in a line is a mistake if it's a whole word, in any case, and a colon comes next, even after spaces. So "seller: Bestseller: Dhaka" is allowed.
 - A mistake in a file, such as a missing name or a time that can't be read, stops the program with its line. No row is skipped unless it's empty.
 
 Decisions and orders:

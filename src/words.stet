@@ -12,6 +12,8 @@ pub table Role | label: Str {
   pointing     | "this"
 }
 
+const seller_label = "seller"
+
 pub type Words {
   roles: Map<List<Token>, Role>,
   longest_phrase: Size,
@@ -33,10 +35,15 @@ const usual_fillers = """
 // Each line is a list, such as "claim: nibo, নিব, book it". One that starts with # is a remark.
 pub fn parse(text: Str) -> Words {
   var roles = Map<List<Token>, Role>(), sellers = List<Text>()
-  for index, line in text.trim_prefix("\u{feff}").lines() {
+  with_lf = text.replace("\r\n", "\n").replace("\r", "\n").replace("\u{2028}", "\n")
+  for index, line in with_lf.trim_prefix("\u{feff}").lines() {
     if line.is_blank() or line.trim().starts_with("#") { continue }
     (label, some(entries)) = line.cut(':') else fail unknown_list(index + 1)
-    if unicode.name_key(label) == "seller" {
+    if label_in(entries) is some(other) {
+      fail Mistake { line: index + 1, message: "\"{other}:\" should start a line of its own" }
+    }
+
+    if unicode.name_key(label) == seller_label {
       add_sellers(edit sellers, entries)
     } else {
       add_list(edit roles, label, entries, index + 1)
@@ -54,6 +61,18 @@ pub fn parse(text: Str) -> Words {
   })
 
   Words { roles, longest_phrase, spellings, sellers }
+}
+
+// Returns the name of a list that starts among these entries, whose words would get the wrong role.
+fn label_in(entries: Str) -> Text? {
+  all = tokens.split(entries)
+  for at in 1..all.size {
+    name = all[at - 1].text
+    is_label = name == seller_label or Role.all.any(role => role.label == name)
+    if is_label and all[at].text == ":" { return name }
+  }
+
+  none
 }
 
 // None of them may hide a word of the seller's. If "amar" is a claim, then so is "amar jonno".
