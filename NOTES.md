@@ -1,28 +1,26 @@
 # Notes
 
 ## Open questions
-**Should a comment that came after a sari sold out show `+` even if it could still change who gets a piece?** The ticket on latecomers calls every such comment late, but a cancel can make one matter:
-- Rina writes "12 nibo", Dipa "12 nibo?", Rina "12 cancel" and Mita "12 nibo". If Dipa meant a claim, the piece is hers and not Mita's.
-- Rina writes "12 nibo", Mita "12 nibo" and Rina "12 cancel?". If Rina meant a cancel, the piece is Mita's.
-
-With a `+`, one final order would promise the only piece, and after the decision a second would promise it to somebody else. That breaks rule 1, so for now these comments aren't late, and the sari keeps its `!` or `?`. See "Late comments" below.
+None.
 
 ## Rules that must always hold
+These go by how the program reads each comment, and by which comments it takes for one buyer's. Both can be wrong, as "Limits" in README.md says. A rule about an order holds when it's printed, since the file doesn't change afterward.
+
 1. I never promise more pieces of a sari than I have.
 2. Pieces go to the earliest claims that still stand, and none is left over while somebody waits.
 3. Claiming again never gets a buyer a second piece, and never costs her her place.
 4. When a buyer cancels, her piece goes to the next person waiting, and nobody else loses a place.
-5. An unclear comment never gives or takes a piece, and every queue that it might affect is flagged.
+5. An unclear comment never gives or takes a piece, and every queue that it might affect is flagged. "What an unclear comment flags" below says which those are.
 6. Every claim leads to the comment that made it, just as the buyer wrote it.
 7. A buyer's order has just the pieces that the queues give her.
 8. My own comments never take a piece or flag a queue, unless I decide one myself.
-9. Every decision that I've already saved still counts as I made it.
-10. A mobile number at the start or end of a comment, with a space between, never changes how that comment counts.
+9. Every decision that I've already saved still counts as I made it, while it's in decisions.json, its saris are in the stock, and comments.csv writes its comment's buyer, time and text as before.
+10. A mobile number at the start or end of a comment, with a space between, never changes how that comment counts, unless it's a number in the stock.
 11. Unless I decide it, a comment with no number only ever claims the one sari that was in view, and never cancels.
 12. Adding shown.csv never changes the meaning of a clear claim or cancel, chat, my own comment or one that I've decided.
 13. Whether a comment is late changes nobody's place, pieces or total, and every set-aside comment stays in Set aside until I decide it.
 14. An order is always final if its buyer has no set-aside comment and is in no flagged queue.
-15. An order is never final while a set-aside comment might cancel one of its pieces.
+15. An order is never final while a set-aside comment might cancel one of its pieces. A cancel that's read as chat isn't set aside.
 16. `u` only ever undoes the decision on a comment that I picked or have just decided.
 
 ## Other rules
@@ -36,8 +34,8 @@ Reading a comment:
 - Two different cancel phrases in a row are set aside, as in "don't want cancel 12". "12 cancel, lagbe na" is a cancel.
 - Several numbers count only as one list, as in "4, 7 book". "4-7 book" and "12 nibo 2" are set aside.
 - A claim or a cancel is set aside if "sorry" or "সরি" is between two of its numbers, even if it's on the ignore list. So is one where any two or more numbers in a row, with only spaces or line breaks between them, spell a number in the stock, as 12 in "4 1 2 nibo".
-- A number that's written as a count, a price or a face makes a request unclear, unless the seller has made its sign a claim or a cancel: "2 ta", "+1", "×2", "৳500", "500/-", "1,250", "<3" (src/figures.stet).
-- A comment is chat if it has no number and no claim or cancel phrase, even with other spacing or a longer ending, as in "lagbena" or "canceled". So a number that's spelled out, with no claim word, is missed, though the seller can decide on any comment.
+- A number that's written as a count, a price or a face makes a request unclear, unless the seller has made its sign a claim or a cancel: "2 ta", "+1", "×2", "৳500", "500/-", "1,250", "<3". Only the signs in src/figures.stet are known, and ":3" only with a space or the comment's end on each side. So "sold :3❤️" claims 3.
+- A comment is chat if it has no number and no claim or cancel phrase, even with other spacing or a longer ending, as in "lagbena" or "canceled". So a number that's spelled out, with no claim word, is missed, and so is a refusal such as "nite parbo na", though the seller can decide on any comment.
 - A comment with a number is chat only if it has a chat word, and either names no sari in the stock or has no unknown word. So "21 sundor, rakhen" is chat.
 
 What was on show:
@@ -57,7 +55,7 @@ What an unclear comment flags:
 
 Late comments:
 - A set-aside comment is late for a sari that it flags if all of that sari's pieces were taken when it was written. Comments with the same time go in their usual order. For a sari with no pieces, every comment is late.
-- But it isn't late if its author gets no piece, and cancels have since left fewer claims ahead of it than there are pieces.
+- But a comment that could still move a piece isn't late. So it isn't if its author gets no piece, and cancels have since left fewer claims ahead of it than there are pieces.
 - Nor is it late if its author gets a piece by an earlier claim, and it may cancel that. Any comment that names the sari may, even "12 nibo?", since the program can't tell that from "12 chai na".
 - Neither exception applies if its author has since canceled that sari, since the comment then changes nothing.
 - A sari that's flagged only by late comments shows `+`, and its queue's notice says that they might change the waiting list. Otherwise it shows `!` or `?`, going by the comments that aren't late, and its notice counts the late ones too.
@@ -77,11 +75,11 @@ Order and buyers:
 
 Decisions and orders:
 - `c` and `x` suggest the saris that a comment names, or that it claims from shown.csv. But both lines start empty if it's set aside and names more than one, if it was decided to claim one and cancel another, or if it's read as chat or "seller".
-- A buyer can't have two pieces of one sari. A comment that asks for two is set aside, and can be decided for one.
+- A buyer can't have two pieces of one sari. A comment that asks for two with a known sign, as in "12 nibo 2 ta", is set aside, and can be decided for one.
 - After a save or an undo, `u` is about that comment until a key moves, finds or opens, or the mouse selects another row or page. ↑ ↓ Home End and the page keys count even if the highlight stays put, and ← → count if they switch the page. Esc, `c`, `x`, `n`, `p`, `P` and the keys inside a box don't count.
 - Otherwise `u` is about the open comment or the highlighted row. The first row counts as picked when a page is opened or a search is changed. But if Esc goes back to a list where a decision has put another comment under the highlight, `u` does nothing until a row is picked.
 - A decided comment takes effect at the time when it was written.
-- A decision belongs to a comment's buyer, time and text, so it survives a new export. If its comment has gone, it's kept, with a warning at the start. If its sari has left the stock, the comment is set aside again.
+- A decision belongs to a comment's buyer, time and text, so it survives a new export that writes them the same way. With no `buyer_id`, the buyer is the name on her first comment, with any invisible characters. If no comment matches, the decision stops counting, but it's kept, with a warning at the start. If its sari has left the stock, the comment is set aside again.
 - orders/all.txt leaves out buyers who get nothing. Prices have no currency sign.
 
 The screen, which is what SPEC.md calls "the browser":

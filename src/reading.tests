@@ -555,10 +555,23 @@ test "counts and prices flag only what's in view, and hide no other number or wo
 
 // These are the limits that README.md gives.
 test verdict {
-  "12 ar eta"   => "no claim or cancel word: [12]"
-  "baro number" => "chat"
-  "eta rakhen"  => "chat"
-  "12 nibo 🙈"  => "claims [12]"
+  "12 ar eta"         => "no claim or cancel word: [12]"
+  "baro number"       => "chat"
+  "eta rakhen"        => "chat"
+  "12 nibo 🙈"        => "claims [12]"
+  "nite parbo na"     => "chat"
+  "cancle"            => "chat"
+  "sold :3❤️"         => "claims [3]"
+  "sold :3!!"         => "claims [3]"
+  "sold :-3"          => "claims [3]"
+  "nibo ➕1"          => "claims [1]"
+  "I want 2 saree"    => "claims [2]"
+  "২ শাড়ি নিব"        => "claims [2]"
+  "is 12 sold"        => "claims [12]"
+  "12 er 2 nibo"      => "claims [2, 12]"
+  "21 na"             => "21 isn't in the stock: [] or any sari"
+  "21 sundor, rakhen" => "chat"
+  "12 sundor 🙋"      => "chat"
 }
 
 expect meaning_of(each("baro number", "eta rakhen"), "claim: baro, rakhen") is :unclear(_)
