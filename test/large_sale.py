@@ -1,8 +1,8 @@
 #!/usr/bin/env python3
 """Runs the built program, $PROGRAM, on a terminal, with a sale far larger than a real one.
 
-It opens every kind of page, decides on a comment and prints all the orders. Those have to match
-what a plain waiting list gives.
+It opens every kind of page, decides on a comment, undoes that and prints all the orders. Those have
+to match what a plain waiting list gives.
 """
 import csv
 import fcntl
@@ -54,6 +54,7 @@ while len(comments) < COMMENTS:
         buyer, text = "Sari Ghor 24", "{} nibo"
     else:
         text = rng.choice(["khub sundor"] * 6 + ["{} nibo?", "2 ta nibo", "cancel"]
+                          + ["chai na", "2 sorry {} nibo", "1 2 nibo"]
                           + ["{}"] * (number not in seen) + ["nibo"] * (len(seen) != 1))
     comments.append((buyer, text.format(written)))
 
@@ -97,7 +98,10 @@ try:
     press("b", "total")
     press("\r", "How it counts")
     press(RIGHT * 2, "eta nibo")
-    press("c1\r", "Saved.")
+    press("n\r", "Saved.")
+    press("u", "Bird's comment")  # Only the cells that differ from the last notice are drawn.
+    press("c", "What did this comment mean?")
+    press("1\r", "Saved.")
     press(RIGHT + END, "earliest first")
     press("/early", "you: claims 1")
     press(LEFT * 2, "Everyone who asked")
