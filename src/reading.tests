@@ -436,11 +436,14 @@ test "a word for this one is as if ignored with no number, and as if unlisted wi
   picks: List<(u8, Bool)>,
 ) {
   text = "{each("eta", "nibo eta", "15 ar eta nibo")} {comment_of(picks)}"
-  has_number = tokens.split(text).any(token => token.kind is :number)
+  has_number = mobiles.split(text, Set.of(numbers)).any(token => token.kind is :number)
   expected = meaning_of(text, if has_number { "" } else { "ignore: eta" })
   expect meaning_of(text, "this: eta") == expected
   expect meaning_of("{text} {mobile.text()}", "this: eta") == expected
 }
+
+// These digits are a mobile number, so "eta" is still polite, and can't be a refusal.
+expect in_short(meaning_of("nibo eta 0171201712৭", "this: eta")) == "no sari number: [] or any sari"
 
 fn seeing(in_view: [Int], text: Str, more_words: Str = "") -> Meaning {
   vocabulary = words.parse("{sample_words.utf8_lossy()}this: eta, এটা\n{more_words}")
