@@ -223,3 +223,62 @@ test "a lone CR or U+2028 parts two lists, so a cancel still cancels" with scena
     expect first.contains(" 12 1 of 1 Maroon Mirpur katan Mita │")
   })
 }
+
+test "the warnings come in order, and last until the first key" with scenarios {
+  scenarios.run(main, autostart: false, () => {
+    write_sample()
+    first = open_sale()
+    press(first, "\x1b[C\x1b[Cn\rn\r", "Set aside (1)")
+    first.signal(:kill)
+
+    lists = read_file("sale/words.txt") else panic("the sample has one")
+    write_file("sale/words.txt", "{lists}seller: Moni\n")
+    write_file("sale/comments.csv", "name,comment\nDipa,sold\n")
+    program = open_sale()
+    legend = "Unclear:  ! about this sari   ? might be about any sari   + waiting list only"
+    expect screen(program).lines().map(line => line.trim()).join("\n").contains("""
+      {legend}
+      comments.csv has no "time" column, so its first row counts as the earliest.
+      In words.txt, seller "Moni" matches nobody.
+      2 saved decisions don't match any comment.
+      """)
+
+    program.type_text("\x1b[B")
+    expect becomes_true(5s, () => not screen(program).contains("comments.csv"))
+    expect not screen(program).contains("match") and screen(program).contains(legend)
+  })
+}
+
+test "a rounded id is named before a time, and a time before a missing name" with scenarios {
+  (time, id, mistake) = each(
+    ("soon", "1E+14", "4: a spreadsheet may have rounded the ids, so export the comments again"),
+    ("soon", "9", "3: the time should look like 4:07, 21:04:07 or 2027-01-08 21:04:07"),
+    ("0:02", "9", "2: the name is missing"),
+  )
+
+  scenarios.run(main, autostart: false, () => {
+    write_sample()
+    write_file(
+      "sale/comments.csv",
+      "time,buyer_id,name,comment\n0:01,7,,hi\n{time},8,Mita,hi\n0:03,{id},Dipa,hi\n",
+    )
+
+    expect run_command("sale")
+      == CommandResult { exit_code: 1, stderr: "live-sale: comments.csv, line {mistake}\n" }
+  })
+}
+
+test "a mistake in words.txt stops the program with its line and what's wrong" with scenarios {
+  (line, mistake) = each(
+    ("claim: +1", "\"+1\" has a digit, which would hide a number"),
+    ("buy: sold", "a line should start with claim:, cancel:, chat:, ignore:, this: or seller:"),
+    ("seller: Moni, this: eta", "\"this:\" should start a line of its own"),
+  )
+
+  scenarios.run(main, autostart: false, () => {
+    write_sample()
+    write_file("sale/words.txt", "claim: nibo\n{line}\n")
+    expect run_command("sale")
+      == CommandResult { exit_code: 1, stderr: "live-sale: words.txt, line 2: {mistake}\n" }
+  })
+}

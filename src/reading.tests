@@ -277,8 +277,13 @@ test "a sign that the seller has made a claim or a cancel counts as one" {
   expect meaning_of(text, "cancel: {sign}") == :request(Request { cancels: [12] })
 }
 
-// This may be a count or a refusal.
-expect verdict("×2") == "no claim or cancel word: [2] or any sari or own claims"
+// A cross may make a count or a refusal. Only the first figure's is taken for a count.
+test verdict {
+  "×2"       => "no claim or cancel word: [2] or any sari or own claims"
+  "1,250,×"  => "250 isn't in the stock: [1] or any sari or own claims"
+  "1,250, ×" => "250 isn't in the stock: [1] or own claims"
+  "+1 ×2"    => "no claim or cancel word: [1, 2] or own claims"
+}
 
 test "a number that's only decorated is a sari's" {
   pattern = each("#N", "👉N", "N😍", "(N)", "code: N", "code:N", "code-N", "N...", "N নম্বর টা")

@@ -40,3 +40,9 @@ pub fn on_show(lines: [Str], shown_file: Str = usual_shown) -> Sale {
   sellers = if file.contains(",Moni,") { "seller: Moni" } else { "" }
   sale_from(sample_stock.utf8_lossy(), file, "this: eta, এটা\n{sellers}", shown_file)
 }
+
+// The same as `sale_of`, with a time for each comment. They're a second apart.
+pub fn timed_sale(lines: [Str], more_words: Str = "") -> Sale {
+  rows = List.filled_by(lines.size, at => "0:{(at + 1).zero_pad(2)},{lines[at]}\n")
+  with_comments("time,name,comment\n" + rows.join(""), more_words)
+}

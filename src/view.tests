@@ -4,7 +4,9 @@ import system { FakeDisk }
 import extra/tui { Frame }
 import ./order
 import ./sale { Sale }
-import ./samples { on_show, sale_from, sale_of, sample_sale, sample_stock, with_comments }
+import ./samples {
+  on_show, sale_from, sale_of, sample_sale, sample_stock, timed_sale, with_comments,
+}
 
 fn disk_with_folder() -> FakeDisk {
   var disk = FakeDisk.new()
@@ -727,6 +729,7 @@ test "u is about the highlighted row again after a key that moves, finds or open
   pick: List<Str> = each(
     [home],
     [up],
+    [page_up],
     ["/rina", down],
     ["/", escape],
     [enter],
@@ -851,4 +854,74 @@ test "a buyer who corrects her number gets neither sari until it's decided" {
 test "a number with a space in it flags its halves and the whole" {
   current = sale_of([each("Rina,1 2 nibo", "Rina,1️⃣ 2️⃣ ✅")])
   expect marks(current) == "1! 2! 12!" and current.unclear_comments() == [0]
+}
+
+// Returns why Rina's only comment is set aside, and the flags that it raises.
+fn reason_and_marks(text: Str) -> (Text, Text) {
+  current = timed_sale(["Rina,\"{text}\""])
+  page = lines_after(current, [right, right, enter])
+  reason = page.first_where(line => line.starts_with("Set aside: ")) else panic("it's set aside")
+  (reason.trim_prefix("Set aside: "), marks(current))
+}
+
+test reason_and_marks {
+  "1 2 1 5 nibo"      => ("may mean 12", "1! 2! 5! 12! 15!")
+  "1 2 sorry 15 nibo" => ("unsure of \"sorry\"", "1! 2! 12! 15!")
+  "1 2 nibo?"         => ("may be a question", "1! 2! 12!")
+  "1 2 nibo"          => ("may mean 12", "1! 2! 12!")
+  "1\n2 nibo"         => ("may mean 12", "1! 2! 12!")
+  "+1 2 nibo"         => ("unsure of \"+1\"", "1! 2! 3? 4? 5? 7? 12! 15?")
+  ":3 4% nibo"        => ("unsure of \"4%\"", "1? 2? 3! 4! 5? 7? 12? 15?")
+}
+
+test "a mobile number keeps two numbers from being joined" {
+  current = timed_sale(["Rina,1 01712345678 2 nibo"])
+  expect lines_after(current, [right])[3] == "2 5,750 Rina 1, 2"
+  expect marks(current) == "" and final_orders(current) == ["Rina 5,750"]
+}
+
+test "printing an order and scrolling it leave u on the last decision" {
+  lines: List<Str> = ["Rina,12?", "Rina,4 nibo?"]
+  keys: List<Str> = [right, enter, "c", enter, down, "n", enter, "p", down, escape, "u"]
+  undone = sale_after(timed_sale(lines), keys)
+  expect order.summary(undone, 0).contains("No. 12  6,500") and undone.unclear_comments() == [1]
+}
+
+test "the pages of chat and of the seller's comment say that they count for nothing" {
+  current = timed_sale(["Moni,12 sold", "Rina,hello"], "seller: Moni")
+  rinas: List<Str> = [right, right, right, down, enter]
+  expect lines_after(current, rinas).has("It neither claims nor cancels.")
+  expect lines_after(current, rinas + ["b"]).has("This buyer has no claims.")
+
+  monis: List<Str> = [right, right, right, enter]
+  as_seller: List<Text> = ["How it counts", "It's the seller's, so it neither claims nor cancels."]
+  expect lines_after(current, monis)[5..7] == as_seller
+
+  decided = lines_after(current, monis + ["c", "12", enter])
+  expect decided[5..7] == ["How it counts, as you decided", "Sari 12: gets a piece"]
+  expect decided.has("Saved. You can undo that from the Comments page.")
+  expect lines_after(current, monis + ["c", "12", enter, "u"])[5..7] == as_seller
+}
+
+test "each page of an empty sale says that it's empty" {
+  (page, text) = each(
+    (0, "The stock list is empty."),
+    (1, "Nobody has asked for a sari."),
+    (2, "Nothing is set aside."),
+    (3, "There are no comments."),
+  )
+
+  empty = sale_from("number,name,pieces,price\n", "time,name,comment\n")
+  expect lines_after(empty, [right.repeat(page)])[2] == text
+}
+
+test "a sari can be found by its name, typed or pasted" {
+  expect lines_after(timed_sale([]), ["/COTTON"])[3..6]
+    == ["2 0 of 3 Blue Tangail cotton", "15 0 of 4 Indigo batik cotton", ""]
+
+  pasted: List<Str> = ["/", "\x1b[200~ katan \x1b[201~"]
+  expect lines_after(timed_sale([]), pasted)[3..5] == ["12 0 of 1 Maroon Mirpur katan", ""]
+
+  queue = lines_after(timed_sale([]), pasted + [enter])
+  expect queue[1].contains("Sari 12 ·") and queue[2] == "Nobody has claimed this sari."
 }
