@@ -62,9 +62,10 @@ pub fn read(text: Str, vocabulary: Words, listed: Set<SariNumber>) -> Meaning {
   if not may_claim and not may_cancel and is_chat(parts, named) { return :chat }
 
   // In "2 ta nibo" or "nibo +1", she may want whichever sari the seller was holding.
-  figure = figures.find(text, all, vocabulary)
+  found = figures.find(text, all, vocabulary, listed)
+  figure: read figures.Figure? = found.first()
   joined = joined_numbers(all, listed)
-  reason = objection(parts, figure, listed)
+  reason = objection(parts, figure?.text, listed)
     else objection_to_list(all, joined)
     else return :request(
       if may_claim { Request { claims: named } } else { Request { cancels: named } }
@@ -85,7 +86,7 @@ pub fn read(text: Str, vocabulary: Words, listed: Set<SariNumber>) -> Meaning {
 
   // A number may be a claim without a claim word, unless the comment seems to cancel. The cross in
   // "×2" may do either.
-  may_multiply = figure is some(written) and written.contains("×")
+  may_multiply = figure is some(first) and first.has_cross
 
   // Nobody can list every refusal, so an unknown word may reverse such a claim, as in "chai na".
   may_refuse = may_claim
@@ -135,7 +136,7 @@ pub fn read_in_view(
   if in_view is [only] and lacks_only_a_number(parts) { return :claims_on_show(only) }
   if number_alone(all, parts) is some(number)
       and in_view.has(number)
-      and figures.find(text, all, vocabulary) is none {
+      and figures.find(text, all, vocabulary, listed).is_empty() {
     return :claims_on_show(number)
   }
 
@@ -203,7 +204,9 @@ fn without_figures(
   vocabulary: Words,
   listed: Set<SariNumber>,
 ) -> List<Part> {
-  parts_of(all, vocabulary, skipped: figures.positions(text, all, vocabulary, listed))
+  positions =
+    figures.find(text, all, vocabulary, listed).flat_map(figure => figure.positions.keys())
+  parts_of(all, vocabulary, skipped: Set.of(positions))
 }
 
 fn has_unknown_word(parts: [Part]) -> Bool { parts.any(part => part is :word(_)) }
