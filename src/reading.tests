@@ -1,3 +1,5 @@
+import ./meaning { Doubt }
+
 const sample_words: [u8] = embed "../sample/words.txt"
 const numbers = [1, 2, 3, 4, 5, 7, 12, 15]
 
