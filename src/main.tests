@@ -3,12 +3,13 @@ import extra/tui
 import server/scenarios {
   CommandResult, HostProcess, becomes_true, read_file, run_command, start_command, write_file,
 }
-import ./samples { usual_shown }
+import ./samples { sample_comments, sample_stock, sample_words, usual_shown }
 
-const sample = embed "../sample/"
-
-fn write_sample() {
-  for (name, contents) in sample { write_file("sale/{name}", contents) }
+// `more_words` is another line for the sample's words.txt.
+fn write_sample(more_words: Str = "") {
+  write_file("sale/stock.csv", sample_stock)
+  write_file("sale/comments.csv", sample_comments)
+  write_file("sale/words.txt", sample_words.utf8_lossy() + more_words)
 }
 
 fn screen(program: HostProcess) -> Text {
@@ -16,6 +17,9 @@ fn screen(program: HostProcess) -> Text {
   _ = pane.push(program.terminal_output().bytes)
   pane.frame(0).text()
 }
+
+// Has one space between words, so that a test can give a row without its padding.
+fn squeezed_screen(program: HostProcess) -> Text { screen(program).words().list().join(" ") }
 
 // Types the keys, and waits for the screen to show the text.
 fn press(program: HostProcess, keys: Str, expected: Str) {
@@ -86,9 +90,7 @@ test "it warns if the comments have no times, since an export may run backward" 
 
 test "the seller doesn't win her own sari" with scenarios {
   scenarios.run(main, autostart: false, () => {
-    write_sample()
-    lists = read_file("sale/words.txt") else panic("the sample has one")
-    write_file("sale/words.txt", "{lists}seller: Sari Ghor 24, Moni\n")
+    write_sample("seller: Sari Ghor 24, Moni\n")
     write_file(
       "sale/comments.csv",
       """
@@ -102,7 +104,7 @@ test "the seller doesn't win her own sari" with scenarios {
     )
 
     program = open_sale()
-    first = screen(program).words().list().join(" ")
+    first = squeezed_screen(program)
     expect first.contains(" 12 1 of 1 Maroon Mirpur katan Mita │")
     expect first.contains("Set aside (0)") and not first.contains("Unclear")
     expect first.contains("In words.txt, seller \"Moni\" matches nobody.")
@@ -138,7 +140,7 @@ test "it starts, with a warning, if the times may be counted differently" with s
     write_sample()
     write_file("sale/shown.csv", usual_shown)
     write_file("sale/comments.csv", "time,name,comment\n21:01:30,Rina,sold")
-    first = screen(open_sale()).words().list().join(" ")
+    first = squeezed_screen(open_sale())
     expect first.contains("Set aside (1)") and first.contains("may be counted differently.")
   })
 }
@@ -154,11 +156,11 @@ test "a decision outranks a shown.csv that's added later, until it's undone" wit
     write_file("sale/shown.csv", usual_shown)
     program = open_sale()
     press(program, "\x1b[C", "1,850")
-    expect screen(program).words().list().join(" ").contains(" 1 1,850 Rina 4 │")
+    expect squeezed_screen(program).contains(" 1 1,850 Rina 4 │")
 
     press(program, "\x1b[C\x1b[Cu", "claims 12 (on show)")
     press(program, "\x1b[D\x1b[D", "6,500")
-    expect screen(program).words().list().join(" ").contains(" 1 6,500 Rina 12 │")
+    expect squeezed_screen(program).contains(" 1 6,500 Rina 12 │")
   })
 }
 
@@ -172,11 +174,7 @@ test "an undo in a queue leaves another buyer's decision saved" with scenarios {
     first.signal(:kill)
 
     program = open_sale()
-    expect screen(program)
-      .words()
-      .list()
-      .join(" ")
-      .contains(" 12 + 1 of 1 Maroon Mirpur katan Rina │")
+    expect squeezed_screen(program).contains(" 12 + 1 of 1 Maroon Mirpur katan Rina │")
     press(program, "\x1b[C\x1b[C", "12 nibo?")
     expect screen(program).contains("Set aside (1)")
   })
@@ -219,7 +217,7 @@ test "a lone CR or U+2028 parts two lists, so a cancel still cancels" with scena
   ending = each("\r", "\u{2028}")
   scenarios.run(main, autostart: false, () => {
     write_cancel_with_words((lines + more).join(ending))
-    first = screen(open_sale()).words().list().join(" ")
+    first = squeezed_screen(open_sale())
     expect first.contains(" 12 1 of 1 Maroon Mirpur katan Mita │")
   })
 }
@@ -231,8 +229,7 @@ test "the warnings come in order, and last until the first key" with scenarios {
     press(first, "\x1b[C\x1b[Cn\rn\r", "Set aside (1)")
     first.signal(:kill)
 
-    lists = read_file("sale/words.txt") else panic("the sample has one")
-    write_file("sale/words.txt", "{lists}seller: Moni\n")
+    write_sample("seller: Moni\n")
     write_file("sale/comments.csv", "name,comment\nDipa,sold\n")
     program = open_sale()
     legend = "Unclear:  ! about this sari   ? might be about any sari   + waiting list only"

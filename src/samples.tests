@@ -6,9 +6,10 @@ import ./shown
 import ./stock
 import ./words
 
+// Each file is named, since trying the sample leaves decisions and orders in its folder.
 pub const sample_stock: [u8] = embed "../sample/stock.csv"
-const sample_words: [u8] = embed "../sample/words.txt"
-const sample_comments: [u8] = embed "../sample/comments.csv"
+pub const sample_words: [u8] = embed "../sample/words.txt"
+pub const sample_comments: [u8] = embed "../sample/comments.csv"
 
 pub const usual_shown = "time,number\n1:00,12\n2:00,১৫\n3:00,\n5:00,12\n6:00,"
 
