@@ -1,56 +1,15 @@
-// A Session runs the view with no terminal.
 import io
-import system { FakeDisk }
-import extra/tui { Frame }
 import ./order
 import ./sale { Sale }
 import ./samples {
   on_show, sale_from, sale_of, sample_sale, sample_stock, timed_sale, with_comments,
 }
-
-fn disk_with_folder() -> FakeDisk {
-  var disk = FakeDisk.new()
-  disk.files["sale/stock.csv"] = []
-  disk
+import ./screens {
+  Screen, disk_with_folder, down, end, enter, escape, home, left, lines_after, page_down, page_up,
+  right, sale_after, sample_after, squeezed, up,
 }
 
 with Fs, Disk, FileInfo, FileControl = disk_with_folder()
-
-const up = "\x1b[A"
-const left = "\x1b[D"
-const down = "\x1b[B"
-const right = "\x1b[C"
-const page_up = "\x1b[5~"
-const page_down = "\x1b[6~"
-const home = "\x1b[H"
-const end = "\x1b[F"
-const enter = "\r"
-const escape = "\x1b"
-
-fn render(edit session: ui.Session, edit state: App) -> Frame {
-  session.render((edit provider) => with ui.View = edit provider { show(edit state) })
-}
-
-fn frame_after(take current: Sale, keys: [Str]) -> Frame {
-  var state = App.new("sale", current), session = ui.Session.new((80, 24))
-  for group in keys {
-    session.send_keys(group)
-    _ = render(edit session, edit state)
-  }
-
-  render(edit session, edit state)
-}
-
-// Drops the borders, the scroll bar and the padding, so that a test can give a row as its words.
-fn squeezed(line: Str) -> Text {
-  line.replace("│", " ").replace("┃", " ").words().list().join(" ")
-}
-
-fn lines_after(take current: Sale, keys: [Str]) -> List<Text> {
-  frame_after(current, keys).text().lines().map(line => squeezed(line))
-}
-
-fn sample_after(keys: [Str]) -> List<Text> { lines_after(sample_sale(), keys) }
 
 test "the first page says who was first for each sari, and who is next" {
   lines = sample_after([])
@@ -78,10 +37,10 @@ test "wide numbers are shown whole" {
 }
 
 test "wide numbers are whole in the first frame that scrolls to them" {
-  var state = App.new("sale", wide_sale(50)), session = ui.Session.new((80, 24))
-  _ = render(edit session, edit state)
-  session.send_keys(end)
-  lines = render(edit session, edit state).text().lines().map(line => squeezed(line))
+  var screen = Screen.new(wide_sale(50))
+  _ = screen.render()
+  screen.session.send_keys(end)
+  lines = screen.lines()
   expect lines.has("10234 25 of 25 Katan B10") and lines.has("10235 25 of 1200 Silk B10")
 }
 
@@ -297,8 +256,9 @@ test "a number in keycaps can be found" {
 }
 
 test "Esc goes back to the row that was open" {
-  frame = frame_after(sample_sale(), [down, down, down, enter, enter, escape, escape, escape])
-  expect squeezed(ui.highlighted_text(frame)).starts_with("Saris 4 2 of 2")
+  var screen = Screen.new(sample_sale())
+  screen.press([down, down, down, enter, enter, escape, escape, escape])
+  expect squeezed(ui.highlighted_text(screen.render())).starts_with("Saris 4 2 of 2")
 }
 
 test "a comment can't send codes to the terminal" {
@@ -307,14 +267,13 @@ test "a comment can't send codes to the terminal" {
 }
 
 test "no keys or clicks break a screen of any size" (columns: u8, rows: u8, choices: List<u8>) {
-  var state = App.new("sale", sample_sale())
-  var session = ui.Session.new((Int(columns), Int(rows % 40)))
-  _ = render(edit session, edit state)
+  var screen = Screen.new(sample_sale(), size: (Int(columns), Int(rows % 40)))
+  _ = screen.render()
   for choice in choices.first_items(30) {
-    events = session.active_events()
-    session.send_event(events[choice % events.size])
-    _ = render(edit session, edit state)
-    expect state.here.items.value.is_empty() or state.selected_item() is not none
+    events = screen.session.active_events()
+    screen.session.send_event(events[choice % events.size])
+    _ = screen.render()
+    expect screen.state.here.items.value.is_empty() or screen.state.selected_item() is not none
   }
 }
 
@@ -464,22 +423,21 @@ test "either pair of keys shows every line of an order, and leads back" (
 ) {
   set_time_limit(120s)
   (forward, back) = each((down, up), (page_down, page_up))
-  var state = App.new("sale", long_order(saris)), session = ui.Session.new((80, rows))
-  session.send_keys(right + "p")
-  var seen = render(edit session, edit state).text()
-  summary = state.printed else panic("it has been printed")
+  var screen = Screen.new(long_order(saris), size: (80, rows))
+  screen.session.send_keys(right + "p")
+  var seen = screen.render().text()
+  summary = screen.state.printed else panic("it has been printed")
   for _ in summary.lines() {
-    session.send_keys(forward)
-    seen.add(render(edit session, edit state).text())
+    screen.session.send_keys(forward)
+    seen.add(screen.render().text())
   }
 
   for line in summary.lines() { expect seen.contains(line) }
 
-  session.send_keys(back.repeat(summary.lines().size))
-  expect render(edit session, edit state).text().contains("Order for Rina")
-  session.send_keys(if saris % 2 == 0 { enter } else { escape })
-  _ = render(edit session, edit state)
-  expect state.printed is none and state.here.page is :buyers
+  screen.session.send_keys(back.repeat(summary.lines().size))
+  expect screen.render().text().contains("Order for Rina")
+  screen.press([if saris % 2 == 0 { enter } else { escape }])
+  expect screen.state.printed is none and screen.state.here.page is :buyers
 }
 
 test "every comment's page names the saris that were in view" {
@@ -582,17 +540,6 @@ fn final_orders(current: Sale) -> List<Text> {
   }
 
   found
-}
-
-// The sale as the program holds it after these keys.
-fn sale_after(current: Sale, keys: [Str]) -> Sale {
-  var state = App.new("sale", current), session = ui.Session.new((80, 24))
-  for group in keys {
-    session.send_keys(group)
-    _ = render(edit session, edit state)
-  }
-
-  state.sale.value
 }
 
 test "a latecomer holds up no order, and can still join the waiting list" {
@@ -775,28 +722,22 @@ table Step  | keys: List<Str> {
   undo      | ["u"]
 }
 
-fn press(edit session: ui.Session, edit state: App, keys: [Str]) {
-  for group in keys {
-    session.send_keys(group)
-    _ = render(edit session, edit state)
-  }
-}
-
 test "u only undoes the decision on a comment that was picked or just decided" (steps: List<Step>) {
   set_time_limit(120s)
   current = sale_of(["Rina,12?", "Dipa,12 nibo?", "Rina,4 nibo?", "Dipa,12 nibo", "Mita,nibo"])
-  var state = App.new("sale", current), session = ui.Session.new((80, 12))
-  press(edit session, edit state, claim_and_go_down)
+  var screen = Screen.new(current, size: (80, 12))
+  screen.press(claim_and_go_down)
 
   // `opened_from` has the comment that she picked on each page that Esc leads back to.
-  var meant = state.selected_comment(), opened_from: List<CommentId?> = [none]
+  var meant = screen.state.selected_comment(), opened_from: List<CommentId?> = [none]
   var is_just_decided = false, has_gone_back = false
   for step in steps.first_items(20) + [Step.undo] {
-    before = copy state
+    before = copy screen.state
     highlighted = before.selected_comment()
     if step is :claims | :neither | :hesitate and highlighted is none { continue }
     if step is :search and not before.can_search() { continue }
-    press(edit session, edit state, step.keys)
+    screen.press(step.keys)
+    state = screen.state
 
     match step {
       :claims | :neither => (meant, is_just_decided) = (highlighted, true)
