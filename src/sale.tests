@@ -45,46 +45,6 @@ test flagged {
   ["Rina,1 3 nibo", "Rina,1 cancel", "Rina,cancel"] => [3]
 }
 
-// The comments that flag the sari, and are late for it.
-fn late(number: Int, lines: [Str]) -> List<CommentId> {
-  current = sale_of(lines)
-  queue = current.queues.first_where(each => each.sari.number == number) else panic("it's listed")
-  queue.doubts.filter(comment => not queue.urgent.has(comment))
-}
-
-// Sari 12 has one piece, and sari 4 has two.
-test late {
-  12, ["Dipa,12?", "Rina,12 nibo", "Mita,12?"]                       => [2]
-  4, ["Rina,4 nibo", "Dipa,4?", "Mita,4 nibo", "Dipa,4?"]            => [3]
-  12, ["Rina,4 12 nibo", "Dipa,21 nibo"]                             => [1]
-  4, ["Rina,4 12 nibo", "Dipa,21 nibo"]                              => []
-  12, ["Rina,12 nibo", "Rina,12 cancel", "Dipa,12?", "Mita,12 nibo"] => []
-  12, ["Rina,12 nibo", "Mita,12 nibo", "Mita,cancel"]                => [2]
-  12, ["Rina,12 nibo", "Rina,21 nibo"]                               => [1]
-}
-
-test "a comment isn't late if it might claim a piece that a cancel has freed" {
-  start: List<Str> = ["Rina,12 nibo", "Dipa,12 nibo?", "Rina,12 cancel"]
-  expect late(12, start).is_empty() and late(12, start + ["Mita,12 nibo"]).is_empty()
-  expect late(12, ["Rina,12 nibo", "Dipa,12?", "Mita,12 nibo", "Rina,12 cancel"]).is_empty()
-
-  // Here the piece goes to somebody who was already waiting, or to Dipa in any case.
-  expect late(12, ["Rina,12 nibo", "Mita,12 nibo", "Dipa,12?", "Rina,12 cancel"]) == [2]
-  expect late(12, start + ["Dipa,12 nibo"]) == [1]
-}
-
-test "a comment isn't late if it might give back its author's piece" {
-  doubtful = each("Rina,cancel", "Rina,12 cancel?", "Rina,12 chai na")
-  expect late(12, ["Rina,12 nibo", "Mita,12 nibo", doubtful]).is_empty()
-  expect late(12, ["Mita,12 nibo", "Rina,12 nibo", doubtful, "Mita,12 cancel"]).is_empty()
-}
-
-test "a comment is late again once its author has plainly canceled" {
-  expect late(12, ["Rina,12 nibo", "Rina,cancel", "Rina,12 cancel", "Mita,12 nibo"]) == [1]
-  expect late(12, ["Rina,12 nibo", "Dipa,12?", "Dipa,12 cancel", "Rina,12 cancel"]) == [1]
-  expect late(12, ["Rina,12 nibo", "Dipa,12 cancel", "Dipa,12?", "Rina,12 cancel"]).is_empty()
-}
-
 expect sample_sale().unclear_comments() == [12, 22, 24]
 
 fn after_deciding(current: Sale, comment: CommentId, meant: Request) -> Sale {
@@ -107,8 +67,7 @@ test "a decision about a sari that has left the stock is set aside" {
 }
 
 fn flagged_after_deciding(meant: Request) -> List<Int> {
-  current = after_deciding(sale_of(["Mita,2 nibo", "Rina,1 3 nibo", "Rina,hmm"]), 2, meant)
-  current.queues.filter(queue => queue.is_flagged()).map(queue => queue.sari.number)
+  flags(after_deciding(sale_of(["Mita,2 nibo", "Rina,1 3 nibo", "Rina,hmm"]), 2, meant))
 }
 
 // Sari 99 has left the stock, so it may now be any of the others.

@@ -4,6 +4,7 @@ import system { FakeDisk }
 import extra/term_ui as ui
 import extra/tui { Frame }
 import ./app { App }
+import ./order
 import ./sale { Sale }
 import ./samples { sample_sale }
 import ./view
@@ -66,4 +67,33 @@ pub fn sale_after(take current: Sale, keys: [Str]) -> Sale {
   var screen = Screen.new(current)
   screen.press(keys)
   screen.state.sale.value
+}
+
+// The flagged saris on the first page, as in "12+ 15!".
+pub fn marks(current: Sale) -> Text {
+  lines_after(current, [])[3..3 + current.queues.size]
+    .map(line => line.words().list())
+    .filter(row => row[1] is "!" | "?" | "+")
+    .map(row => "{row[0]}{row[1]}")
+    .join(" ")
+}
+
+pub const every_sari = "1? 2? 3? 4? 5? 7? 12? 15?"
+
+// Each buyer whose order is final, with its total. Her bundle has to agree.
+pub fn final_orders(current: Sale) -> List<Text> {
+  var found = List<Text>()
+  for at, buyer in current.buyers_by_name() {
+    summary = order.summary(current, buyer)
+    is_final = not summary.contains("Not final")
+    bundle = lines_after(current, [right, down.repeat(at), enter])
+    expect is_final == not bundle.any(line => line.contains("Not final"))
+
+    total = summary.lines().first_where(line => line.starts_with("Total")) else panic("it has one")
+    if is_final {
+      found.push("{current.buyer(buyer).name} {total.words().list()[1]}")
+    }
+  }
+
+  found
 }

@@ -1,4 +1,6 @@
-import ./samples { usual_shown }
+import io
+import ./samples { on_show, usual_shown }
+import ./screens { disk_with_folder, down, enter, every_sari, lines_after, marks, right }
 import ./sheet { Mistake }
 
 const stock_file = "number,name,pieces,price\n4,Silk,1,900\n12,Katan,1,6500\n15,Batik,4,950"
@@ -126,4 +128,80 @@ test "comments with no times are refused, unless there's nothing to compare" {
   expect mistake_in(usual_shown, untimed) == "2: comments.csv has no times to compare with"
   expect mistake_in("time,number\n", untimed) == ""
   expect mistake_in(usual_shown, comments.parse("time,name,comment\n")) == ""
+}
+
+// The rest are about what shown.csv changes on the screen.
+with Fs, Disk, FileInfo, FileControl = disk_with_folder()
+
+test "every comment's page names the saris that were in view" {
+  comment = each("Rina,hello", "Rina,4 nibo", "Rina,nibo?", "Moni,sold")
+  (time, expected) = each(
+    ("0:59", "How it counts"),
+    ("1:30", "Sari 12 was in view."),
+    ("2:10", "Saris 12, 15 were in view."),
+  )
+
+  expect lines_after(on_show(["{time},{comment}"]), [right, right, right, enter])[5] == expected
+}
+
+const four_claims: List<Str> = [
+  "1:05,Rina,eta nibo", "1:06,Mita,12 nibo", "1:07,Dipa,আপু ১২ নং", "5:10,Rina,sold",
+]
+
+test "claims on the sari on show take their places, and say what they rest on" {
+  current = on_show(four_claims)
+  expect lines_after(current, ["12", enter])[3..7] == [
+    "1 gets a piece Rina eta nibo",
+    "2 next in line Mita 12 nibo",
+    "3 waiting Dipa আপু ১২ নং",
+    "repeat Rina sold",
+  ]
+
+  comments: List<Str> = [right, right, right]
+  lines = lines_after(current, comments)
+  expect lines[0].contains("Set aside (0)")
+  expect lines[3..5] == ["claims 12 (on show) Rina eta nibo", "claims 12 Mita 12 nibo"]
+  expect lines_after(current, comments + [each("", down), enter]).has("Sari 12 was in view.")
+  expect lines_after(current, comments + ["x"]).has("Cancels: 12")
+
+  _ = lines_after(current, [right, "P"])
+  expect io.read_text("sale/orders/all.txt")
+    == "Order for Rina\n\nNo. 12  6,500  Maroon Mirpur katan\nTotal   6,500  1 piece\n"
+}
+
+test "a claim on the sari on show can be canceled, and doesn't count without shown.csv" {
+  canceled = on_show(four_claims + ["5:20,Rina,12 cancel"])
+  expect lines_after(canceled, []).has("12 1 of 1 1 Maroon Mirpur katan Mita Dipa")
+
+  lines = lines_after(on_show(four_claims, "time,number"), [])
+  expect lines.has("12 ? 1 of 1 Maroon Mirpur katan Mita") and lines[0].contains("Set aside (3)")
+}
+
+// Returns the saris' flags after Rina's comment, and what `c` suggests for it.
+fn flags_and_suggestion(time: Str, text: Str) -> (Text, Text) {
+  current = on_show(["{time},Rina,{text}"])
+  box = lines_after(current, [right, right, right, "c"])
+  suggestion = box.first_where(line => line.starts_with("Claims:")) else panic("the box is open")
+  (marks(current), suggestion.trim_prefix("Claims: "))
+}
+
+test flags_and_suggestion {
+  "0:59", "sold"           => (every_sari, "nothing")
+  "1:00", "sold"           => ("", "12")
+  "1:59", "sold"           => ("", "12")
+  "2:00", "sold"           => ("12! 15!", "nothing")
+  "2:14", "sold"           => ("12! 15!", "nothing")
+  "2:15", "sold"           => ("", "15")
+  "3:14", "sold"           => ("", "15")
+  "3:15", "sold"           => (every_sari, "nothing")
+  "5:00", "sold"           => ("", "12")
+  "6:15", "sold"           => (every_sari, "nothing")
+  "2:10", "12"             => ("", "12")
+  "2:10", "#15"            => ("", "15")
+  "2:10", "15 01712345678" => ("", "15")
+  "2:30", "12"             => ("12!", "12")
+  "1:30", "nibo?"          => ("12!", "12")
+  "1:30", "2500 taka?"     => ("12!", "12")
+  "1:30", "2 ta nibo"      => ("2! 12!", "nothing")
+  "1:30", "21 nibo"        => (every_sari, "nothing")
 }

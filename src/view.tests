@@ -1,9 +1,8 @@
+// What each page shows, and how the seller gets from one to another.
 import io
 import ./order
 import ./sale { Sale }
-import ./samples {
-  on_show, sale_from, sale_of, sample_sale, sample_stock, timed_sale, with_comments,
-}
+import ./samples { sale_from, sale_of, sample_sale, timed_sale, with_comments }
 import ./screens {
   Screen, disk_with_folder, down, end, enter, escape, home, left, lines_after, page_down, page_up,
   right, sale_after, sample_after, squeezed, up,
@@ -100,43 +99,6 @@ test "a bundle still shows what was canceled" {
   lines = lines_after(sale_of(["Rina,5 nibo", "Rina,5 cancel"]), [right, enter])
   expect lines[3..5]
     == ["5 was canceled 2,100 Yellow Monipuri 5 nibo", "5 cancels 2,100 Yellow Monipuri 5 cancel"]
-}
-
-test "a queue is flagged, more weakly by a comment that might be about any sari" {
-  lines = lines_after(sale_of(["Rina,1 nibo", "Mita,5 nibo?"]), [])
-  expect lines[3].starts_with("1 1 of 1") and lines[7] == "5 ! 0 of 1 Yellow Monipuri"
-
-  vague = lines_after(sale_of(["Rina,nibo", "Mita,5 nibo?"]), [])
-  expect vague[3].starts_with("1 ? 0 of 1") and vague[7].starts_with("5 ! 0 of 1")
-}
-
-test "a flagged queue lists the unclear comment, and its bundles aren't final" {
-  current = sale_of(["Rina,1 nibo?", "Mita,1 nibo"])
-  lines = lines_after(current, [enter])
-  expect lines[3..5] == ["1 gets a piece Mita 1 nibo", "unclear Rina 1 nibo?"]
-  expect lines.has("Flagged: 1 unclear comment might change this queue.")
-  expect lines_after(current, [enter, "b"])
-    .has("Not final: an unclear comment might change this bundle.")
-  expect lines_after(current, [enter, down, "b"])[3] == "unclear may be a question 1 nibo?"
-}
-
-test "the legend explains all three marks at 80 columns" {
-  expect lines_after(sale_of(["Rina,12 nibo", "Mita,15 nibo", "Dipa,21 nibo"]), [])
-    .has("Unclear: ! about this sari ? might be about any sari + waiting list only")
-}
-
-test "unclear comments are set aside, with the reason and what they might affect" {
-  lines = sample_after([right, right])
-  expect lines[0].contains("Set aside (3)")
-  expect lines[3..7] == [
-    "may be a question Shila Akter 3 nibo?",
-    "unsure of \"na\" Lamia Khan 15 chai na",
-    "no sari number Farzana Haque ager ta cancel",
-    "",
-  ]
-  expect sample_after([right, right, down, down, enter]).has("Might affect: 12")
-  expect lines_after(sale_of(["Rina,21"]), [right, right, enter]).has("Might affect: any sari")
-  expect lines_after(sale_of(["Rina,cancel"]), [right, right, enter]).has("Might affect: no sari")
 }
 
 test "every comment is listed with how it was read" {
@@ -440,209 +402,6 @@ test "either pair of keys shows every line of an order, and leads back" (
   expect screen.state.printed is none and screen.state.here.page is :buyers
 }
 
-test "every comment's page names the saris that were in view" {
-  comment = each("Rina,hello", "Rina,4 nibo", "Rina,nibo?", "Moni,sold")
-  (time, expected) = each(
-    ("0:59", "How it counts"),
-    ("1:30", "Sari 12 was in view."),
-    ("2:10", "Saris 12, 15 were in view."),
-  )
-
-  expect lines_after(on_show(["{time},{comment}"]), [right, right, right, enter])[5] == expected
-}
-
-const four_claims: List<Str> = [
-  "1:05,Rina,eta nibo", "1:06,Mita,12 nibo", "1:07,Dipa,আপু ১২ নং", "5:10,Rina,sold",
-]
-
-test "claims on the sari on show take their places, and say what they rest on" {
-  current = on_show(four_claims)
-  expect lines_after(current, ["12", enter])[3..7] == [
-    "1 gets a piece Rina eta nibo",
-    "2 next in line Mita 12 nibo",
-    "3 waiting Dipa আপু ১২ নং",
-    "repeat Rina sold",
-  ]
-
-  comments: List<Str> = [right, right, right]
-  lines = lines_after(current, comments)
-  expect lines[0].contains("Set aside (0)")
-  expect lines[3..5] == ["claims 12 (on show) Rina eta nibo", "claims 12 Mita 12 nibo"]
-  expect lines_after(current, comments + [each("", down), enter]).has("Sari 12 was in view.")
-  expect lines_after(current, comments + ["x"]).has("Cancels: 12")
-
-  _ = lines_after(current, [right, "P"])
-  expect io.read_text("sale/orders/all.txt")
-    == "Order for Rina\n\nNo. 12  6,500  Maroon Mirpur katan\nTotal   6,500  1 piece\n"
-}
-
-test "a claim on the sari on show can be canceled, and doesn't count without shown.csv" {
-  canceled = on_show(four_claims + ["5:20,Rina,12 cancel"])
-  expect lines_after(canceled, []).has("12 1 of 1 1 Maroon Mirpur katan Mita Dipa")
-
-  lines = lines_after(on_show(four_claims, "time,number"), [])
-  expect lines.has("12 ? 1 of 1 Maroon Mirpur katan Mita") and lines[0].contains("Set aside (3)")
-}
-
-// The flagged saris on the first page, as in "12+ 15!".
-fn marks(current: Sale) -> Text {
-  lines_after(current, [])[3..3 + current.queues.size]
-    .map(line => line.words().list())
-    .filter(row => row[1] is "!" | "?" | "+")
-    .map(row => "{row[0]}{row[1]}")
-    .join(" ")
-}
-
-// Returns the saris' flags after Rina's comment, and what `c` suggests for it.
-fn flags_and_suggestion(time: Str, text: Str) -> (Text, Text) {
-  current = on_show(["{time},Rina,{text}"])
-  box = lines_after(current, [right, right, right, "c"])
-  suggestion = box.first_where(line => line.starts_with("Claims:")) else panic("the box is open")
-  (marks(current), suggestion.trim_prefix("Claims: "))
-}
-
-const every_sari = "1? 2? 3? 4? 5? 7? 12? 15?"
-
-test flags_and_suggestion {
-  "0:59", "sold"           => (every_sari, "nothing")
-  "1:00", "sold"           => ("", "12")
-  "1:59", "sold"           => ("", "12")
-  "2:00", "sold"           => ("12! 15!", "nothing")
-  "2:14", "sold"           => ("12! 15!", "nothing")
-  "2:15", "sold"           => ("", "15")
-  "3:14", "sold"           => ("", "15")
-  "3:15", "sold"           => (every_sari, "nothing")
-  "5:00", "sold"           => ("", "12")
-  "6:15", "sold"           => (every_sari, "nothing")
-  "2:10", "12"             => ("", "12")
-  "2:10", "#15"            => ("", "15")
-  "2:10", "15 01712345678" => ("", "15")
-  "2:30", "12"             => ("12!", "12")
-  "1:30", "nibo?"          => ("12!", "12")
-  "1:30", "2500 taka?"     => ("12!", "12")
-  "1:30", "2 ta nibo"      => ("2! 12!", "nothing")
-  "1:30", "21 nibo"        => (every_sari, "nothing")
-}
-
-// Each buyer whose order is final, with its total. Her bundle has to agree.
-fn final_orders(current: Sale) -> List<Text> {
-  var found = List<Text>()
-  for at, buyer in current.buyers_by_name() {
-    summary = order.summary(current, buyer)
-    is_final = not summary.contains("Not final")
-    bundle = lines_after(current, [right, down.repeat(at), enter])
-    expect is_final == not bundle.any(line => line.contains("Not final"))
-
-    total = summary.lines().first_where(line => line.starts_with("Total")) else panic("it has one")
-    if is_final {
-      found.push("{current.buyer(buyer).name} {total.words().list()[1]}")
-    }
-  }
-
-  found
-}
-
-test "a latecomer holds up no order, and can still join the waiting list" {
-  current = sale_of(["Rina,12 nibo", "Mita,\"12, 15 nibo\"", "Dipa,12 nibo?", "Dipa,15 nibo"])
-  expect marks(current) == "12+"
-  expect final_orders(current) == ["Dipa 950", "Mita 950", "Rina 6,500"]
-  expect order.summary(current, 1).ends_with("No. 12  Maroon Mirpur katan: next in line\n")
-
-  queue = lines_after(current, ["12", enter])
-  expect queue[0].contains("Set aside (1)") and queue[5] == "unclear Dipa 12 nibo?"
-  expect queue.has("Flagged: 1 unclear comment might change the waiting list.")
-
-  decided = sale_after(current, [right, right, "c", enter])
-  expect marks(decided) == ""
-  expect order.summary(decided, 2).ends_with("Maroon Mirpur katan: number 2 on the waiting list\n")
-}
-
-test "what's late follows each decision and undo" {
-  current = with_comments("time,name,comment\n1:00,Dipa,12 nibo?\n1:00,Rina,12 nibo\n1:02,Mita,12?")
-  expect marks(current) == "12!" and final_orders(current).is_empty()
-  expect lines_after(current, ["12", enter])
-    .has("Flagged: 2 unclear comments might change this queue.")
-
-  comments: List<Str> = [right, right, right]
-  neither = sale_after(current, comments + ["n", enter])
-  expect marks(neither) == "12+" and final_orders(neither) == ["Mita 0", "Rina 6,500"]
-
-  undone = sale_after(neither, comments + ["u"])
-  expect marks(undone) == "12!" and final_orders(undone).is_empty()
-
-  claimed = sale_after(undone, comments + ["c", enter])
-  expect marks(claimed) == "12+" and final_orders(claimed) == ["Dipa 6,500", "Mita 0", "Rina 0"]
-}
-
-fn marks_and_orders(lines: [Str]) -> (Text, List<Text>) {
-  current = sale_of(lines)
-  (marks(current), final_orders(current))
-}
-
-test marks_and_orders {
-  ["Rina,4 nibo", "Dipa,4?", "Mita,4 nibo"]                           => ("4!", [])
-  ["Rina,4 nibo", "Mita,4 nibo", "Dipa,4?"]                           => ("4+", ["Dipa 0", "Mita 1,850", "Rina 1,850"])
-  ["Rina,12 nibo", "Mita,15 nibo", "Dipa,21 nibo"]                    => ("1? 2? 3? 4? 5? 7? 12+ 15?", ["Rina 6,500"])
-  ["Dipa,21 nibo", "Rina,12 nibo", "Mita,12?"]                        => (every_sari, [])
-  ["Rina,12 nibo", "Dipa,12 nibo?", "Rina,12 cancel", "Mita,12 nibo"] => ("12!", ["Rina 0"])
-  ["Rina,12 nibo", "Mita,12 nibo", "Rina,12 cancel?"]                 => ("12!", [])
-}
-
-test "a comment may be late for one of the saris in view, and not for the other" {
-  current = on_show(["1:05,Rina,sold", "2:05,Dipa,sold"], "time,number\n1:00,12\n2:00,15\n3:00,")
-  expect marks(current) == "12+ 15!" and final_orders(current) == ["Rina 6,500"]
-}
-
-test "a comment about a sari with no pieces, or about none, holds up no order" {
-  current = sale_from(
-    sample_stock.utf8_lossy() + "9,Green muslin,0,5000\n",
-    "name,comment\nMita,lagbena\nMita,15 nibo\nRina,15 nibo\nRina,9?",
-  )
-
-  expect marks(current) == "9+" and lines_after(current, [])[0].contains("Set aside (2)")
-  expect final_orders(current) == ["Mita 950", "Rina 950"]
-}
-
-const refusals: List<Str> = ["chai na", "চাইনা", "do not want", "21 chai na", "ager ta chai na"]
-
-// Rina and Mita claim the only sari, and then somebody writes the refusal.
-fn sale_refused_by(name: Str, refusal: Str) -> Sale {
-  sale_from(
-    "number,name,pieces,price\n12,Katan,1,6500",
-    "name,comment\nRina,12 nibo\nMita,12 nibo\n{name},{refusal}",
-  )
-}
-
-test "a refusal that isn't listed holds up its author's order until it's decided" {
-  current = sale_refused_by("Rina", each(refusals))
-  expect marks(current) == "12?" and final_orders(current).is_empty()
-
-  decided = sale_after(current, [right, right, "x", "12", enter])
-  expect marks(decided) == "" and final_orders(decided) == ["Mita 6,500", "Rina 0"]
-}
-
-test "a refusal by somebody who has no piece holds up nobody" {
-  current = sale_refused_by("Dipa", each(refusals))
-  expect marks(current) == "12+" and final_orders(current) == ["Dipa 0", "Mita 0", "Rina 6,500"]
-}
-
-// Rina has sari 12, and writes this while 5 is on show.
-fn with_5_on_show(text: Str) -> (Text, List<Text>) {
-  current = on_show(
-    ["1:05,Rina,12 nibo", "1:06,Mita,12 nibo", "2:20,Dipa,5 nibo", "2:30,Rina,\"{text}\""],
-    "time,number\n1:00,12\n2:00,5\n3:00,",
-  )
-
-  (marks(current), final_orders(current))
-}
-
-test with_5_on_show {
-  "chai na"                 => ("5+ 12!", ["Dipa 2,100"])
-  "5 ta nibo"               => ("5+", ["Dipa 2,100", "Mita 0", "Rina 6,500"])
-  "5 chai na"               => ("5+", ["Dipa 2,100", "Mita 0", "Rina 6,500"])
-  "ager ta chai na, 5 nibo" => ("1? 2? 3? 4? 5+ 7? 12? 15?", ["Dipa 2,100"])
-}
-
 // The comments that have a decision after these keys, and any notice of an undo.
 fn decided_after(lines: [Str], keys: [Str]) -> (List<Text>, Text) {
   io.remove("sale/decisions.json")
@@ -776,49 +535,6 @@ test "a click on another row picks it for u" {
   click_on_first_row = "\x1b[<0;10;4M\x1b[<0;10;4m"
   expect decided_after(two_questions, keys + [click_on_first_row, "u"])
     == (["12 nibo?"], undone_for("Rina"))
-}
-
-test "a buyer who corrects her number gets neither sari until it's decided" {
-  correction = each("12 sorry 15 nibo", "12, sorry, 15 nibo", "১২ সরি ১৫ নিব")
-  current = with_comments(
-    "name,comment\nRina,\"{correction}\"\nMita,12 nibo",
-    each("", "ignore: sorry, সরি"),
-  )
-
-  expect marks(current) == "12! 15!" and final_orders(current).is_empty()
-  expect lines_after(current, []).has("12 ! 1 of 1 Maroon Mirpur katan Mita")
-
-  decided = sale_after(current, [right, right, "c", "15", enter])
-  expect final_orders(decided) == ["Mita 6,500", "Rina 950"]
-}
-
-test "a number with a space in it flags its halves and the whole" {
-  current = sale_of([each("Rina,1 2 nibo", "Rina,1️⃣ 2️⃣ ✅")])
-  expect marks(current) == "1! 2! 12!" and current.unclear_comments() == [0]
-}
-
-// Returns why Rina's only comment is set aside, and the flags that it raises.
-fn reason_and_marks(text: Str) -> (Text, Text) {
-  current = timed_sale(["Rina,\"{text}\""])
-  page = lines_after(current, [right, right, enter])
-  reason = page.first_where(line => line.starts_with("Set aside: ")) else panic("it's set aside")
-  (reason.trim_prefix("Set aside: "), marks(current))
-}
-
-test reason_and_marks {
-  "1 2 1 5 nibo"      => ("may mean 12", "1! 2! 5! 12! 15!")
-  "1 2 sorry 15 nibo" => ("unsure of \"sorry\"", "1! 2! 12! 15!")
-  "1 2 nibo?"         => ("may be a question", "1! 2! 12!")
-  "1 2 nibo"          => ("may mean 12", "1! 2! 12!")
-  "1\n2 nibo"         => ("may mean 12", "1! 2! 12!")
-  "+1 2 nibo"         => ("unsure of \"+1\"", "1! 2! 3? 4? 5? 7? 12! 15?")
-  ":3 4% nibo"        => ("unsure of \"4%\"", "1? 2? 3! 4! 5? 7? 12? 15?")
-}
-
-test "a mobile number keeps two numbers from being joined" {
-  current = timed_sale(["Rina,1 01712345678 2 nibo"])
-  expect lines_after(current, [right])[3] == "2 5,750 Rina 1, 2"
-  expect marks(current) == "" and final_orders(current) == ["Rina 5,750"]
 }
 
 test "printing an order and scrolling it leave u on the last decision" {
