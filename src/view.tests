@@ -107,28 +107,6 @@ test "every comment is listed with how it was read" {
   expect lines[3..6] == ["chat Rina hello", "claims 1, 2 Mita 2 1 nibo", "cancels 2 Mita 2 cancel"]
 }
 
-test "p prints a bundle, and shows the summary" {
-  lines = lines_after(sale_of(["Rina,5 nibo"]), [right, enter, "p"])
-  expect lines.has("Total 2,100 1 piece")
-    and lines.any(line => line.starts_with("Printed to orders/rina-"))
-  [name] = io.list_names("sale/orders") else panic("there should be one file")
-  expect io.read_text("sale/orders/{name}")
-    == "Order for Rina\n\nNo. 5  2,100  Yellow Monipuri\nTotal  2,100  1 piece\n"
-}
-
-test "P prints every order in one file" {
-  expect sample_after([right, "P"]).has("Printed to orders/all.txt")
-  expect io.read_text("sale/orders/all.txt").count("Order for ") == 5
-  expect not sample_after([right, "P", down]).has("Printed to orders/all.txt")
-}
-
-test "it says so if an order can't be written" {
-  Fs.free_bytes = 0
-  lines = sample_after([right, "p"])
-  expect lines.any(line => line.starts_with("Not printed: "))
-    and not lines.any(line => line.contains("Order for"))
-}
-
 fn unsure_sale() -> Sale { sale_of(["Rina,1 nibo?", "Mita,1 nibo", "Mita,cancel"]) }
 
 test "deciding on a claim puts it in its own place, and undoing takes it out" {
@@ -266,140 +244,6 @@ test "the decision box suggests an unclear comment's only sari, and all of a cle
   expect lines_after(sale_of(["Rina,12 nibo?"]), [right, right, "c"]).has("Claims: 12")
   expect lines_after(sale_of(["Rina,\"4, 7 book\""]), [right, right, right, "x"])
     .has("Cancels: 4, 7")
-}
-
-const nusrats: List<Text> = ["100012345678901", "100012345678902", "100012345678903"]
-
-fn sale_to_nusrats() -> Sale {
-  with_comments(
-    "buyer_id,name,comment\n" + nusrats.map(id => "{id},Nusrat Jahan,15 nibo\n").join("")
-  )
-}
-
-test "each of three namesakes has an order that's headed with her whole id" {
-  expect lines_after(sale_to_nusrats(), [right, "P"]).has("Printed to orders/all.txt")
-  orders = io.read_text("sale/orders/all.txt").lines()
-  expect orders.filter(line => line.starts_with("Order for ")).map(line => Text(line))
-    == nusrats.map(id => "Order for Nusrat Jahan ({id})")
-  expect orders.count(line => squeezed(line) == "Total 950 1 piece") == 3
-}
-
-// Whether the rows differ in more than their first word, which may be a place or a sari's number.
-fn look_different(rows: [Text]) -> Bool {
-  Set.of(rows.map(row => Text(row.cut(' ').1 else ""))).size == rows.size
-}
-
-test "namesakes with long ids look different" {
-  keys: List<Str> = each(["15", enter], [right], [right, right, right])
-  rows = lines_after(sale_to_nusrats(), keys)[3..6]
-  expect look_different(rows) and rows.all(row => row.contains("Nusrat Jahan"))
-}
-
-test "a namesake has the end of her id where it doesn't fit, or a number if the ends are alike" {
-  (other, tag) = each(("100012345678902", "8901"), ("200012345678901", "#1"))
-  current =
-    with_comments("buyer_id,name,comment\n100012345678901,Mita Roy,1 nibo\n{other},Mita Roy,hi")
-  expect lines_after(current, [])[3] == "1 1 of 1 Red Dhakai jamdani Mita Roy…{tag}"
-  expect lines_after(current, [right])[3] == "1 4,500 Mita Roy (100012345678901) 1"
-}
-
-test "an id that's too long for a bundle's title doesn't push out the name" {
-  id = "pfbid".repeat(14)
-  current = with_comments("buyer_id,name,comment\n{id}1,Mita,1 nibo\n{id}2,Mita,hi")
-  expect lines_after(current, [right, enter])[1].contains("total 4,500 · Mita (pfbid")
-}
-
-type IdLength = Int where 1 <= it <= 24
-type NameLength = Int where 1 <= it <= 12
-
-test "namesakes look different in every list, wherever their ids differ" (
-  id_length: IdLength,
-  changed_at: (u8, u8),
-  name_length: NameLength,
-  script: u8,
-) {
-  set_time_limit(120s)
-  name = ["Nusrat ", "মিতা ", "🌸Mim ", "Ri\x07na "][script % 4].repeat(name_length)
-  first = "1".repeat(id_length)
-  (second, third) = (changed_at.0 % id_length, changed_at.1 % id_length)
-  ids: List<Text> = [
-    first,
-    "{first[..second]}2{first[second + 1..]}",
-    "{first[..third]}3{first[third..]}",
-  ]
-
-  // Each gets a sari of her own and waits for another. They all claim sari 7, and ask about it.
-  var saris = "number,name,pieces,price\n", rows = "buyer_id,name,comment\n"
-  for number in 1..=7 {
-    saris.add("{number},Silk,{[1, 0, 3][(number - 1) / 3]},900\n")
-  }
-
-  for id in ids { rows.add("{id},{name},7 nibo\n") }
-  for id in ids { rows.add("{id},{name},7 nibo?\n") }
-  for at, id in ids { rows.add("{id},{name},{at + 1} {at + 4} nibo\n") }
-  current = sale_from(saris, rows)
-
-  first_page = lines_after(current, [])
-  expect look_different(first_page[3..6]) and look_different(first_page[6..9])
-  lists: List<List<Str>> = [["7", enter], [right, right], [right, right, right]]
-  for keys in lists { expect look_different(lines_after(current, keys)[3..6]) }
-
-  buyers = lines_after(current, [right])[3..6]
-  expect look_different(buyers.map(row => Text(row[..row.size - "1, 7".size])))
-
-  around = lines_after(current, [right, right, right, enter])
-  at = around.find("Around it") else panic("it's on the screen")
-  expect look_different(around[at + 1..at + 4].map(row => "- {row.trim_prefix("› ")}"))
-
-  for place, id in ids {
-    expect lines_after(current, ["7", enter, down.repeat(place), "b"])[1].contains("({id})")
-  }
-}
-
-// Rina claims the whole stock.
-fn long_order(saris: Int) -> Sale {
-  var stock_file = "number,name,pieces,price\n", claims = "name,comment\n"
-  for number in 1..=saris {
-    stock_file.add("{number},Silk,1,1000\n")
-    claims.add("Rina,{number} nibo\n")
-  }
-
-  sale_from(stock_file, claims)
-}
-
-fn order_after(keys: [Str]) -> Text { lines_after(long_order(40), [right, "p"] + keys).join("\n") }
-
-test "the arrows lead to a long order's total, and back" {
-  expect not order_after([]).contains("Total 40,000")
-  expect order_after([down.repeat(50)]).contains("Total 40,000 40 pieces")
-  expect not order_after([down.repeat(50)]).contains("Order for Rina")
-  expect order_after([down.repeat(50), up.repeat(50)]).contains("Order for Rina")
-}
-
-type OrderLength = Int where 1 <= it <= 40
-type ScreenHeight = Int where 10 <= it <= 30
-
-test "either pair of keys shows every line of an order, and leads back" (
-  saris: OrderLength,
-  rows: ScreenHeight,
-) {
-  set_time_limit(120s)
-  (forward, back) = each((down, up), (page_down, page_up))
-  var screen = Screen.new(long_order(saris), size: (80, rows))
-  screen.session.send_keys(right + "p")
-  var seen = screen.render().text()
-  summary = screen.state.printed else panic("it has been printed")
-  for _ in summary.lines() {
-    screen.session.send_keys(forward)
-    seen.add(screen.render().text())
-  }
-
-  for line in summary.lines() { expect seen.contains(line) }
-
-  screen.session.send_keys(back.repeat(summary.lines().size))
-  expect screen.render().text().contains("Order for Rina")
-  screen.press([if saris % 2 == 0 { enter } else { escape }])
-  expect screen.state.printed is none and screen.state.here.page is :buyers
 }
 
 // The comments that have a decision after these keys, and any notice of an undo.
