@@ -1,31 +1,6 @@
 import ./meaning { Doubt }
-
-const sample_words: [u8] = embed "../sample/words.txt"
-const numbers = [1, 2, 3, 4, 5, 7, 12, 15]
-
-// `more_words` is another line for the sample's words.txt.
-fn meaning_of(text: Str, more_words: Str = "") -> Meaning {
-  read(text, words.parse(sample_words.utf8_lossy() + more_words), Set.of(numbers))
-}
-
-// Says in a few words how a comment is read.
-fn verdict(text: Str) -> Text { in_short(meaning_of(text)) }
-
-fn in_short(meaning: Meaning) -> Text {
-  match meaning {
-    :chat => "chat"
-    :seller => "seller"
-    :request(Request { claims, cancels: [] }) => "claims {claims}"
-    :request(Request { claims: [], cancels }) => "cancels {cancels}"
-    :request(_) => "both"
-    :claims_on_show(number) => "claims {number} on show"
-    :unclear(doubt) => {
-      any_sari = if doubt.may_claim_any { " or any sari" } else { "" }
-      own = if doubt.may_cancel_any { " or own claims" } else { "" }
-      "{doubt.reason.explanation()}: {doubt.named}{any_sari}{own}"
-    }
-  }
-}
+import ./samples { sample_vocabulary }
+import ./verdicts { Mobile, Piece, comment_of, in_short, meaning_of, numbers, seeing, verdict }
 
 // Plain requests
 test verdict {
@@ -154,7 +129,7 @@ test "a request for one sari never counts for others, and flags the one that was
   text = each("N nibo", "cancel N", "N chai na").replace("N", "{before}{apology}{spaced}")
   listed =
     Set.of(if is_stock_full { List.filled_by(401, at => Int(at)) } else { [Int(meant), other] })
-  vocabulary = words.parse(sample_words.utf8_lossy() + each("", "ignore: sorry apu, সরি"))
+  vocabulary = sample_vocabulary(each("", "ignore: sorry apu, সরি"))
   meaning = read(text, vocabulary, listed)
   if spaced.trim().has(' ') or not apology.is_empty() {
     expect meaning is :unclear(doubt) and doubt.named.has(meant)
@@ -210,20 +185,6 @@ test "any range names the saris inside it" {
 test "any count may be about any sari" {
   word = each("ta", "ti", "pc", "pcs", "piece", "pieces", "টা", "টি", "পিস")
   expect verdict("2 {word} nibo").ends_with(": [2] or any sari")
-}
-
-table Piece   | text: Str {
-  twelve      | "12"
-  seven       | "৭"
-  unlisted    | "99"
-  claim_word  | "নিব"
-  cancel_word | "cancel"
-  polite      | "apu"
-  chat_word   | "dam"
-  unknown     | "kintu"
-  question    | "?"
-  comma       | ","
-  dash        | "-"
 }
 
 test "no comment that might be a request is lost, or counted on a guess" (pieces: List<Piece>) {
@@ -347,42 +308,11 @@ test verdict {
   "0171234567"                 => "0171234567 isn't in the stock: [] or any sari"
 }
 
-type Digit = Int where 0 <= it <= 9
-
-data Mobile { digits: [Digit; 9], country: Digit, has_hyphen: Bool, is_bengali: Bool }
-
-fn Mobile.text(self) -> Text {
-  var text: Text = ["01", "8801", "+8801"][@country % 3]
-  for at, digit in @digits {
-    if at == 3 and @has_hyphen { text.add("-") }
-    text.add_int(digit)
-  }
-
-  if not @is_bengali { return text }
-  for digit, char in "০১২৩৪৫৬৭৮৯".char_list() { text = text.replace("{digit}", "{char}") }
-  text
-}
-
-// These are what a number could join up with: signs, counting words, and halves of phrases.
-const fragments: List<Text> = [
-  "12", "৭", "88", "345678", "01712", "nibo", "cancel", "lagbe", "na", "dam", "eta", "ta", "tk",
-  "to", "x", "+", "-", "/", "<", ",", ".", "?", "❌", ":3",
-]
-
-fn comment_of(picks: [(u8, Bool)]) -> Text {
-  var text = ""
-  for (pick, has_space) in picks.first_items(5) {
-    text.add("{if has_space { " " } else { "" }}{fragments[pick % fragments.size]}")
-  }
-
-  text
-}
-
 test "a mobile number at either end never changes how a comment counts" (
   mobile: Mobile,
   picks: List<(u8, Bool)>,
 ) {
-  vocabulary = words.parse(sample_words.utf8_lossy() + each("", "claim: +", "cancel: -"))
+  vocabulary = sample_vocabulary(each("", "claim: +", "cancel: -"))
   listed = Set.of(numbers)
   for text in [comment_of(picks), "12 nibo {comment_of(picks)}", "{comment_of(picks)} 12 cancel"] {
     plain = read(text, vocabulary, listed)
@@ -451,11 +381,6 @@ test "a word for this one is as if ignored with no number, and as if unlisted wi
 
 // These digits are a mobile number, so "eta" is still polite, and can't be a refusal.
 expect in_short(meaning_of("nibo eta 0171201712৭", "this: eta")) == "no sari number: [] or any sari"
-
-fn seeing(in_view: [Int], text: Str, more_words: Str = "") -> Meaning {
-  vocabulary = words.parse("{sample_words.utf8_lossy()}this: eta, এটা\n{more_words}")
-  read_in_view(text, vocabulary, Set.of(numbers), in_view)
-}
 
 fn seeing_15(text: Str) -> Text { in_short(seeing([15], text)) }
 

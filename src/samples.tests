@@ -4,7 +4,7 @@ import ./decisions { Decisions }
 import ./sale { Sale }
 import ./shown
 import ./stock
-import ./words
+import ./words { Words }
 
 // Each file is named, since trying the sample leaves decisions and orders in its folder.
 pub const sample_stock: [u8] = embed "../sample/stock.csv"
@@ -13,7 +13,11 @@ pub const sample_comments: [u8] = embed "../sample/comments.csv"
 
 pub const usual_shown = "time,number\n1:00,12\n2:00,১৫\n3:00,\n5:00,12\n6:00,"
 
-// A sale with the sample's words. `more_words` is another line for them.
+// `more_words` is another line for the sample's words.txt.
+pub fn sample_vocabulary(more_words: Str) -> Words {
+  words.parse(sample_words.utf8_lossy() + more_words)
+}
+
 pub fn sale_from(
   stock_file: Str,
   comments_file: Str,
@@ -22,8 +26,7 @@ pub fn sale_from(
 ) -> Sale {
   (saris, thread) = (stock.parse(stock_file), comments.parse(comments_file))
   showings = shown.parse(shown_file, saris, thread)
-  vocabulary = words.parse(sample_words.utf8_lossy() + more_words)
-  Sale.new(saris, thread, vocabulary, showings, Decisions {})
+  Sale.new(saris, thread, sample_vocabulary(more_words), showings, Decisions {})
 }
 
 pub fn with_comments(file: Str, more_words: Str = "") -> Sale {
