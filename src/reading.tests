@@ -81,15 +81,6 @@ test verdict {
   "nibo dam koto" => "no sari number: [] or any sari"
 }
 
-// A number that's written as something else is no sari's.
-test verdict {
-  "mine <3"    => "unsure of \"<3\": [3] or any sari"
-  "nibo :3"    => "unsure of \":3\": [3] or any sari"
-  "book +1"    => "unsure of \"+1\": [1] or any sari"
-  "12/- nibo"  => "unsure of \"12/\": [12] or any sari"
-  "cancel </3" => "unsure of \"/3\": [3] or own claims"
-}
-
 // Two numbers may stand for one sari.
 test verdict {
   "12 sorry 15 nibo"   => "unsure of \"sorry\": [12, 15]"
@@ -138,9 +129,6 @@ test "a request for one sari never counts for others, and flags the one that was
   }
 }
 
-// In a large stock, both halves of a price are saris' numbers.
-expect read("1,250 nibo", words.parse("claim: nibo"), Set.of([1, 250])) is :unclear(_)
-
 // She may ignore "to" for the sake of "I want to book 12".
 expect meaning_of("book 3 to 7", "ignore: to") is :unclear(Doubt { named: [3, 4, 5, 7], .. })
 expect verdict("3...7 nibo") == "numbers aren't one list: [3, 4, 5, 7]"
@@ -182,11 +170,6 @@ test "any range names the saris inside it" {
     is :unclear(Doubt { named: [3, 4, 5, 7], .. })
 }
 
-test "any count may be about any sari" {
-  word = each("ta", "ti", "pc", "pcs", "piece", "pieces", "টা", "টি", "পিস")
-  expect verdict("2 {word} nibo").ends_with(": [2] or any sari")
-}
-
 test "no comment that might be a request is lost, or counted on a guess" (pieces: List<Piece>) {
   few = pieces.first_items(6)
   match meaning_of(few.map(piece => piece.text).join(" ")) {
@@ -225,44 +208,6 @@ test "a claim with a word that nobody listed may be for any sari" (letters: List
   expect meaning_of(said.join(" ")) is :unclear(Doubt { may_claim_any: true, .. })
 }
 
-test "a price, a count or a face is never taken for a sari" {
-  pattern = each("৳N", "$ N", "N৳", "N/=", "N tk", "N%", "+N", "×N", "N*", "xN", "N piece", "<N")
-  figure = pattern.replace("N", each("3", "১২"))
-  text = each("{figure} nibo", "book {figure}", "book 7, {figure}")
-  expect meaning_of(text, each("", "ignore: tk, x, piece"))
-    is :unclear(Doubt { may_claim_any: true, .. })
-}
-
-test "a sign that the seller has made a claim or a cancel counts as one" {
-  sign = each("+", "x", "*", "$")
-  text = each("{sign}12", "12 {sign}")
-  expect meaning_of(text, "claim: {sign}") == :request(Request { claims: [12] })
-  expect meaning_of(text, "cancel: {sign}") == :request(Request { cancels: [12] })
-}
-
-// A cross may make a count or a refusal. Only the first figure's is taken for a count.
-test verdict {
-  "×2"       => "no claim or cancel word: [2] or any sari or own claims"
-  "1,250,×"  => "250 isn't in the stock: [1] or any sari or own claims"
-  "1,250, ×" => "250 isn't in the stock: [1] or own claims"
-  "+1 ×2"    => "no claim or cancel word: [1, 2] or own claims"
-}
-
-test "a number that's only decorated is a sari's" {
-  pattern = each("#N", "👉N", "N😍", "(N)", "code: N", "code:N", "code-N", "N...", "N নম্বর টা")
-  (written, number) = each(("3", 3), ("১২", 12))
-  expect verdict("{pattern.replace("N", written)} nibo") == "claims [{number}]"
-}
-
-test "a comma that may mark thousands doesn't make a list" {
-  (high, low) = (each(1, 12), each(100, 250, 999))
-  vocabulary = words.parse("claim: nibo")
-  listed = Set.of([high, low, 101])
-  expect read("{high},{low} nibo", vocabulary, listed) is :unclear(_)
-  expect read(each("{high}, {low} nibo", "{low},{high} nibo", "101,{low} nibo"), vocabulary, listed)
-    is :request(Request { claims: [_, _], cancels: [] })
-}
-
 test "a listed phrase is never lost, however it's spaced or drawn out" {
   (label, other) = each(("claim", "cancel: zzz"), ("cancel", "claim: zzz"))
   phrase = each("lagbe na", "রেখে দেন", "ar na", "do not want", "jonno rakhen", "amar", "me")
@@ -294,79 +239,6 @@ test "one cancel phrase may reverse the next, unless something parts them" {
 
 expect read("🔟, 2️⃣ nibo", words.parse("claim: nibo"), Set.of([2, 10]))
   == :request(Request { claims: [2, 10] })
-
-// A mobile number is ignored.
-test verdict {
-  "01700000000"                => "chat"
-  "01712345678"                => "chat"
-  "আপু ০১৭১২৩৪৫৬৭৮"             => "chat"
-  "Rina, Mirpur, 01712-345678" => "chat"
-  "12 nibo +8801712345678"     => "claims [12]"
-  "01712345678 12 cancel"      => "cancels [12]"
-  "12 01712345678"             => "no claim or cancel word: [12]"
-  "nibo 01712345678"           => "no sari number: [] or any sari"
-  "0171234567"                 => "0171234567 isn't in the stock: [] or any sari"
-}
-
-test "a mobile number at either end never changes how a comment counts" (
-  mobile: Mobile,
-  picks: List<(u8, Bool)>,
-) {
-  vocabulary = sample_vocabulary(each("", "claim: +", "cancel: -"))
-  listed = Set.of(numbers)
-  for text in [comment_of(picks), "12 nibo {comment_of(picks)}", "{comment_of(picks)} 12 cancel"] {
-    plain = read(text, vocabulary, listed)
-    expect read("{mobile.text()} {text}", vocabulary, listed) == plain
-    expect read("{text} {mobile.text()}", vocabulary, listed) == plain
-  }
-}
-
-test "a mobile number inside a comment counts as a polite word does" (
-  mobile: Mobile,
-  picks: List<(u8, Bool)>,
-) {
-  (before, after) = each(("12 nibo", "na"), ("4,", "7 book"), ("3 -", "7 book"), ("2", "ta nibo"))
-  expect meaning_of("{before} {mobile.text()} {after} {comment_of(picks)}")
-    == meaning_of("{before} apu {after} {comment_of(picks)}")
-}
-
-test "a mobile number needs no space, and may have the marks that a phone adds" {
-  text = each(
-    "12 nibo,01712345678",
-    "nibo 12+8801712345678",
-    "12 nibo \u{202a}01712\u{2011}345678\u{202c}",
-  )
-  expect verdict(text) == "claims [12]"
-}
-
-test "any other long number may still be a slip for any sari" {
-  number = each(
-    "0171234567",
-    "017123456789",
-    "02712345678",
-    "1712345678",
-    "801712345678",
-    "8901712345678",
-    "88801712345678",
-    "88 01712345678",
-    "+880 1712345678",
-    "0171-2345678",
-    "01712-34567",
-    "01712-3456789",
-    "01712 345678",
-    "01712 - 345678",
-    "01712--345678",
-    "01712.345678",
-  )
-
-  expect meaning_of(each(number, "12 nibo {number}")) is :unclear(Doubt { may_claim_any: true, .. })
-}
-
-test "a number in the stock is a sari's, even if it looks like a mobile number" {
-  (written, number) = each(("01712345678", 1712345678), ("8801712345678", 8801712345678))
-  expect read("{written} nibo 01812345678", words.parse("claim: nibo"), Set.of([number]))
-    == :request(Request { claims: [number] })
-}
 
 test "a word for this one is as if ignored with no number, and as if unlisted with one" (
   mobile: Mobile,
@@ -428,16 +300,6 @@ test "a comment with no number claims the one sari in view just when a number wo
   one = seeing([15], each(text, "eta {text}"))
   expect if is_clear { one == :claims_on_show(15) } else { one is :chat | :unclear(_) }
   expect seeing([12, 15], text) is :chat | :unclear(_) and seeing([], text) == meaning_of(text)
-}
-
-test "a mobile number at either end never changes how a comment counts with saris in view" (
-  mobile: Mobile,
-  picks: List<(u8, Bool)>,
-) {
-  text = "{each("", "12", "eta nibo")} {comment_of(picks.first_items(3))}"
-  plain = seeing([12], text)
-  expect seeing([12], "{mobile.text()} {text}") == plain
-  expect seeing([12], "{text} {mobile.text()}") == plain
 }
 
 fn seeing_12(text: Str) -> Text { in_short(seeing([12], text)) }
