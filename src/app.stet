@@ -6,15 +6,12 @@ import ./meaning { BuyerId, CommentId, Request }
 import ./order
 import ./pages { Item, Page, Tab }
 import ./sale { Sale }
+import ./undo
 
 pub data Visit { page: Page, items: Frozen<List<Item>>, selected: Size = 0, search: Text = "" }
 
 // Says how the last action went.
 pub data Notice { text: Text, is_error: Bool = false }
-
-// Which comment an undo is about. A decision can put any row under the highlight, so the selected
-// one only counts if the seller has picked it.
-pub type UndoTarget = selected | just_decided(CommentId) | nothing
 
 // The screen library copies this at each key, so the large parts are Frozen.
 pub data App {
@@ -30,7 +27,7 @@ pub data App {
   // The order summary that has just been printed.
   printed: Text? = none,
   draft: Draft? = none,
-  undo_target: UndoTarget = :selected,
+  undo_target: undo.Target = :selected,
 }
 
 fn visit(page: Page, current: Sale) -> Visit {
@@ -90,17 +87,11 @@ pub fn App.selected_comment(self) -> CommentId? {
   if @here.page is :comment(comment) { comment } else { (try @selected_item()).comment_id() }
 }
 
-// The seller has moved, searched or opened something, so an undo is about what's selected.
-pub fn App.pick_selected(edit self) { @undo_target = :selected }
+fn App.record(edit self, action: undo.Action) { @undo_target = @undo_target.after(action) }
 
 // Returns none if there's no decision to undo.
 pub fn App.comment_to_undo(self) -> CommentId? {
-  comment = match @undo_target {
-    :selected => try @selected_comment()
-    :just_decided(decided) => decided
-    :nothing => return none
-  }
-
+  comment = try @undo_target.comment(@selected_comment())
   if @sale.decided.has(comment) { comment } else { none }
 }
 
@@ -110,30 +101,34 @@ pub fn App.selected_buyer(self) -> BuyerId? {
   if @selected_item() is some(:buyer(buyer)) { buyer } else { none }
 }
 
+pub fn App.move_to(edit self, row: Size) {
+  @here.selected = row
+  @record(:moved)
+}
+
 pub fn App.switch_to(edit self, tab: Tab) {
   @tab = tab
   @here = visit(tab.page, @sale.value)
   @trail.clear()
-  @pick_selected()
+  @record(:opened)
 }
 
 pub fn App.open(edit self, page: Page) {
   @trail.push(replace(edit @here, visit(page, @sale.value)))
-  @pick_selected()
+  @record(:opened)
 }
 
 pub fn App.go_back(edit self) {
   @here = @trail.pop() else return
-  picked = @selected_comment()
+  left_on = @selected_comment()
   @here.refresh(@sale.value)  // A decision may have changed it.
-  if @undo_target is not :just_decided(_) {
-    @undo_target = if @selected_comment() == picked { :selected } else { :nothing }
-  }
+  is_same = @selected_comment() == left_on
+  @record(:went_back(if is_same { :as_she_left_it } else { :changed_by_a_decision }))
 }
 
-pub fn App.can_search(self) -> Bool {
-  @here.page is not :comment(_) and @draft is none and @printed is none
-}
+pub fn App.has_open_box(self) -> Bool { @draft is not none or @printed is not none }
+
+pub fn App.can_search(self) -> Bool { @here.page is not :comment(_) and not @has_open_box() }
 
 pub fn App.search_for(edit self, take text: Text) {
   @here.search = text
@@ -144,7 +139,7 @@ pub fn App.search_for(edit self, take text: Text) {
 pub fn App.type_search(edit self, take text: Text) {
   @search_for(text)
   @is_typing_search = true
-  @pick_selected()
+  @record(:searched)
 }
 
 pub fn App.print_order(edit self, buyer: BuyerId) {
@@ -217,6 +212,6 @@ fn App.decide(edit self, comment: CommentId, meant: Request?) {
   saved = folder.save_decision(@path, decisions.sources(@sale.thread)[comment], meant)
   @sale = Frozen.of(@sale.with_decisions(saved))
   @unclear_count = @sale.unclear_comments().size
-  @undo_target = :just_decided(comment)
+  @record(:decided(comment))
   @here.refresh(@sale.value)
 }

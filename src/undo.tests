@@ -1,6 +1,4 @@
-// Which comment `u` is about.
 import io
-import ./meaning { CommentId }
 import ./order
 import ./samples { sale_of, timed_sale }
 import ./screens {

@@ -40,23 +40,22 @@ pub fn show(edit state: App) {
 
   ui.intercept_keys(event => {
     state.notice = none  // A notice lasts until the next key.
-    if is_move(state, event) { state.pick_selected() }
-    type_search(edit state, event)
+    handle_move_key(edit state, event)
+    handle_search_key(edit state, event)
   })
 }
 
-// Such a key picks a row even if the highlight is already there. In a box, it only moves the cursor
-// or the text.
-fn is_move(state: App, event: Event) -> Bool {
-  event is :key(:up | :down | :home | :end | :page_up | :page_down, :plain)
-    and state.draft is none
-    and state.printed is none
+// The list moves its own highlight afterward, but such a key is a move even if there's nowhere to
+// go. In a box, it only moves the cursor or the text.
+fn handle_move_key(edit state: App, event: Event) {
+  is_move = event is :key(:up | :down | :home | :end | :page_up | :page_down, :plain)
+  if is_move and not state.has_open_box() { state.move_to(state.here.selected) }
 }
 
 // Returns true if the event went into the search. A digit starts one, so a sari's number and Enter
 // opens its queue. Any other key, such as Enter or an arrow, ends the typing and then acts as
 // usual.
-fn type_search(edit state: App, event: Event) -> Bool {
+fn handle_search_key(edit state: App, event: Event) -> Bool {
   if not state.can_search() { return false }
   var text: Text = if state.is_typing_search { state.here.search } else { "" }
   match event {
@@ -149,9 +148,7 @@ fn listing(edit state: App) {
     },
   )
 
-  // The mouse can pick a row too.
-  if selected != state.here.selected { state.pick_selected() }
-  state.here.selected = selected
+  if selected != state.here.selected { state.move_to(selected) }
 }
 
 fn cell(state: App, item: Item, columns: [ui.TableColumn], column: Size, room: Size) {
