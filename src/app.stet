@@ -39,45 +39,17 @@ fn Visit.refresh(edit self, current: Sale) {
   @selected = min(@selected, max(@items.value.size - 1, 0))
 }
 
-pub fn App.new(path: Path, take current: Sale) -> App {
+// Any warnings are shown until the first key.
+pub fn App.new(path: Path, take current: Sale, warnings: [Text] = []) -> App {
   here = visit(:saris, current)
   unclear_count = current.unclear_comments().size
-  App { path, sale: Frozen.of(current), unclear_count, here }
-}
-
-// Points out what the files allow, but may be a mistake that changes who gets a sari.
-pub fn App.warn_about_files(edit self, unmatched_decisions: Int) {
-  var warnings = List<Text>()
-  if @sale.thread.comments.first() is some(first) and first.time.is_empty() {
-    warnings.push("comments.csv has no \"time\" column, so its first row counts as the earliest.")
+  notice: Notice? = if warnings.is_empty() {
+    none
+  } else {
+    Notice { text: warnings.join("\n"), is_error: true }
   }
 
-  if @sale.thread.line_out_of_order is some(line) {
-    warnings.push(
-      "comments.csv, line {line}: the time is out of order. Give dates, to be sure who was first."
-    )
-  }
-
-  if @sale.showings.misses(@sale.thread.times) {
-    warnings.push(
-      "No comment was written with a sari in view. The times in shown.csv and comments.csv may be counted differently."
-    )
-  }
-
-  if not @sale.sellers.unmatched.is_empty() {
-    entries = @sale.sellers.unmatched.map(entry => "\"{entry}\"")
-    verb = if entries.size == 1 { "matches" } else { "match" }
-    warnings.push("In words.txt, seller {entries.join(", ")} {verb} nobody.")
-  }
-
-  if unmatched_decisions > 0 {
-    count = unmatched_decisions.with_noun("saved decision doesn't", "saved decisions don't")
-    warnings.push("{count} match any comment.")
-  }
-
-  if not warnings.is_empty() {
-    @notice = Notice { text: warnings.join("\n"), is_error: true }
-  }
+  App { path, sale: Frozen.of(current), unclear_count, here, notice }
 }
 
 pub fn App.selected_item(self) -> Item? { @here.items.value.get(@here.selected) }

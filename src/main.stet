@@ -10,6 +10,7 @@ import extra/term_ui as ui
 import ./app { App }
 import ./folder
 import ./view
+import ./warnings
 
 // Shows who claimed each sari in a live sale. FOLDER holds comments.csv, stock.csv and words.txt,
 // and perhaps shown.csv.
@@ -40,8 +41,8 @@ fn main() -> u8 {
     return io.report(1, "live-sale: {system.unquoted_line(failure.message)}")
   }
 
-  var state = App.new(path, current)
-  state.warn_about_files(unmatched)
+  found = warnings.about(current, unmatched)
+  var state = App.new(path, current, warnings: found)
   ending = run_on_screen(edit state) catch e {
     return io.report(1, "live-sale: can't use the terminal: {e}")
   }

@@ -1,10 +1,6 @@
 import ./samples { on_show, usual_shown, with_comments }
 
-fn warnings(take current: Sale) -> Text {
-  var state = App.new("sale", current)
-  state.warn_about_files(0)
-  state.notice?.text else ""
-}
+fn warnings(current: Sale) -> Text { about(current, 0).join("\n") }
 
 // Rina, Mita and Dipa claim sari 12 at these times, on lines 2 to 4. Returns its line, and any
 // warning.
