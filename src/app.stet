@@ -17,7 +17,6 @@ pub data Notice { text: Text, is_error: Bool = false }
 pub data App {
   path: Path,
   sale: Frozen<Sale>,
-  unclear_count: Size,
   tab: Tab = :saris,
   here: Visit,
   // The pages that Esc goes back through.
@@ -42,14 +41,13 @@ fn Visit.refresh(edit self, current: Sale) {
 // Any warnings are shown until the first key.
 pub fn App.new(path: Path, take current: Sale, warnings: [Text] = []) -> App {
   here = visit(:saris, current)
-  unclear_count = current.unclear_comments().size
   notice: Notice? = if warnings.is_empty() {
     none
   } else {
     Notice { text: warnings.join("\n"), is_error: true }
   }
 
-  App { path, sale: Frozen.of(current), unclear_count, here, notice }
+  App { path, sale: Frozen.of(current), here, notice }
 }
 
 pub fn App.selected_item(self) -> Item? { @here.items.value.get(@here.selected) }
@@ -183,7 +181,6 @@ fn App.decide(edit self, comment: CommentId, meant: Request?) {
 
   saved = folder.save_decision(@path, decisions.sources(@sale.thread)[comment], meant)
   @sale = Frozen.of(@sale.with_decisions(saved))
-  @unclear_count = @sale.unclear_comments().size
   @record(:decided(comment))
   @here.refresh(@sale.value)
 }

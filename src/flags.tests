@@ -63,7 +63,7 @@ test reason_and_marks {
 
 test "a number with a space in it flags its halves and the whole" {
   current = sale_of([each("Rina,1 2 nibo", "Rina,1️⃣ 2️⃣ ✅")])
-  expect marks(current) == "1! 2! 12!" and current.unclear_comments() == [0]
+  expect marks(current) == "1! 2! 12!" and current.unclear_comments == [0]
 }
 
 test "a mobile number keeps two numbers from being joined" {

@@ -31,7 +31,7 @@ pub fn Page.items(self, current: Sale) -> List<Item> {
   match self {
     :saris => List.filled_by(current.queues.size, queue => Item.sari(queue))
     :buyers => current.buyers_by_name().map(buyer => Item.buyer(buyer))
-    :set_aside => current.unclear_comments().map(comment => Item.comment(comment))
+    :set_aside => current.unclear_comments.map(comment => Item.comment(comment))
     :comments => List.filled_by(current.thread.comments.size, comment => Item.comment(comment))
     :queue(queue) => current.history(queue).map(comment => Item.entry(queue, comment))
     :bundle(buyer) => bundle_items(current, buyer)

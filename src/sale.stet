@@ -21,10 +21,15 @@ pub type Sale {
   readings: List<Meaning>,
   pub readonly decided: Map<CommentId, Request>,
   pub readonly messages: List<Message>,
+  // Those that are set aside for the seller to read. They're kept, since every frame counts them.
+  pub readonly unclear_comments: List<CommentId>,
   pub readonly queues: List<Queue>,
 }
   claim @messages.size == @thread.comments.size
   claim every at, message in @messages { message.buyer == @thread.comments[at].buyer }
+  claim every at, message in @messages {
+    @unclear_comments.has(at) == (message.meaning is :unclear(_))
+  }
   claim @readings.size == @messages.size
   claim every at, comment in @thread.comments {
     (@readings[at] is :seller) == @sellers.accounts.has(comment.buyer)
@@ -197,7 +202,19 @@ fn assemble(
   })
 
   queues = saris.map(sari => Queue.new(sari, messages))
-  Sale { thread, sellers, showings, readings, decided, messages, queues }
+  unclear_comments = unclear_among(messages)
+  Sale { thread, sellers, showings, readings, decided, messages, unclear_comments, queues }
+}
+
+fn unclear_among(messages: [Message]) -> List<CommentId> {
+  claim every at, message in messages { result.has(at) == (message.meaning is :unclear(_)) }
+
+  var unclear = List<CommentId>()
+  for at, message in messages {
+    if message.meaning is :unclear(_) { unclear.push(at) }
+  }
+
+  unclear
 }
 
 // A decision is set aside if one of its saris has since left the stock list, and may have been
@@ -309,16 +326,4 @@ pub fn Sale.history(self, queue_id: QueueId) -> List<CommentId> {
   }
 
   history
-}
-
-// The comments that are set aside for the seller to read.
-pub fn Sale.unclear_comments(self) -> List<CommentId> {
-  claim every at, message in @messages { result.has(at) == (message.meaning is :unclear(_)) }
-
-  var unclear = List<CommentId>()
-  for at, message in @messages {
-    if message.meaning is :unclear(_) { unclear.push(at) }
-  }
-
-  unclear
 }

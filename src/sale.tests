@@ -45,7 +45,7 @@ test flagged {
   ["Rina,1 3 nibo", "Rina,1 cancel", "Rina,cancel"] => [3]
 }
 
-expect sample_sale().unclear_comments() == [12, 22, 24]
+expect sample_sale().unclear_comments == [12, 22, 24]
 
 fn after_deciding(current: Sale, comment: CommentId, meant: Request) -> Sale {
   var saved = Decisions {}
@@ -63,7 +63,7 @@ test "a decided comment takes the place that its time gives it, and its flags go
 
 test "a decision about a sari that has left the stock is set aside" {
   current = after_deciding(sale_of(["Rina,1 nibo"]), 0, Request { claims: [1, 99] })
-  expect holders(current, 1).is_empty() and current.unclear_comments() == [0]
+  expect holders(current, 1).is_empty() and current.unclear_comments == [0]
 }
 
 fn flagged_after_deciding(meant: Request) -> List<Int> {
@@ -110,13 +110,13 @@ test buyers_despite {
 test "a seller's name isn't a word in other people's comments" {
   current =
     with_comments("name,comment\nRina,12 nibo Moni\nBook,5 nibo\nMita,5 book", "seller: Moni, Book")
-  expect current.unclear_comments() == [0] and holders(current, 5) == ["Mita"]
+  expect current.unclear_comments == [0] and holders(current, 5) == ["Mita"]
 }
 
 test "a cancel needs its number, and the seller doesn't claim what she shows" {
   current = on_show(["0:30,Rina,15 nibo", "1:30,Rina,eta cancel", "1:40,Moni,sold"])
   expect holders(current, 15) == ["Rina"] and holders(current, 12).is_empty()
-  expect current.unclear_comments() == [1] and flags(current) == [15]
+  expect current.unclear_comments == [1] and flags(current) == [15]
 }
 
 test "a sale on show may cross midnight" {

@@ -45,7 +45,7 @@ test "u takes back the last decision in a bundle, and in a list that's now empty
   )
 
   undone = sale_after(sale_of(lines), keys)
-  expect undone.unclear_comments() == [1]
+  expect undone.unclear_comments == [1]
   expect order.summary(undone, 0).contains("No. 12  6,500")
   expect decided_after(lines, keys) == (["12?"], undone_for("Rina"))
 }
@@ -54,7 +54,7 @@ test "printing an order and scrolling it leave u on the last decision" {
   lines: List<Str> = ["Rina,12?", "Rina,4 nibo?"]
   keys: List<Str> = [right, enter, "c", enter, down, "n", enter, "p", down, escape, "u"]
   undone = sale_after(timed_sale(lines), keys)
-  expect order.summary(undone, 0).contains("No. 12  6,500") and undone.unclear_comments() == [1]
+  expect order.summary(undone, 0).contains("No. 12  6,500") and undone.unclear_comments == [1]
 }
 
 test "u is about the highlighted row again after a key that moves, finds or opens" {

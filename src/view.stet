@@ -104,7 +104,7 @@ fn status_line(state: App) {
 fn tab_bar(edit state: App) {
   var selected: Size = Int(state.tab)
   titles = Tab.all.map(tab => if tab is :set_aside {
-    "{tab.title} ({state.unclear_count})"
+    "{tab.title} ({state.sale.unclear_comments.size})"
   } else {
     "{tab.title}"
   })
