@@ -1,6 +1,6 @@
 // What one buyer gets, and what she's waiting for.
 import ./meaning { BuyerId }
-import ./queue { Queue, is_urgent, might_affect, stands }
+import ./queue { Queue, is_late, might_affect, stands }
 import ./sale { QueueId, Sale }
 import ./stock { Money }
 
@@ -47,12 +47,15 @@ pub fn Bundle.total(self, queues: [Queue]) -> Money {
   @pieces.sum(id => queues[id].sari.price)
 }
 
-// Whether an unclear comment might change what the buyer gets. It does if a sari has one that isn't
-// late, and she has a standing claim on that sari or a comment that flags it.
-pub spec fn is_in_doubt(current: Sale, buyer: BuyerId) -> Bool {
+// The rule for a final order. If she has a standing claim on a sari, or a comment that flags it,
+// then every comment that flags it has to be late.
+pub spec fn should_be_final(current: Sale, buyer: BuyerId) -> Bool {
   messages = current.messages
-  any queue in current.queues {
-    (any at in 0..messages.size { is_urgent(queue.line, messages, queue.sari, at) })
+  not any queue in current.queues {
+    (any at in 0..messages.size {
+      might_affect(messages, queue.sari.number, at)
+        and not is_late(queue.line, messages, queue.sari, at)
+    })
       and any at, message in messages {
         message.buyer == buyer
           and (stands(messages, queue.sari.number, at, messages.size)
@@ -61,8 +64,9 @@ pub spec fn is_in_doubt(current: Sale, buyer: BuyerId) -> Bool {
   }
 }
 
-pub fn is_provisional(current: Sale, buyer: BuyerId) -> Bool {
-  claim result == is_in_doubt(current, buyer)
+// Whether no unclear comment can change which pieces she gets.
+pub fn is_final(current: Sale, buyer: BuyerId) -> Bool {
+  claim result == should_be_final(current, buyer)
 
   // Her order is never final while a set-aside comment might cancel one of her pieces.
   claim every queue in current.queues {
@@ -73,28 +77,30 @@ pub fn is_provisional(current: Sale, buyer: BuyerId) -> Bool {
             and at > place.comment
             and message.meaning is :unclear(doubt)
             and (doubt.may_cancel_any or doubt.named.has(queue.sari.number)) {
-          result
+          not result
         }
       }
     }
   }
 
   // She's never held up unless she has an unclear comment, or is in a flagged queue.
-  claim if result {
+  claim if not result {
     (any message in current.messages { message.buyer == buyer and message.meaning is :unclear(_) })
       or any queue in current.queues { queue.is_flagged() and queue.place_of(buyer) is not none }
   }
 
-  if current.queues.any(queue => queue.holds_up_orders() and queue.place_of(buyer) is not none) {
-    return true
+  if current.queues.any(
+    queue => not queue.are_pieces_final() and queue.place_of(buyer) is not none
+  ) {
+    return false
   }
 
   for at, message in current.messages {
     if message.buyer != buyer or message.meaning is not :unclear(_) { continue }
-    if current.queues.any(queue => queue.holds_up_orders() and queue.is_flagged_by(at)) {
-      return true
+    if current.queues.any(queue => not queue.are_pieces_final() and queue.is_flagged_by(at)) {
+      return false
     }
   }
 
-  false
+  true
 }

@@ -9,7 +9,5 @@ test "a buyer pays for the pieces that she gets, and not for those she waits for
 
 test "a bundle isn't final while an unclear comment might change it" {
   current = sale_of(["Rina,1 nibo?", "Mita,1 nibo", "Dipa,2 nibo"])
-  expect is_provisional(current, 0)
-    and is_provisional(current, 1)
-    and not is_provisional(current, 2)
+  expect not is_final(current, 0) and not is_final(current, 1) and is_final(current, 2)
 }

@@ -13,7 +13,7 @@ with Fs, Disk, FileInfo, FileControl = disk_with_folder()
 fn late_for(number: Int, lines: [Str]) -> List<CommentId> {
   current = sale_of(lines)
   queue = current.queues.first_where(each => each.sari.number == number) else panic("it's listed")
-  queue.doubts.filter(comment => not queue.urgent.has(comment))
+  queue.doubts.filter(comment => not queue.not_late.has(comment))
 }
 
 // Sari 12 has one piece, and sari 4 has two.

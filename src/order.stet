@@ -3,7 +3,7 @@ import codec
 import printf
 import sha256
 import unicode
-import ./bundle { Bundle, gets_piece, is_in_doubt, is_provisional, waits }
+import ./bundle { Bundle, gets_piece, is_final, should_be_final, waits }
 import ./comments { Buyer }
 import ./meaning { BuyerId }
 import ./queue { Queue }
@@ -34,7 +34,7 @@ fn Order.new(current: Sale, buyer: BuyerId) -> Order {
   claim result.pieces
     == current.queues.filter(queue => gets_piece(queue, buyer)).map(queue => queue.sari)
   claim result.total.units == result.pieces.sum(sari => sari.price.units)
-  claim result.is_final == not is_in_doubt(current, buyer)
+  claim result.is_final == should_be_final(current, buyer)
 
   spec waited_for = current.queues.filter(queue => waits(queue, buyer))
   claim result.waiting.size == waited_for.size
@@ -52,7 +52,7 @@ fn Order.new(current: Sale, buyer: BuyerId) -> Order {
     pieces: bundle.pieces.map(id => current.queues[id].sari),
     total: bundle.total(current.queues),
     waiting: bundle.waiting.map(id => wait_in(current.queues[id], buyer)),
-    is_final: not is_provisional(current, buyer),
+    is_final: is_final(current, buyer),
   }
 }
 
@@ -64,7 +64,7 @@ fn wait_in(queue: Queue, buyer: BuyerId) -> Wait {
 }
 
 pub fn summary(current: Sale, buyer: BuyerId) -> Text {
-  claim result.ends_with(not_final) == is_in_doubt(current, buyer)
+  claim result.ends_with(not_final) == not should_be_final(current, buyer)
 
   Order.new(current, buyer).text()
 }

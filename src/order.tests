@@ -46,7 +46,7 @@ test "no order is final after a claim word that an unknown word may reverse" (
   // She may write it with no sari in view, with her own, with another, or with both.
   time = "{second / 60}:{(second % 60).zero_pad(2)}"
   current = on_show(["0:00,Rina,12 nibo", "0:00,Mita,12 nibo", "{time},Rina,{said.join(" ")}"])
-  expect current.queues.any(queue => queue.sari.number == 12 and queue.holds_up_orders())
+  expect current.queues.any(queue => queue.sari.number == 12 and not queue.are_pieces_final())
   expect summary(current, 0).contains("Not final")
 }
 

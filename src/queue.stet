@@ -10,7 +10,7 @@ pub type Queue {
   // The unclear comments that might change the line.
   pub readonly doubts: List<CommentId>,
   // Those of them that aren't late. A late one can only change the waiting list.
-  pub readonly urgent: List<CommentId>,
+  pub readonly not_late: List<CommentId>,
 }
   // The earliest claim is first, and nobody has two places.
   claim every i in 0..@line.size {
@@ -94,16 +94,21 @@ pub spec fn is_piece_at_stake(line: [Claim], messages: [Message], sari: Sari, at
     }
 }
 
-// Whether `messages[at]` flags the sari, and isn't late for it.
-pub spec fn is_urgent(line: [Claim], messages: [Message], sari: Sari, at: Int) -> Bool {
-  might_affect(messages, sari.number, at)
-    and (not was_sold_out(messages, sari, at) or is_piece_at_stake(line, messages, sari, at))
+// Whether `messages[at]` can only change the waiting list, if it flags the sari at all.
+pub spec fn is_late(line: [Claim], messages: [Message], sari: Sari, at: Int) -> Bool {
+  was_sold_out(messages, sari, at) and not is_piece_at_stake(line, messages, sari, at)
 }
 
-pub spec fn has_urgent_doubts_of(queue: Queue, messages: [Message]) -> Bool {
-  (every at in queue.urgent { is_urgent(queue.line, messages, queue.sari, at) })
+// Whether `not_late` has just the comments that flag the queue's sari, and aren't late for it.
+pub spec fn has_right_lateness(queue: Queue, messages: [Message]) -> Bool {
+  Queue { sari, line, not_late, .. } = queue
+  (every at in not_late {
+    might_affect(messages, sari.number, at) and not is_late(line, messages, sari, at)
+  })
     and every at in 0..messages.size {
-      if is_urgent(queue.line, messages, queue.sari, at) { queue.urgent.has(at) }
+      if might_affect(messages, sari.number, at) and not is_late(line, messages, sari, at) {
+        not_late.has(at)
+      }
     }
 }
 
@@ -175,7 +180,7 @@ pub fn Queue.new(sari: Sari, messages: [Message]) -> Queue {
   claim result.sari == sari
   claim is_line_for(result.line, messages, sari.number, messages.size)
   claim are_doubts_for(result.doubts, messages, sari.number, messages.size)
-  claim has_urgent_doubts_of(result, messages)
+  claim has_right_lateness(result, messages)
 
   // Nobody is put in line by chat, by an unclear comment or by somebody else's claim.
   claim every place in result.line {
@@ -242,7 +247,7 @@ pub fn Queue.new(sari: Sari, messages: [Message]) -> Queue {
     not is_withdrawn and might_move_a_piece(sari, line, at, messages[at])
   })
 
-  Queue { sari, line, doubts, urgent: before_sold_out + still_open }
+  Queue { sari, line, doubts, not_late: before_sold_out + still_open }
 }
 
 // Even after a sari has sold out, an unclear comment may give back its author's piece, or claim one
@@ -288,7 +293,9 @@ pub fn Queue.is_flagged_by(self, comment: CommentId) -> Bool {
   @doubts.get(@doubts.partition_point(at => at < comment)) == comment
 }
 
-pub fn Queue.holds_up_orders(self) -> Bool { not @urgent.is_empty() }
+// Whether the same buyers get the pieces, whatever the unclear comments meant. They do if all of
+// those are late.
+pub fn Queue.are_pieces_final(self) -> Bool { @not_late.is_empty() }
 
 // The claims that get a piece each.
 pub fn Queue.holders(self) -> [Claim] {

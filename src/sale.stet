@@ -3,7 +3,7 @@ import unicode
 import ./comments { Buyer, Comment, Thread }
 import ./decisions { Decisions }
 import ./meaning { BuyerId, CommentId, Doubt, Meaning, Message, Request }
-import ./queue { Queue, are_doubts_for, has_urgent_doubts_of, is_line_for }
+import ./queue { Queue, are_doubts_for, has_right_lateness, is_line_for }
 import ./reading
 import ./sellers { Sellers }
 import ./shown { Showings }
@@ -62,7 +62,7 @@ pub type Sale {
   claim every queue in @queues {
     is_line_for(queue.line, @messages, queue.sari.number, @messages.size)
       and are_doubts_for(queue.doubts, @messages, queue.sari.number, @messages.size)
-      and has_urgent_doubts_of(queue, @messages)
+      and has_right_lateness(queue, @messages)
   }
 
 // A decided comment asks for just what the seller said. If it can't, it's set aside, with a doubt

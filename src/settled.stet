@@ -1,10 +1,9 @@
 // Proves that the seller can send a final order before she has read the late comments. In each
 // lemma, `meant` is what the messages turn out to mean, and `after` is the queue that this gives.
-import ./bundle { gets_piece, is_in_doubt }
+import ./bundle { gets_piece, should_be_final }
 import ./meaning { BuyerId, Message }
 import ./queue {
-  Queue, could_mean, has_urgent_doubts_of, is_canceled, is_line_for, is_urgent, might_affect,
-  stands,
+  Queue, could_mean, has_right_lateness, is_canceled, is_line_for, might_affect, stands,
 }
 import ./sale { QueueId, Sale }
 import ./stock { SariNumber }
@@ -19,14 +18,14 @@ pub proof fn final_order_keeps_its_pieces(
 ) {
   require id < current.queues.size
   require is_outcome(current.queues[id], current.messages, after, meant)
-  require not is_in_doubt(current, buyer)
+  require should_be_final(current, buyer)
   claim gets_piece(after, buyer) == gets_piece(current.queues[id], buyer)
 
   queue = current.queues[id]
-  if queue.holds_up_orders() {
-    no_stranger_joins(queue, current.messages, after, meant)
-  } else {
+  if queue.are_pieces_final() {
     late_comments_move_no_piece(queue, current.messages, after, meant, buyer)
+  } else {
+    no_stranger_joins(queue, current.messages, after, meant)
   }
 }
 
@@ -46,7 +45,7 @@ pub proof fn late_comments_move_no_piece(
   buyer: BuyerId,
 ) {
   require is_line_for(queue.line, messages, queue.sari.number, messages.size)
-  require has_urgent_doubts_of(queue, messages) and not queue.holds_up_orders()
+  require has_right_lateness(queue, messages) and queue.are_pieces_final()
   require is_outcome(queue, messages, after, meant)
   claim gets_piece(after, buyer) == gets_piece(queue, buyer)
 

@@ -2,7 +2,7 @@
 import unicode
 import extra/term_ui { TableColumn }
 import extra/tui { Style }
-import ./bundle { Bundle, is_provisional }
+import ./bundle { Bundle, is_final }
 import ./meaning { BuyerId, CommentId, Meaning }
 import ./names
 import ./pages { Item, Page }
@@ -137,8 +137,8 @@ fn sari_row(current: Sale, queue: Queue, room: Int) -> Row {
 // doubt of their own still stand out.
 fn flag(current: Sale, queue: Queue) -> Text {
   if not queue.is_flagged() { return "" }
-  if not queue.holds_up_orders() { return "+" }
-  are_all_vague = queue.urgent.all(comment => {
+  if queue.are_pieces_final() { return "+" }
+  are_all_vague = queue.not_late.all(comment => {
     current.messages[comment].meaning is :unclear(doubt)
       and doubt.may_claim_any
       and not doubt.named.has(queue.sari.number)
@@ -155,10 +155,15 @@ pub fn warning(current: Sale, page: Page) -> Text? {
     }
     :queue(queue) if current.queues[queue].is_flagged() => {
       count = current.queues[queue].doubts.size.with_noun("unclear comment", "unclear comments")
-      part = if current.queues[queue].holds_up_orders() { "this queue" } else { "the waiting list" }
+      part = if current.queues[queue].are_pieces_final() {
+        "the waiting list"
+      } else {
+        "this queue"
+      }
+
       "Flagged: {count} might change {part}."
     }
-    :bundle(buyer) if is_provisional(current, buyer) => {
+    :bundle(buyer) if not is_final(current, buyer) => {
       "Not final: an unclear comment might change this bundle."
     }
     else => none
