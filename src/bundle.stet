@@ -1,6 +1,7 @@
 // What one buyer gets, and what she's waiting for.
+import ./late { is_late }
 import ./meaning { BuyerId }
-import ./queue { Queue, is_late, might_affect, stands }
+import ./queue { Queue, might_affect, stands }
 import ./sale { QueueId, Sale }
 import ./stock { Money }
 

@@ -1,5 +1,4 @@
 // Which comments are late, and which orders are final.
-import ./meaning { CommentId }
 import ./order
 import ./sale { Sale }
 import ./samples { on_show, sale_from, sale_of, sample_stock, with_comments }

@@ -1,4 +1,5 @@
 // Who is in line for one sari, and who gets its pieces.
+import ./late { Lateness, has_right_lateness, line_counts_claims }
 import ./meaning { BuyerId, CommentId, Message }
 import ./stock { Sari, SariNumber }
 
@@ -74,77 +75,6 @@ pub spec fn are_doubts_for(
   }
 }
 
-// Whether there was a standing claim for every piece when `messages[at]` was written.
-pub spec fn was_sold_out(messages: [Message], sari: Sari, at: Int) -> Bool {
-  range_list(0, at).count(earlier => stands(messages, sari.number, earlier, at)) >= sari.pieces
-}
-
-// Whether `messages[at]` might give back a piece that its author gets, or win her one that she
-// doesn't. `line` has the claims that stand in the end.
-pub spec fn is_piece_at_stake(line: [Claim], messages: [Message], sari: Sari, at: Int) -> Bool {
-  holders = line[..min(sari.pieces, line.size)]
-  0 <= at < messages.size
-    and messages[at].meaning is :unclear(doubt)
-    and not is_canceled(messages, sari.number, at, messages.size)
-    and if any place in holders { place.buyer == messages[at].buyer } {
-      (doubt.may_cancel_any or doubt.named.has(sari.number))
-        and any place in holders { place.buyer == messages[at].buyer and place.comment < at }
-    } else {
-      holders.size < sari.pieces or any place in holders { place.comment > at }
-    }
-}
-
-// Whether `messages[at]` can only change the waiting list, if it flags the sari at all.
-pub spec fn is_late(line: [Claim], messages: [Message], sari: Sari, at: Int) -> Bool {
-  was_sold_out(messages, sari, at) and not is_piece_at_stake(line, messages, sari, at)
-}
-
-// Whether `not_late` has just the comments that flag the queue's sari, and aren't late for it.
-pub spec fn has_right_lateness(queue: Queue, messages: [Message]) -> Bool {
-  Queue { sari, line, not_late, .. } = queue
-  (every at in not_late {
-    might_affect(messages, sari.number, at) and not is_late(line, messages, sari, at)
-  })
-    and every at in 0..messages.size {
-      if might_affect(messages, sari.number, at) and not is_late(line, messages, sari, at) {
-        not_late.has(at)
-      }
-    }
-}
-
-// A line has one place for each claim before `limit` that stands at `end`.
-proof fn line_counts_claims(
-  line: [Claim],
-  messages: [Message],
-  sari: SariNumber,
-  limit: Int,
-  end: Int,
-) {
-  require limit >= 0
-  require every i in 0..line.size {
-    every j in i + 1..line.size { line[i].comment < line[j].comment }
-  }
-
-  require every place in line {
-    place.comment < limit and stands(messages, sari, place.comment, end)
-  }
-
-  require every at in 0..limit {
-    if stands(messages, sari, at, end) {
-      any place in line { place.comment == at }
-    }
-  }
-
-  claim line.size == range_list(0, limit).count(at => stands(messages, sari, at, end))
-
-  if limit == 0 { return }
-  if stands(messages, sari, limit - 1, end) {
-    line_counts_claims(line[..line.size - 1], messages, sari, limit - 1, end)
-  } else {
-    line_counts_claims(line, messages, sari, limit - 1, end)
-  }
-}
-
 // Whether `meant` is the message itself, or something that its doubt allows it to mean for the
 // sari.
 pub spec fn could_mean(message: Message, meant: Message, sari: SariNumber) -> Bool {
@@ -191,9 +121,8 @@ pub fn Queue.new(sari: Sari, messages: [Message]) -> Queue {
     }
   }
 
-  var line = List<Claim>(), doubts = List<CommentId>()
-  var before_sold_out = List<CommentId>(), after_sold_out = List<CommentId>()
-  var last_cancels = Map<BuyerId, CommentId>()
+  // Every sari's queue reads every comment, so this keeps to one pass.
+  var line = List<Claim>(), doubts = List<CommentId>(), lateness = Lateness.new()
   for at, message in messages {
     invariant is_line_for(line, messages, sari.number, at)
     invariant every i in 0..line.size {
@@ -210,57 +139,30 @@ pub fn Queue.new(sari: Sari, messages: [Message]) -> Queue {
     }
 
     invariant are_doubts_for(doubts, messages, sari.number, at) and doubts.is_sorted()
-    invariant every each: CommentId {
-      before_sold_out.has(each) == (doubts.has(each) and not was_sold_out(messages, sari, each))
-        and after_sold_out.has(each) == (doubts.has(each) and was_sold_out(messages, sari, each))
-    }
-
-    invariant every buyer, cancel in last_cancels {
-      cancel < at
-        and messages[cancel].buyer == buyer
-        and messages[cancel].meaning.cancels(sari.number)
-    }
-
-    invariant every earlier in 0..at {
-      if messages[earlier].meaning.cancels(sari.number) {
-        last_cancels.get(messages[earlier].buyer) is some(cancel) and cancel >= earlier
-      }
-    }
+    invariant lateness.has_doubts(doubts, messages, sari)
+    invariant lateness.has_cancels(messages, sari.number, at)
 
     proof line_counts_claims(line, messages, sari.number, at, at)
-    if message.meaning is :unclear(doubt) {
-      if doubt.named.has(sari.number)
-          or doubt.may_claim_any
-          or (doubt.may_cancel_any and place_in(line, message.buyer) is not none) {
-        doubts.push(at)
-        if line.size < sari.pieces { before_sold_out.push(at) } else { after_sold_out.push(at) }
-      }
+    if is_doubt(line, sari.number, message) {
+      doubts.push(at)
+      lateness.note_doubt(at, is_sold_out: line.size >= sari.pieces)
     } else if message.meaning.cancels(sari.number) {
-      last_cancels[message.buyer] = at
+      lateness.note_cancel(at, message.buyer)
     }
 
     update(edit line, sari.number, at, message)
   }
 
-  still_open = after_sold_out.filter(at => {
-    is_withdrawn = last_cancels.get(messages[at].buyer) is some(cancel) and cancel > at
-    not is_withdrawn and might_move_a_piece(sari, line, at, messages[at])
-  })
-
-  Queue { sari, line, doubts, not_late: before_sold_out + still_open }
+  not_late = lateness.not_late(sari, line, messages)
+  Queue { sari, line, doubts, not_late }
 }
 
-// Even after a sari has sold out, an unclear comment may give back its author's piece, or claim one
-// that a later cancel has freed. `line` is the line after all the comments.
-fn might_move_a_piece(sari: Sari, line: [Claim], at: CommentId, message: Message) -> Bool {
-  holders = line.first_items(sari.pieces)
-  if place_in(holders, message.buyer) is some(place) {
-    holders[place].comment < at
-      and message.meaning is :unclear(doubt)
-      and (doubt.may_cancel_any or doubt.named.has(sari.number))
-  } else {
-    holders.size < sari.pieces or holders.any(place => place.comment > at)
-  }
+// Whether the message is unclear, and might change the line that it found.
+fn is_doubt(line: [Claim], sari: SariNumber, message: Message) -> Bool {
+  message.meaning is :unclear(doubt)
+    and (doubt.named.has(sari)
+      or doubt.may_claim_any
+      or (doubt.may_cancel_any and place_in(line, message.buyer) is not none))
 }
 
 fn update(edit line: List<Claim>, sari: SariNumber, at: CommentId, message: Message) {
@@ -278,7 +180,7 @@ fn update(edit line: List<Claim>, sari: SariNumber, at: CommentId, message: Mess
   }
 }
 
-fn place_in(line: [Claim], buyer: BuyerId) -> Size? {
+pub fn place_in(line: [Claim], buyer: BuyerId) -> Size? {
   line.find_where(place => place.buyer == buyer)
 }
 

@@ -2,8 +2,9 @@
 import unicode
 import ./comments { Buyer, Comment, Thread }
 import ./decisions { Decisions }
+import ./late { has_right_lateness }
 import ./meaning { BuyerId, CommentId, Doubt, Meaning, Message, Request }
-import ./queue { Queue, are_doubts_for, has_right_lateness, is_line_for }
+import ./queue { Queue, are_doubts_for, is_line_for }
 import ./reading
 import ./sellers { Sellers }
 import ./shown { Showings }

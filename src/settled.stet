@@ -1,10 +1,9 @@
 // Proves that the seller can send a final order before she has read the late comments. In each
 // lemma, `meant` is what the messages turn out to mean, and `after` is the queue that this gives.
 import ./bundle { gets_piece, should_be_final }
+import ./late { has_right_lateness }
 import ./meaning { BuyerId, Message }
-import ./queue {
-  Queue, could_mean, has_right_lateness, is_canceled, is_line_for, might_affect, stands,
-}
+import ./queue { Queue, could_mean, is_canceled, is_line_for, might_affect, stands }
 import ./sale { QueueId, Sale }
 import ./stock { SariNumber }
 
