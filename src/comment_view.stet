@@ -64,8 +64,10 @@ fn consequences(current: Sale, id: CommentId) {
 }
 
 fn flagged_saris(current: Sale, id: CommentId) -> Text {
-  numbers =
-    current.queues.filter_map(queue => if queue.doubts.has(id) { queue.sari.number } else { none })
+  numbers = current.queues.filter_map(queue => {
+    if queue.is_flagged_by(id) { queue.sari.number } else { none }
+  })
+
   if numbers.is_empty() { return "no sari" }
   if numbers.size == current.queues.size { "any sari" } else { number_list(numbers) }
 }

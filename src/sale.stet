@@ -295,7 +295,7 @@ pub fn Sale.outcome(self, queue_id: QueueId, comment: CommentId) -> Outcome? {
 
   queue = @queues[queue_id]
   message = @messages[comment]
-  if message.meaning is :unclear(_) and queue.doubts.has(comment) { return :unclear }
+  if message.meaning is :unclear(_) and queue.is_flagged_by(comment) { return :unclear }
   if message.meaning.cancels(queue.sari.number) { return :cancels }
   if not message.meaning.claims(queue.sari.number) { return none }
 

@@ -3,6 +3,7 @@ import unicode
 import extra/term_ui { TableColumn }
 import extra/tui { Style }
 import ./bundle { Bundle, is_final }
+import ./flags { Flag }
 import ./meaning { BuyerId, CommentId, Meaning }
 import ./names
 import ./pages { Item, Page }
@@ -122,7 +123,7 @@ fn sari_row(current: Sale, queue: Queue, room: Int) -> Row {
   Row {
     cells: [
       "{queue.sari.number}",
-      flag(current, queue),
+      Flag.of(queue, current.messages)?.mark else "",
       "{queue.holders().size} of {queue.sari.pieces}",
       count_or_blank(queue.waiting().size),
       queue.sari.name,
@@ -133,41 +134,22 @@ fn sari_row(current: Sale, queue: Queue, room: Int) -> Row {
   }
 }
 
-// One claim with no number flags every queue. It gets a weaker mark, so that the queues with a
-// doubt of their own still stand out.
-fn flag(current: Sale, queue: Queue) -> Text {
-  if not queue.is_flagged() { return "" }
-  if queue.are_pieces_final() { return "+" }
-  are_all_vague = queue.not_late.all(comment => {
-    current.messages[comment].meaning is :unclear(doubt)
-      and doubt.may_claim_any
-      and not doubt.named.has(queue.sari.number)
-  })
-
-  if are_all_vague { "?" } else { "!" }
-}
-
 // Says what the seller should know before she relies on a page.
 pub fn warning(current: Sale, page: Page) -> Text? {
   match page {
-    :saris if current.queues.any(queue => queue.is_flagged()) => {
-      "Unclear:  ! about this sari   ? might be about any sari   + waiting list only"
-    }
-    :queue(queue) if current.queues[queue].is_flagged() => {
-      count = current.queues[queue].doubts.size.with_noun("unclear comment", "unclear comments")
-      part = if current.queues[queue].are_pieces_final() {
-        "the waiting list"
-      } else {
-        "this queue"
-      }
-
-      "Flagged: {count} might change {part}."
-    }
+    :saris if current.queues.any(queue => queue.is_flagged()) => "Unclear:  {flags.legend()}"
+    :queue(queue) if current.queues[queue].is_flagged() => queue_warning(current.queues[queue])
     :bundle(buyer) if not is_final(current, buyer) => {
       "Not final: an unclear comment might change this bundle."
     }
     else => none
   }
+}
+
+fn queue_warning(queue: Queue) -> Text {
+  count = queue.doubts.size.with_noun("unclear comment", "unclear comments")
+  part = if queue.are_pieces_final() { "the waiting list" } else { "this queue" }
+  "Flagged: {count} might change {part}."
 }
 
 fn first_name(current: Sale, claims: [Claim], room: Int) -> Text {

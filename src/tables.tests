@@ -93,12 +93,12 @@ test "the buyers and their bundles agree with a notebook" (script: Script) {
   }
 }
 
-fn flags(lines: [Str]) -> Text {
+fn first_marks(lines: [Str]) -> Text {
   cells(sale_of(lines), :saris)[..3].map(each => each[1].pad_end(1, '-')).join("")
 }
 
 // The marks beside saris 1, 2 and 3
-test flags {
+test first_marks {
   ["Rina,1 nibo"]                       => "---"
   ["Rina,21"]                           => "???"
   ["Rina,2 ta nibo"]                    => "?!?"
