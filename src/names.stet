@@ -1,6 +1,6 @@
 // Buyers' names on the screen. What tells namesakes apart comes last, so the name is cut off first.
 import unicode
-import ./comments { Buyer }
+import ./buyers { Buyer }
 
 // A namesake has her whole id if there's room, and otherwise her tag.
 pub fn in_list(buyer: Buyer, columns: Int) -> Text {

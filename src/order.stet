@@ -4,7 +4,7 @@ import printf
 import sha256
 import unicode
 import ./bundle { Bundle, gets_piece, is_final, should_be_final, waits }
-import ./comments { Buyer }
+import ./buyers { Buyer }
 import ./meaning { BuyerId }
 import ./queue { Queue }
 import ./sale { Sale }

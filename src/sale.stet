@@ -1,6 +1,7 @@
 // A whole sale: what each comment means, and the queue for each sari.
 import unicode
-import ./comments { Buyer, Comment, Thread }
+import ./buyers { Buyer }
+import ./comments { Comment, Thread }
 import ./decisions { Decisions }
 import ./late { has_right_lateness }
 import ./meaning { BuyerId, CommentId, Doubt, Meaning, Message, Request }

@@ -1,5 +1,5 @@
 // The accounts of the seller and her helpers.
-import ./comments { Buyer, appearance }
+import ./buyers { Buyer, appearance }
 import ./meaning { BuyerId }
 
 // `unmatched` has the entries in her list that match no account.

@@ -27,7 +27,7 @@ pub fn Showings.new() -> Showings { Showings { turns: [], by_time_of_day: false 
 
 pub fn parse(text: Str, saris: [Sari], thread: Thread) -> Showings {
   rows = sheet.rows(text, ["time", "number"])
-  stamps = comments.times_of(rows)
+  stamps = times.of_rows(rows)
   if rows.first() is some(row) and not thread.comments.is_empty() {
     other = thread.times.first() else fail row.mistake("comments.csv has no times to compare with")
     if other.form != stamps[0].form {

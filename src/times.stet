@@ -1,6 +1,8 @@
 // The times of comments, which put them in order and say what was in view.
 import time
+import unicode
 import ./digits
+import ./sheet { Row }
 
 // Times in different forms can't be compared.
 pub type Form = undated | dated | zoned
@@ -16,6 +18,23 @@ const half_day = 12 * 3600 * micros_in_second
 pub fn parse(written: Str) -> Time? {
   text = digits.western(written)
   if text.has('-') { parse_dated(text) } else { parse_undated(text) }
+}
+
+// Reads a file's "time" column. Returns an empty list if it has none.
+pub fn of_rows(rows: [Row]) -> List<Time> {
+  var stamps = List<Time>()
+  for row in rows {
+    written = row.original("time") else return []
+    stamp = parse(unicode.trim(written))
+      else fail row.mistake("the time should look like 4:07, 21:04:07 or 2027-01-08 21:04:07")
+    if stamps.first() is some(first) and first.form != stamp.form {
+      fail row.mistake("the time isn't written like the first one, so they can't be compared")
+    }
+
+    stamps.push(stamp)
+  }
+
+  stamps
 }
 
 fn parse_undated(text: Str) -> Time? {
