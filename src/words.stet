@@ -3,16 +3,24 @@ import unicode
 import ./sheet { Mistake }
 import ./tokens { Token }
 
-// The lists of phrases that the seller's file may have.
-pub table Role | label: Str {
-  claiming     | "claim"
-  canceling    | "cancel"
-  chatting     | "chat"
-  filler       | "ignore"
-  pointing     | "this"
+// What a listed phrase does in a comment.
+pub type Role = claiming | canceling | chatting | filler | pointing
+
+// The lists that the seller's file may have. The last has accounts, and not phrases.
+table Heading | label: Str | role: Role? {
+  claims      | "claim"    | :claiming
+  cancels     | "cancel"   | :canceling
+  chat        | "chat"     | :chatting
+  ignored     | "ignore"   | :filler
+  this_one    | "this"     | :pointing
+  sellers     | "seller"   | none
 }
 
-const seller_label = "seller"
+fn Heading.labeled(label: Str) -> Heading? { Heading.all.first_where(each => each.label == label) }
+
+fn Heading.of(role: Role) -> Heading {
+  Heading.all.first_where(each => each.role == role) else panic("each role has a list")
+}
 
 pub type Words {
   roles: Map<List<Token>, Role>,
@@ -39,14 +47,15 @@ pub fn parse(text: Str) -> Words {
   for index, line in with_lf.trim_prefix("\u{feff}").lines() {
     if line.is_blank() or line.trim().starts_with("#") { continue }
     (label, some(entries)) = line.cut(':') else fail unknown_list(index + 1)
-    if label_in(entries) is some(other) {
-      fail Mistake { line: index + 1, message: "\"{other}:\" should start a line of its own" }
+    if heading_in(entries) is some(other) {
+      fail Mistake { line: index + 1, message: "\"{other.label}:\" should start a line of its own" }
     }
 
-    if unicode.name_key(label) == seller_label {
-      add_sellers(edit sellers, entries)
+    heading = Heading.labeled(unicode.name_key(label)) else fail unknown_list(index + 1)
+    if heading.role is some(role) {
+      add_phrases(edit roles, role, entries, index + 1)
     } else {
-      add_list(edit roles, label, entries, index + 1)
+      add_sellers(edit sellers, entries)
     }
   }
 
@@ -63,13 +72,13 @@ pub fn parse(text: Str) -> Words {
   Words { roles, longest_phrase, spellings, sellers }
 }
 
-// Returns the name of a list that starts among these entries, whose words would get the wrong role.
-fn label_in(entries: Str) -> Text? {
-  all = tokens.split(entries)
-  for at in 1..all.size {
-    name = all[at - 1].text
-    is_label = name == seller_label or Role.all.any(role => role.label == name)
-    if is_label and all[at].text == ":" { return name }
+// Returns a list that starts among these entries, whose words would get the wrong role.
+fn heading_in(entries: Str) -> Heading? {
+  written = tokens.split(entries)
+  for at in 1..written.size {
+    if written[at].text == ":" and Heading.labeled(written[at - 1].text) is some(heading) {
+      return heading
+    }
   }
 
   none
@@ -94,10 +103,7 @@ fn add_sellers(edit sellers: List<Text>, entries: Str) {
   }
 }
 
-fn add_list(edit roles: Map<List<Token>, Role>, label: Str, phrases: Str, line: Int) {
-  role =
-    Role.all.first_where(each => each.label == unicode.name_key(label)) else fail unknown_list(line)
-
+fn add_phrases(edit roles: Map<List<Token>, Role>, role: Role, phrases: Str, line: Int) {
   for written in phrases.split(',') {
     phrase = tokens.split(written)
     if phrase.is_empty() { continue }
@@ -106,7 +112,8 @@ fn add_list(edit roles: Map<List<Token>, Role>, label: Str, phrases: Str, line: 
     }
 
     if roles.get(phrase) is some(other) and other != role {
-      fail Mistake { line, message: "\"{written.trim()}\" is already listed under {other.label}" }
+      label = Heading.of(other).label
+      fail Mistake { line, message: "\"{written.trim()}\" is already listed under {label}" }
     }
 
     roles[phrase] = role
@@ -114,9 +121,11 @@ fn add_list(edit roles: Map<List<Token>, Role>, label: Str, phrases: Str, line: 
 }
 
 fn unknown_list(line: Int) -> Mistake {
+  starts = Heading.all.map(heading => "{heading.label}:")
+  last = starts.size - 1
   Mistake {
     line,
-    message: "a line should start with claim:, cancel:, chat:, ignore:, this: or seller:",
+    message: "a line should start with {starts[..last].join(", ")} or {starts[last]}",
   }
 }
 

@@ -48,16 +48,16 @@ table Gap   | text: Str  | ends_line: Bool {
   paragraph | "\u{2029}" | false
 }
 
-// Each list has a word of its own. One with no role is a list of sellers.
+// Each list has a word of its own.
 test "a word only ever has the role that it was written under, however the lists are parted" (
-  lists: List<(Gap, Role?)>,
+  lists: List<(Gap, Heading)>,
 ) {
   colon = each(":", " : ")
   is_upper = each(false, true)
   var text = "# claim: and cancel: are lists{each("\n", "\r", "\u{2028}")}claim: nibo"
   var line = 2, first_shared: Int? = none
-  for at, (gap, role) in lists.first_items(6) {
-    label = role?.label else "seller"
+  for at, (gap, heading) in lists.first_items(6) {
+    label = heading.label
     text.add(
       "{gap.text}{if is_upper { label.upper_ascii() } else { Text(label) }}{colon}z{"z".repeat(at)}"
     )
@@ -70,10 +70,10 @@ test "a word only ever has the role that it was written under, however the lists
   }
 
   vocabulary = parse(text)
-  for at, (_, role) in lists.first_items(6) {
+  for at, (_, heading) in lists.first_items(6) {
     word = "z{"z".repeat(at)}"
-    expect vocabulary.roles.get(tokens.split(word)) == role
-    expect vocabulary.sellers.has(word) == (role is none)
+    expect vocabulary.roles.get(tokens.split(word)) == heading.role
+    expect vocabulary.sellers.has(word) == (heading.label == "seller")
   }
 }
 
