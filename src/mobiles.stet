@@ -7,6 +7,9 @@ import ./tokens { Token }
 // Splits a comment into tokens, with one for each mobile number that isn't in the stock. They're
 // found in the text, since spacing matters: the "+" in "12 + 8801712345678" may be a claim.
 pub fn split(text: Str, listed: Set<SariNumber>) -> List<Token> {
+  // Most comments and words are too short to have one, and looking is slow.
+  if text.size < "01712345678".size { return tokens.split(text) }
+
   plain = digits.western(tokens.visible(text))
   var all = List<Token>(), done: Size = 0
   for (at, char) in unicode.char_indices(plain) {

@@ -1,6 +1,6 @@
 // Who is in line for one sari, and who gets its pieces.
 import ./late { Lateness, has_right_lateness, line_counts_claims }
-import ./meaning { BuyerId, CommentId, Message }
+import ./meaning { BuyerId, CommentId, Doubt, Message }
 import ./stock { Sari, SariNumber }
 
 pub data Claim { buyer: BuyerId, comment: CommentId }
@@ -121,7 +121,8 @@ pub fn Queue.new(sari: Sari, messages: [Message]) -> Queue {
     }
   }
 
-  // Every sari's queue reads every comment, so this keeps to one pass.
+  // Every sari's queue reads every comment, so this keeps to one pass, and does as little as it can
+  // for a comment about another sari.
   var line = List<Claim>(), doubts = List<CommentId>(), lateness = Lateness.new()
   for at, message in messages {
     invariant is_line_for(line, messages, sari.number, at)
@@ -143,26 +144,28 @@ pub fn Queue.new(sari: Sari, messages: [Message]) -> Queue {
     invariant lateness.has_cancels(messages, sari.number, at)
 
     proof line_counts_claims(line, messages, sari.number, at, at)
-    if is_doubt(line, sari.number, message) {
-      doubts.push(at)
-      lateness.note_doubt(at, is_sold_out: line.size >= sari.pieces)
+    if message.meaning is :unclear(doubt) {
+      if might_change(line, sari.number, message.buyer, doubt) {
+        doubts.push(at)
+        lateness.note_doubt(at, is_sold_out: line.size >= sari.pieces)
+      }
     } else if message.meaning.cancels(sari.number) {
       lateness.note_cancel(at, message.buyer)
+      update(edit line, sari.number, at, message)
+    } else if message.meaning.claims(sari.number) {
+      update(edit line, sari.number, at, message)
     }
-
-    update(edit line, sari.number, at, message)
   }
 
   not_late = lateness.not_late(sari, line, messages)
   Queue { sari, line, doubts, not_late }
 }
 
-// Whether the message is unclear, and might change the line that it found.
-fn is_doubt(line: [Claim], sari: SariNumber, message: Message) -> Bool {
-  message.meaning is :unclear(doubt)
-    and (doubt.named.has(sari)
-      or doubt.may_claim_any
-      or (doubt.may_cancel_any and place_in(line, message.buyer) is not none))
+// Whether the buyer's unclear comment might change the line as it was when she wrote.
+fn might_change(line: [Claim], sari: SariNumber, buyer: BuyerId, doubt: Doubt) -> Bool {
+  doubt.may_claim_any
+    or doubt.named.has(sari)
+    or (doubt.may_cancel_any and place_in(line, buyer) is not none)
 }
 
 fn update(edit line: List<Claim>, sari: SariNumber, at: CommentId, message: Message) {

@@ -1,4 +1,4 @@
-import ./meaning { Doubt, Request }
+import ./meaning { Request }
 
 type Person = rina | mita | shila | dipa
 type Step = claim_it(Person) | cancel_it(Person) | claim_another(Person) | chat(Person)

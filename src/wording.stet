@@ -100,7 +100,7 @@ pub fn may_point_at_a_sari(part: Part) -> Bool {
 }
 
 fn suggests(parts: [Part], role: Role, vocabulary: Words) -> Bool {
-  has_role(parts, role) or has_variant(parts, role, vocabulary)
+  has_role(parts, role) or (has_unknown_word(parts) and has_variant(parts, role, vocabulary))
 }
 
 // Whether an unknown word helps to spell a listed phrase, once spaces and marks are left out. So
