@@ -43,6 +43,33 @@ test "q quits, and Ctrl-C isn't a success" with scenarios {
   })
 }
 
+test "the example in README.md runs as it's shown" with scenarios {
+  scenarios.run(main, autostart: false, () => {
+    write_sample()
+    program = open_sale()
+    press(program, "12\r", "ager ta cancel")
+    expect squeezed_screen(program).contains("1 gets a piece Farzana Haque 12 nibo")
+    expect squeezed_screen(program).contains("2 next in line Rina Das")
+
+    press(program, "\x1b[C\x1b[C\x1b[B\x1b[Bx12\r", "Set aside (2)")
+    press(program, "\x1b[DP", "Printed to orders/all.txt")
+    orders = read_file("sale/orders/all.txt") else panic("they've been printed")
+    expect orders.count("Not final") == 2 and orders.contains("""
+      Order for Rina Das
+
+      No. 2   1,250  Blue Tangail cotton
+      No. 12  6,500  Maroon Mirpur katan
+      Total   7,750  2 pieces
+
+      Waiting, and not in the total:
+      No. 1  Red Dhakai jamdani: next in line
+      No. 4  Black half silk: next in line
+
+      ---
+      """)
+  })
+}
+
 test "it says what keeps it from starting" with scenarios {
   scenarios.run(main, autostart: false, () => {
     expect run_command("sale") == CommandResult {
