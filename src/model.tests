@@ -1,5 +1,5 @@
 // A sale as a seller would keep it in a notebook, for other tests to compare with. It's written
-// from SPEC.md and NOTES.md, and mustn't use the program's own rules.
+// from SPEC.md, README.md and NOTES.md, and mustn't use the program's own rules.
 import ./decisions { Decisions }
 import ./meaning { Request }
 import ./sale { Sale }
