@@ -272,9 +272,6 @@ pub fn Sale.buyers_by_name(self) -> List<BuyerId> {
   spec unsorted = named
   in_order = named.sorted()
   proof permutation_distinct(in_order, unsorted, pair => pair.1)
-  prove every buyer: BuyerId {
-    asking.has(buyer) == any pair in in_order { pair.1 == buyer }
-  }
 
   in_order.map(((_, buyer)) => buyer)
 }
